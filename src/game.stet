@@ -1,0 +1,135 @@
+// Decides which moves of a game are accepted, and how it ends. It knows none of the rules of play.
+//
+// A program's move is only a proposal until its opponent has been given it, and has drawn the same
+// position.
+import ./position { PitNumber, Position, Side, all_stones }
+import ./turn { Result, Stop, Turn }
+
+pub data Move { pit: PitNumber, position: Position }
+
+pub table Reason      | explanation: Str {
+  not_ready           | "a program wasn't ready to play from the agreed position"
+  different_positions | "the programs show different positions"
+  wrong_total         | "the position doesn't have 162 stones"
+  not_confirmed       | "a program didn't show the position after a move that was typed"
+  no_move             | "a program didn't both name a move and show it"
+  different_results   | "the programs disagree about the end of the game"
+}
+
+// What one program said about the disputed position.
+pub data Account { position: Position? = none, stop: Stop? = none }
+
+// `pit` is the move that wasn't accepted, if one was named.
+pub data Dispute { reason: Reason, pit: PitNumber?, white: Account, black: Account }
+
+pub type Outcome = agreed(Result) | disputed(Dispute)
+
+// A move that one program has shown. At the end of a game, a second board may follow the first,
+// with the remaining stones moved to the stores.
+data Proposal { pit: PitNumber, first: Position, last: Position, stop: Stop }
+
+pub type Game {
+  pub readonly moves: List<Move> = [],
+  pub readonly outcome: Outcome? = none,
+  proposal: Proposal? = none,
+}
+
+pub fn Game.new() -> Game { Game {} }
+
+// The last position that was accepted.
+pub fn Game.position(self) -> Position { @moves.last()?.position else position.start }
+
+pub fn side_of_move(index: Int) -> Side {
+  if index % 2 == 0 { :white } else { :black }
+}
+
+// The side whose move is the next to be accepted.
+pub fn Game.mover(self) -> Side { side_of_move(@moves.size) }
+
+// The side that `hear` expects, and the move that has to be typed to it first.
+pub fn Game.awaited(self) -> (Side, PitNumber?) {
+  if @proposal is some(proposal) { (@mover().other(), proposal.pit) } else { (@mover(), none) }
+}
+
+// Takes the turn of a program that only has to wait for a move.
+pub fn Game.hear_ready(edit self, side: Side, heard: Turn) {
+  if @outcome is not none { return }
+  shown = heard.boards.last() else @position()
+  if heard.stop is not :prompt or shown != @position() {
+    @outcome = dispute(:not_ready, none, side, account(heard.boards.last(), heard), Account {})
+  }
+}
+
+// Takes the awaited side's turn, in which it shows its opponent's move and then makes its own.
+pub fn Game.hear(edit self, heard: Turn) {
+  if @outcome is not none { return }
+  boards = heard.boards_after(@position())
+  if @proposal.take() is some(proposal) {
+    @judge_proposal(proposal, boards, heard)
+    if @outcome is none { @judge_own_move(boards[1..], heard) }
+  } else if @moves.is_empty() and boards.size > 1 and not heard.boards.has(position.start) {
+    @outcome = dispute(:not_ready, none, :white, account(boards[0], heard), Account {})
+  } else {
+    @judge_own_move(boards, heard)
+  }
+}
+
+fn Game.judge_proposal(edit self, proposal: Proposal, boards: [Position], heard: Turn) {
+  side = @mover()
+  (ours, theirs) = boards_to_compare(proposal, boards, heard.stop)
+  (proposed, answer) = (Account { position: ours, stop: proposal.stop }, account(theirs, heard))
+  if objection(ours, theirs) is some(reason) {
+    @outcome = dispute(reason, proposal.pit, side, proposed, answer)
+    return
+  }
+
+  @moves.push(Move { pit: proposal.pit, position: ours })
+  if proposal.stop is :ended(result) {
+    @outcome = if heard.stop == proposal.stop {
+      :agreed(result)
+    } else {
+      dispute(:different_results, none, side, proposed, answer)
+    }
+  }
+}
+
+// Picks each program's board for a proposed move. At the end of a game, a program may draw the
+// move, the final count or both, and they have to agree on whatever they both draw.
+fn boards_to_compare(proposal: Proposal, boards: [Position], stop: Stop) -> (Position, Position?) {
+  first = boards.first() else return (proposal.first, none)
+  last = boards[boards.size - 1]
+  is_over = proposal.stop is :ended(_) and stop is :ended(_)
+  both_drew_twice = proposal.first != proposal.last and first != last
+  uses_count = if both_drew_twice { proposal.first == first } else { proposal.last == last }
+  if is_over and uses_count { (proposal.last, last) } else { (proposal.first, first) }
+}
+
+// Says why a move can't be accepted, given the position that each program shows after it.
+fn objection(one: Position?, other: Position?) -> Reason? {
+  (some(shown), some(_)) = (one, other) else return :not_confirmed
+  if one != other { return :different_positions }
+  if shown.stones() != all_stones { :wrong_total } else { none }
+}
+
+// `boards` are those that came after the last accepted position.
+fn Game.judge_own_move(edit self, boards: [Position], heard: Turn) {
+  if heard.stop is :prompt | :ended(_) and heard.pit is some(pit) and not boards.is_empty() {
+    last = boards[boards.size - 1]
+    first = if heard.stop is :ended(_) { boards[0] } else { last }
+    @proposal = Proposal { pit, first, last, stop: heard.stop }
+    return
+  }
+
+  reason: Reason = if heard.stop is :ended(_) { :different_results } else { :no_move }
+  @outcome = dispute(reason, none, @mover(), account(boards.last(), heard), Account {})
+}
+
+fn account(shown: Position?, heard: Turn) -> Account {
+  Account { position: shown, stop: heard.stop }
+}
+
+// `own` is the account that `side` gave, and `other` is its opponent's.
+fn dispute(reason: Reason, pit: PitNumber?, side: Side, own: Account, other: Account) -> Outcome {
+  (white, black) = if side is :white { (own, other) } else { (other, own) }
+  :disputed(Dispute { reason, pit, white, black })
+}

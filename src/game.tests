@@ -1,0 +1,99 @@
+import ./helpers { board, short_board }
+
+fn after(turns: [Turn]) -> Game {
+  var game = Game()
+  for heard in turns { game.hear(heard) }
+  game
+}
+
+fn Game.reason(self) -> Reason? {
+  if @outcome is some(:disputed(found)) { found.reason } else { none }
+}
+
+fn Game.positions(self) -> List<Position> { @moves.map(move => move.position) }
+
+fn first_move() -> Turn { Turn { boards: [board(0), board(1)], pit: 7 } }
+
+test "a move is accepted once the opponent shows the same position" {
+  expect after([first_move()]).moves.is_empty()
+  expect after([first_move()]).awaited() == (Side.black, 7)
+
+  game = after([first_move(), Turn { boards: [board(0), board(1), board(2)], pit: 3 }])
+  expect game.moves == [Move { pit: 7, position: board(1) }]
+  expect game.awaited() == (Side.white, 3)
+  expect game.outcome is none
+}
+
+test "the first difference stops the game, and both accounts are kept" {
+  answer = Turn { boards: [board(5), board(1)], pit: 3 }
+  game = after([first_move(), answer, Turn { boards: [board(1), board(2)], pit: 1 }])
+  expect game.moves.is_empty()
+  expect game.outcome == :disputed(Dispute {
+    reason: :different_positions,
+    pit: 7,
+    white: Account { position: board(1), stop: :prompt },
+    black: Account { position: board(5), stop: :prompt },
+  })
+}
+
+test "a position that's a stone short is disputed even if both show it" {
+  game = after([
+    Turn { boards: [short_board(1)], pit: 7 },
+    Turn { boards: [short_board(1), board(2)], pit: 3 },
+  ])
+
+  expect game.moves.is_empty()
+  expect game.reason() == :wrong_total
+}
+
+test "a move isn't accepted if the opponent draws nothing new" {
+  answer = Turn { boards: each([], [board(0)]), stop: each(:prompt, :refused, :crashed, :silent) }
+  expect after([first_move(), answer]).reason() == :not_confirmed
+}
+
+test "a program has to name its move and show it" {
+  answer = each(Turn { boards: [board(1), board(2)] }, Turn { boards: [board(1)], pit: 3 })
+  game = after([first_move(), answer])
+  expect game.positions() == [board(1)]
+  expect game.reason() == :no_move
+}
+
+test "both programs have to begin at the starting position" {
+  var game = Game()
+  game.hear_ready(:black, Turn { boards: each([], [board(0)], [board(9), board(0)]) })
+  expect game.outcome is none
+  game.hear_ready(:black, each(Turn { boards: [board(1)] }, Turn { stop: :exited }))
+  expect game.reason() == :not_ready
+  expect after([Turn { boards: [board(9), board(1)], pit: 7 }]).reason() == :not_ready
+}
+
+fn ending(boards: [Position], result: Result) -> Turn {
+  Turn { boards, pit: 7, stop: :ended(result) }
+}
+
+test "a result stands when both programs give it" {
+  result = each(Result.all)
+  expect after([ending([board(1)], result), ending([board(1)], result)]).outcome == :agreed(result)
+}
+
+test "an ending that only one program gives is disputed" {
+  (win, draw) = (ending([board(1)], :white_wins), ending([board(1)], :draw))
+  expect after([win, draw]).reason() == :different_results
+  expect after([win, Turn { boards: [board(1), board(2)], pit: 3 }]).reason() == :different_results
+  expect after([first_move(), win]).reason() == :different_results
+}
+
+fn end_with(ours: [Position], theirs: [Position]) -> Game {
+  after([ending([board(0)] + ours, :draw), ending(theirs, :draw)])
+}
+
+test "a final count is compared only if both programs draw it" {
+  (moved, counted) = (board(1), board(2))
+  expect end_with([moved, counted], [moved, counted]).positions() == [counted]
+  expect end_with([moved, counted], [counted]).positions() == [counted]
+  expect end_with([counted], [moved, counted]).positions() == [counted]
+  expect end_with([moved, counted], [moved]).positions() == [moved]
+  expect end_with([moved], [moved, counted]).positions() == [moved]
+  expect end_with([moved, counted], [moved, board(3)]).reason() == :different_positions
+  expect end_with([moved, counted], [board(3), counted]).reason() == :different_positions
+}

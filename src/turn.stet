@@ -1,0 +1,44 @@
+// What a program says between one thing that's typed and the next, in the referee's own terms.
+import ./position { PitNumber, Position, Side }
+
+pub table Result | score: Str | words: Str {
+  white_wins     | "1-0"      | "White has won"
+  black_wins     | "0-1"      | "Black has won"
+  draw           | "1/2-1/2"  | "it's a draw"
+}
+
+pub table win_for(side: Side) -> Result {
+  :white => :white_wins
+  :black => :black_wins
+}
+
+// How a turn ends. A program is `silent` if it did none of the other things in time.
+pub type Stop = prompt | ended(Result) | resigned | refused | crashed | exited | silent
+
+pub fn Stop.describe(self) -> Text {
+  match self {
+    :prompt => "asked for a move"
+    :ended(result) => "said that {result.words}"
+    :resigned => "resigned"
+    :refused => "refused what was typed"
+    :crashed => "crashed"
+    :exited => "quit"
+    :silent => "never asked for a move"
+  }
+}
+
+pub data Turn {
+  boards: List<Position> = [],
+  pit: PitNumber? = none,  // the move that it announced
+  stop: Stop = :prompt,
+  is_late: Bool = false,
+}
+
+// The boards that came after the last drawing of the position that's already agreed.
+pub fn Turn.boards_after(self, agreed: Position) -> List<Position> {
+  claim every board in result { @boards.has(board) and board != agreed }
+  claim if not @boards.has(agreed) { result == @boards }
+
+  last = @boards.find_last_where(board => board == agreed) else return @boards
+  copy @boards[last + 1..]
+}
