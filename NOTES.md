@@ -2,9 +2,10 @@
 
 ## Open questions
 - **How is an opening given to a program that picks its own moves?** SPEC.md doesn't say. Here an opening is a list of moves, typed into both programs' two-player mode. A program without such a mode can only play from the starting position.
-- **What does a program lose by running out of time or crashing?** It loses the game, but only if it had shown the last accepted position and nothing newer. Otherwise the game is set aside, since an illegal move or a wrong template could be the cause. So a program that always hangs before it draws the board collects games for the teacher, and not losses.
+- **What does a program lose by running out of time or crashing?** It loses the game if it finishes its move late. If it crashes, resigns or never finishes, it loses only if it had shown the last accepted position and nothing newer. Otherwise the game is set aside, since an illegal move or a wrong template could be the cause. So a program that always hangs before it draws the board collects games for the teacher, and not losses.
 - **Should the other game of a disputed opening count?** SPEC.md sets aside only the disputed game, so the other one scores.
 - **What about a program that doesn't draw the board after its opponent's move?** No position is ever shown by both programs, so all its games are disputed.
+- **What if a game never ends?** The rules are left to the players, so the referee calls no draw. It sets the game aside when a position comes up for the fifth time with the same side to move.
 
 ## Rules that must always hold
 1. A move is accepted only when both programs show the same position, whichever way up they draw it.

@@ -12,8 +12,9 @@ pub table Reason      | explanation: Str {
   different_positions | "the programs show different positions"
   wrong_total         | "the position doesn't have 162 stones"
   not_confirmed       | "a program didn't show the position after a move that was typed"
-  no_move             | "a program didn't both name a move and show it"
+  no_move             | "a program didn't name a move, show it and ask for the next"
   different_results   | "the programs disagree about the end of the game"
+  repetition          | "the same position keeps coming back, and neither program ends the game"
 }
 
 // What one program said about the disputed position.
@@ -22,7 +23,16 @@ pub data Account { position: Position? = none, stop: Stop? = none }
 // `pit` is the move that wasn't accepted, if one was named.
 pub data Dispute { reason: Reason, pit: PitNumber?, white: Account, black: Account }
 
-pub type Outcome = agreed(Result) | disputed(Dispute)
+pub table Forfeit | words: Str {
+  time            | "ran out of time"
+  crash           | "crashed"
+  resignation     | "resigned"
+}
+
+pub type Outcome = agreed(Result) | forfeited(Side, Forfeit) | disputed(Dispute)
+
+// Two programs can pass a few stones round for ever, in almost no time on their clocks.
+const max_repetitions = 5
 
 // A move that one program has shown. At the end of a game, a second board may follow the first,
 // with the remaining stones moved to the stores.
@@ -90,7 +100,19 @@ fn Game.judge_proposal(edit self, proposal: Proposal, boards: [Position], heard:
     } else {
       dispute(:different_results, none, side, proposed, answer)
     }
+  } else if @repetitions() >= max_repetitions {
+    @outcome = dispute(:repetition, none, side, proposed, answer)
   }
+}
+
+// How often the last accepted position has come up with the same side to move.
+fn Game.repetitions(self) -> Int {
+  var count = 0
+  for index, move in @moves {
+    if move.position == @position() and side_of_move(index) != @mover() { count += 1 }
+  }
+
+  count
 }
 
 // Picks each program's board for a proposed move. At the end of a game, a program may draw the
@@ -116,12 +138,30 @@ fn Game.judge_own_move(edit self, boards: [Position], heard: Turn) {
   if heard.stop is :prompt | :ended(_) and heard.pit is some(pit) and not boards.is_empty() {
     last = boards[boards.size - 1]
     first = if heard.stop is :ended(_) { boards[0] } else { last }
-    @proposal = Proposal { pit, first, last, stop: heard.stop }
+    if heard.is_late {
+      @outcome = :forfeited(@mover(), :time)
+    } else {
+      @proposal = Proposal { pit, first, last, stop: heard.stop }
+    }
+
     return
   }
 
-  reason: Reason = if heard.stop is :ended(_) { :different_results } else { :no_move }
-  @outcome = dispute(reason, none, @mover(), account(boards.last(), heard), Account {})
+  // In any other state, a mistake in the program's profile could look the same as its failure.
+  was_thinking = boards.is_empty() and not (@moves.is_empty() and heard.boards.is_empty())
+  @outcome = if was_thinking and forfeit_for(heard.stop) is some(forfeit) {
+    :forfeited(@mover(), forfeit)
+  } else {
+    reason: Reason = if heard.stop is :ended(_) { :different_results } else { :no_move }
+    dispute(reason, none, @mover(), account(boards.last(), heard), Account {})
+  }
+}
+
+table forfeit_for(stop: Stop) -> Forfeit? {
+  :silent                                     => :time
+  :crashed                                    => :crash
+  :resigned                                   => :resignation
+  :prompt or :ended(_) or :refused or :exited => none
 }
 
 fn account(shown: Position?, heard: Turn) -> Account {

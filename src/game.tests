@@ -97,3 +97,50 @@ test "a final count is compared only if both programs draw it" {
   expect end_with([moved, counted], [moved, board(3)]).reason() == :different_positions
   expect end_with([moved, counted], [board(3), counted]).reason() == :different_positions
 }
+
+test "a program that fails while it's thinking loses" {
+  (stop, forfeit) = each(
+    (Stop.silent, Forfeit.time),
+    (Stop.crashed, Forfeit.crash),
+    (Stop.resigned, Forfeit.resignation),
+  )
+
+  expect after([Turn { boards: [board(0)], stop }]).outcome == :forfeited(:white, forfeit)
+  game = after([first_move(), Turn { boards: [board(1)], stop }])
+  expect game.outcome == :forfeited(:black, forfeit)
+  expect game.positions() == [board(1)]
+}
+
+test "a failure at any other time is left to the teacher" {
+  stop = each(Stop.silent, Stop.crashed, Stop.resigned)
+  expect after([Turn { stop }]).reason() == :no_move
+  expect after([first_move(), Turn { stop }]).reason() == :not_confirmed
+  expect after([first_move(), Turn { boards: [board(1), board(2)], stop }]).reason() == :no_move
+}
+
+test "a program that quits normally may have printed an ending that wasn't recognized" {
+  expect after([first_move(), Turn { boards: [board(1)], stop: :exited }]).reason() == :no_move
+}
+
+test "a late move loses, even if it would have won" {
+  late = Turn { ..ending([board(1), board(2)], :black_wins), is_late: true }
+  expect after([first_move(), late]).outcome == :forfeited(:black, :time)
+}
+
+test "being late doesn't hide a disagreement, or undo the end of a game" {
+  wrong = Turn { boards: [board(5), board(2)], pit: 3, is_late: true }
+  expect after([first_move(), wrong]).reason() == :different_positions
+
+  win = ending([board(1)], :black_wins)
+  expect after([win, Turn { ..win, is_late: true }]).outcome == :agreed(:black_wins)
+}
+
+test "a game that goes round in circles is set aside" {
+  var game = after([first_move()])
+  for index in 0..100 {
+    game.hear(Turn { boards: [board(u32(index % 4 + 1)), board(u32((index + 1) % 4 + 1))], pit: 1 })
+  }
+
+  expect game.reason() == :repetition
+  expect game.moves.size == 17
+}
