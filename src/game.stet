@@ -70,6 +70,22 @@ pub fn Game.hear_ready(edit self, side: Side, heard: Turn) {
   }
 }
 
+// Takes both programs' turns after a move of the opening has been typed to each.
+pub fn Game.hear_opening(edit self, pit: PitNumber, white: Turn, black: Turn) {
+  require @awaited().1 is none
+
+  if @outcome is not none { return }
+  ours = account(white.boards_after(@position()).last(), white)
+  theirs = account(black.boards_after(@position()).last(), black)
+  if objection(ours.position, theirs.position) is some(reason) {
+    @outcome = dispute(reason, pit, :white, ours, theirs)
+  } else if white.stop is :prompt and black.stop is :prompt and ours.position is some(shown) {
+    @moves.push(Move { pit, position: shown })
+  } else {
+    @outcome = dispute(:not_ready, pit, :white, ours, theirs)
+  }
+}
+
 // Takes the awaited side's turn, in which it shows its opponent's move and then makes its own.
 pub fn Game.hear(edit self, heard: Turn) {
   if @outcome is not none { return }

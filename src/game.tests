@@ -144,3 +144,25 @@ test "a game that goes round in circles is set aside" {
   expect game.reason() == :repetition
   expect game.moves.size == 17
 }
+
+test "an opening's move is accepted when both programs show it" {
+  var game = Game()
+  game.hear_opening(7, Turn { boards: [board(1)] }, Turn { boards: [board(0), board(1)] })
+  expect game.moves == [Move { pit: 7, position: board(1) }]
+  expect game.awaited() == (Side.black, none)
+}
+
+test "an opening's move is checked like any other" {
+  (white, black, reason) = each(
+    (Turn { boards: [board(1)] }, Turn { boards: [board(2)] }, Reason.different_positions),
+    (Turn { boards: [short_board(1)] }, Turn { boards: [short_board(1)] }, Reason.wrong_total),
+    (Turn { boards: [board(0)] }, Turn { boards: [board(0)] }, Reason.not_confirmed),
+    (Turn { boards: [board(1)] }, Turn { stop: :refused }, Reason.not_confirmed),
+    (Turn { boards: [board(1)] }, ending([board(1)], :draw), Reason.not_ready),
+  )
+
+  var game = Game()
+  game.hear_opening(7, white, black)
+  expect game.moves.is_empty()
+  expect game.reason() == reason
+}
