@@ -43,6 +43,7 @@ pub type Game {
   pub readonly outcome: Outcome? = none,
   proposal: Proposal? = none,
 }
+  claim every move in @moves { move.position.stones() == 162 }
 
 pub fn Game.new() -> Game { Game {} }
 
@@ -63,6 +64,9 @@ pub fn Game.awaited(self) -> (Side, PitNumber?) {
 
 // Takes the turn of a program that only has to wait for a move.
 pub fn Game.hear_ready(edit self, side: Side, heard: Turn) {
+  claim @moves == old @moves and @proposal == old @proposal
+  claim @outcome == old @outcome or (old @outcome is none and @outcome is some(:disputed(_)))
+
   if @outcome is not none { return }
   shown = heard.boards.last() else @position()
   if heard.stop is not :prompt or shown != @position() {
@@ -73,6 +77,13 @@ pub fn Game.hear_ready(edit self, side: Side, heard: Turn) {
 // Takes both programs' turns after a move of the opening has been typed to each.
 pub fn Game.hear_opening(edit self, pit: PitNumber, white: Turn, black: Turn) {
   require @awaited().1 is none
+  claim if old @outcome is not none { self == old self }
+  claim @proposal is none
+  claim @outcome == old @outcome or @outcome is some(:disputed(_))
+  claim @moves == old @moves
+    or (@moves == old @moves + [Move { pit, position: @position() }]
+      and white.boards.has(@position())
+      and black.boards.has(@position()))
 
   if @outcome is not none { return }
   ours = account(white.boards_after(@position()).last(), white)
@@ -88,6 +99,48 @@ pub fn Game.hear_opening(edit self, pit: PitNumber, white: Turn, black: Turn) {
 
 // Takes the awaited side's turn, in which it shows its opponent's move and then makes its own.
 pub fn Game.hear(edit self, heard: Turn) {
+  spec before = old self
+  spec speaker = before.awaited().0
+
+  // Nothing that's said after the end of a game, or after a dispute, changes it.
+  claim if before.outcome is not none { self == before }
+
+  // A proposal is what the speaker said. It's accepted only if the other side shows it too.
+  claim if before.outcome is none and @proposal is some(made) {
+    @mover() == speaker
+      and heard.pit == made.pit
+      and heard.stop == made.stop
+      and heard.boards.has(made.first)
+      and heard.boards.has(made.last)
+      and not heard.is_late
+  }
+
+  claim @moves == before.moves
+    or (before.proposal is some(made)
+      and @moves == before.moves + [Move { pit: made.pit, position: @position() }]
+      and (@position() == made.first or @position() == made.last)
+      and heard.boards.has(@position()))
+
+  // A proposal that isn't accepted is disputed, so nobody wins or loses by it.
+  claim if before.outcome is none and before.proposal is not none and @moves == before.moves {
+    @outcome is some(:disputed(_))
+  }
+
+  // The move of a game that goes on is accepted when the opponent's first new board is the same.
+  claim if before.outcome is none and before.proposal is some(made) and made.stop is :prompt {
+    (@moves.size > before.moves.size)
+      == (heard.boards_after(before.position()).first() == made.first
+        and made.first.stones() == 162)
+  }
+
+  claim if before.outcome is none and @outcome is some(:agreed(said)) {
+    heard.stop == :ended(said) and before.proposal is some(made) and made.stop == :ended(said)
+  }
+
+  claim if before.outcome is none and @outcome is some(:forfeited(loser, _)) {
+    loser == speaker and (heard.is_late or heard.stop is :silent | :crashed | :resigned)
+  }
+
   if @outcome is not none { return }
   boards = heard.boards_after(@position())
   if @proposal.take() is some(proposal) {
