@@ -1,5 +1,5 @@
 import json
-import ./position { Position, start }
+import ./position { Position, Side, start }
 import ./profile { Profile }
 
 // A different position for each number from 0 to 9. The referee doesn't know what's legal.
@@ -41,3 +41,10 @@ pub const sample_json = `
   `
 
 pub fn sample() -> Profile { json.decode_strict<Profile>(sample_json) }
+
+// How the sample program draws a position when it plays `computer`.
+pub fn drawing(shown: Position, computer: Side) -> Text {
+  (own, human) = (shown.row(computer), shown.row(computer.other()))
+  "Me  {own.pits.map(pit => "{pit.stones}").reversed().join(" ")} ({own.store})\r\n"
+    + "You {human.pits.map(pit => "{pit.stones}").join(" ")} ({human.store})\r\n"
+}

@@ -1,0 +1,131 @@
+// Makes a turn out of a program's output. It's told when the output pauses, and keeps no time.
+import ./dialect { Dialect }
+import ./pattern { Tokens, tokenize }
+import ./position { Position }
+import ./screen { Screen }
+import ./turn { Stop, Turn }
+
+// A turn shows at most the old position, the opponent's move, its own move and the final count. Of
+// a program that draws more, the first three and the latest are kept.
+const max_boards = 4
+
+// All that's forgotten between turns.
+data Progress {
+  turn: Turn = Turn {},
+  stop: Stop? = none,
+  is_complete: Bool = false,
+  recent_lines: List<Tokens> = [],
+  questions_answered: Set<(Int, Int)> = Set(),  // each with the number of boards before it
+}
+
+pub type Reader { pub dialect: Dialect, pub screen: Screen, progress: Progress = Progress {} }
+
+pub fn Reader.new(take dialect: Dialect, take screen: Screen) -> Reader {
+  Reader { dialect, screen }
+}
+
+// Call this on typing a move or a command.
+pub fn Reader.begin_turn(edit self) {
+  @screen.mark_answered()
+  @progress = Progress {}
+}
+
+pub fn Reader.stop(self) -> Stop? { @progress.stop }
+
+// Some programs draw the last position after they say who has won.
+pub fn Reader.may_get_final_board(self) -> Bool {
+  @progress.stop is some(:ended(_)) and not @progress.is_complete
+}
+
+pub fn Reader.receive(edit self, output: [u8]) {
+  @screen.receive(output)
+  while @screen.next_line() is some(line) { @read_line(tokenize(line)) }
+}
+
+// Call this when the output has paused, since only then can an unfinished line be taken for a
+// question. Returns the keys that answer it, unless it ends the turn.
+pub fn Reader.pause(edit self) -> Text? {
+  if @progress.stop is not none { return none }
+  var line = tokenize(@screen.text_before_cursor())
+  if line.is_empty() { line = try @progress.recent_lines.last() }
+  @read_announcement(line)
+  if @progress.stop is not none { return none }
+  if @dialect.answer_to(line) is some((question, keys)) { return @answer(question, keys) }
+  if @dialect.is_prompt(line) { @stop_at(:prompt) }
+  none
+}
+
+// Call this when there will be no more output.
+pub fn Reader.close(edit self) {
+  if @screen.finish_line() is some(line) { @read_line(tokenize(line)) }
+}
+
+// `otherwise` is how the turn ends if the program's output didn't end it.
+pub fn Reader.end_turn(edit self, otherwise: Stop) -> Turn {
+  @read_screen()
+  Turn { ..@progress.turn, stop: @progress.stop else otherwise }
+}
+
+fn Reader.answer(edit self, question: Int, take keys: Text) -> Text? {
+  asked = (question, @progress.turn.boards.size)
+  if @progress.questions_answered.has(asked) {
+    @stop_at(:refused)
+    return none
+  }
+
+  @progress.questions_answered.add(asked)
+  @progress.recent_lines.clear()
+  @screen.mark_answered()
+  keys
+}
+
+fn Reader.read_line(edit self, line: Tokens) {
+  if line.is_empty() { return }
+  edit recent = @progress.recent_lines
+  if recent.size == @dialect.board.height() { _ = recent.remove(0) }
+  recent.push(line)
+  if not @dialect.draws_in_place() { @note_board(@dialect.board.read(@progress.recent_lines)) }
+  @read_announcement(line)
+}
+
+fn Reader.read_announcement(edit self, line: [Text]) {
+  @note_pit(line)
+  if @dialect.says_board_is_drawn(line) { @note_board(@dialect.board.find(@screen_lines())) }
+  if @progress.stop is none and @dialect.stop_announced(line) is some(stop) { @stop_at(stop) }
+}
+
+fn Reader.stop_at(edit self, stop: Stop) {
+  @read_screen()
+  @progress.stop = stop
+  @progress.is_complete = stop is not :ended(_)
+}
+
+// A program that draws in place doesn't write again what's already there, such as the same move.
+fn Reader.read_screen(edit self) {
+  if not @dialect.draws_in_place() { return }
+  lines = @screen_lines()
+  for line in lines { @note_pit(line) }
+  @note_board(@dialect.board.find(lines))
+}
+
+fn Reader.screen_lines(self) -> List<Tokens> {
+  @screen.rows().map(row => tokenize(row)).filter(line => not line.is_empty())
+}
+
+fn Reader.note_pit(edit self, line: [Text]) {
+  if not @progress.is_complete and @dialect.pit_announced(line) is some(pit) {
+    @progress.turn.pit = pit
+  }
+}
+
+fn Reader.note_board(edit self, found: Position?) {
+  board = found else return
+  edit boards = @progress.turn.boards
+  if @progress.is_complete or boards.last() == board { return }
+
+  // After its ending, a program may draw one more board, or go straight on to a new game.
+  @progress.is_complete = @progress.stop is not none
+  if @progress.is_complete and board == position.start { return }
+  if boards.size == max_boards { _ = boards.pop() }
+  boards.push(board)
+}

@@ -1,0 +1,94 @@
+import ./helpers { board, drawing, sample }
+import ./profile { Profile, Setup }
+
+fn reader_for(source: Profile) -> Reader {
+  Reader(Dialect(source, :black, Setup {}), Screen(80, 24))
+}
+
+fn drawn(number: u32) -> Text { drawing(board(number), :black) }
+
+fn Reader.turn_of(edit self, output: Str) -> Turn {
+  @begin_turn()
+  @receive(output)
+  expect @pause() is none
+  @end_turn(:silent)
+}
+
+fn read(output: Str) -> Turn {
+  var reader = reader_for(sample())
+  reader.turn_of(output)
+}
+
+test "a turn has its boards in order, the move and the prompt" {
+  expect read("3\r\n{drawn(1)}\r\n{drawn(1)}I play b\r\n{drawn(2)}Move?{each(" ", "\r\n")}")
+    == Turn { boards: [board(1), board(2)], pit: 2, stop: :prompt }
+}
+
+test "a prompt only counts where the output pauses" {
+  var reader = reader_for(sample())
+  reader.receive("Move?")
+  expect reader.stop() is none
+  reader.receive(" That's what I'll ask.\r\n")
+  expect reader.pause() is none and reader.stop() is none
+}
+
+test "a prompt that has been answered doesn't end the next turn" {
+  var reader = reader_for(sample())
+  expect reader.turn_of(each("Move? ", "Move?\r\n")).stop == :prompt
+  expect reader.turn_of("").stop == :silent
+}
+
+test "a question is answered, but not over and over" {
+  var reader = reader_for(sample())
+  for output in ["Name? ", "\r\n{drawn(0)}Name? "] {
+    reader.receive(output)
+    expect reader.pause() == "Referee\r"
+    expect reader.pause() is none and reader.stop() is none
+  }
+
+  reader.receive("\r\nName? ")
+  expect reader.pause() is none and reader.stop() == :refused
+}
+
+test "the first thing that ends a turn counts" {
+  expect read("Illegal\r\n{drawn(1)}Move? ") == Turn { stop: :refused }
+  expect read("{drawn(1)}I resign\r\nYou win\r\n") == Turn { boards: [board(1)], stop: :resigned }
+}
+
+test "one board may follow the ending, unless it begins a new game" {
+  expect read("{drawn(1)}I win\r\n{drawn(2)}{drawn(3)}").boards == [board(1), board(2)]
+  expect read("{drawn(1)}I win\r\n{drawn(0)}I play a\r\n{drawn(3)}")
+    == Turn { boards: [board(1)], stop: :ended(:black_wins) }
+}
+
+test "an ending is read even if the program quits in the middle of the line" {
+  var reader = reader_for(sample())
+  reader.receive("Draw")
+  reader.close()
+  expect reader.end_turn(:exited).stop == :ended(:draw)
+}
+
+test "only the first boards and the latest are kept" {
+  output = List.filled_by(9, index => drawn(u32(index + 1))).join("")
+  expect read(output).boards == [board(1), board(2), board(3), board(9)]
+}
+
+fn at(row: Int, column: Int, text: Str) -> Text { "\u{1b}[{row};{column}H{text}" }
+
+test "a board that's changed in place is read only when it's whole" {
+  var reader = reader_for(Profile { ..sample(), drawn: ["Thinking"] })
+  expect reader.turn_of("{drawn(0)}I play b\r\nMove? ").boards == [board(0)]
+
+  // The program's move is the same as its last, so that line isn't written again.
+  human_move = at(2, 5, "8") + at(2, 24, "1") + at(4, 1, "Thinking")
+  own_move = at(2, 5, "7") + at(2, 24, "2") + at(4, 1, "Move? \u{1b}[K")
+  expect reader.turn_of(human_move + own_move) == Turn { boards: [board(1), board(2)], pit: 2 }
+}
+
+test "any output at all can be read" (output: List<u8>, in_place: Bool) {
+  var reader = reader_for(Profile { ..sample(), drawn: if in_place { [] } else { none } })
+  reader.receive(output)
+  _ = reader.pause()
+  reader.close()
+  expect reader.end_turn(:exited).boards.is_empty()
+}
