@@ -1,6 +1,6 @@
 import exec { FakeExec, FakeStreams, Script, ScriptStep, Scripts }
 import sim
-import ./helpers { board, drawing, sample }
+import ./helpers { board, sample, shows }
 
 with Exec, Scripts = FakeExec.new(), Net = FakeStreams.new()
 
@@ -10,8 +10,6 @@ fn running(steps: [ScriptStep], code: Int = 0) -> Player {
   start(Entrant { profile: sample(), folder: "." }, Dialect(sample(), :black, Setup {}), Setup {})
 }
 
-fn drawn(number: u32) -> ScriptStep { :stdout(drawing(board(number), :black)) }
-
 test "a program is charged for its own time, and not for pauses or for its opponent's time" {
   var player = running([
     :sleep(1s),
@@ -20,10 +18,10 @@ test "a program is charged for its own time, and not for pauses or for its oppon
     :sleep(2s),
     :stdout("\r\nMove? "),
     :read_until("7\r"),
-    drawn(1),
+    shows(1, :black),
     :sleep(4s),
     :stdout("I play b\r\n"),
-    drawn(2),
+    shows(2, :black),
     :stdout("Move? "),
     :read_to_end,
   ])
@@ -35,12 +33,12 @@ test "a program is charged for its own time, and not for pauses or for its oppon
 }
 
 test "a late program is heard out" {
-  var player = running([:sleep(7s), drawn(1), :stdout("Move? "), :read_to_end])
+  var player = running([:sleep(7s), shows(1, :black), :stdout("Move? "), :read_to_end])
   expect player.finish_turn(5s, 10s) == (Turn { boards: [board(1)], is_late: true }, 7s)
 }
 
 test "a program that hangs is given up on" {
-  var player = running([drawn(1), :read_to_end])
+  var player = running([shows(1, :black), :read_to_end])
   expect player.finish_turn(5s, 10s)
     == (Turn { boards: [board(1)], stop: :silent, is_late: true }, 15s)
 }
@@ -53,17 +51,18 @@ test "a program that never stops talking is given up on" {
 
 test "a crash is told from quitting" {
   (code, stop) = each((0, Stop.exited), (1, Stop.crashed))
-  var player = running([drawn(1)], code)
+  var player = running([shows(1, :black)], code)
   expect player.finish_turn(5s, 0s).0 == Turn { boards: [board(1)], stop }
 }
 
 test "the final board is waited for, off the clock" {
-  var player = running([:stdout("Draw\r\n"), :sleep(200ms), drawn(1), :read_to_end])
+  var player = running([:stdout("Draw\r\n"), :sleep(200ms), shows(1, :black), :read_to_end])
   expect player.finish_turn(100ms, 0s) == (Turn { boards: [board(1)], stop: :ended(:draw) }, 0s)
 }
 
 test "what a program writes while it waits isn't taken for its answer" {
-  var player = running([:stdout("Move? "), :sleep(1s), drawn(1), :stdout("Move? "), :read_to_end])
+  var player =
+    running([:stdout("Move? "), :sleep(1s), shows(1, :black), :stdout("Move? "), :read_to_end])
   _ = player.finish_turn(5s, 0s)
   _ = tasks.sleep(2s)
   player.type_move(:white, 3)
