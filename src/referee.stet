@@ -15,6 +15,10 @@ pub data Seat { name: Text, used: Duration, screen: List<Text> }
 
 pub data Played { moves: List<game.Move>, outcome: Outcome, white: Seat, black: Seat }
 
+pub fn Played.seat(self, side: Side) -> read Seat {
+  if side is :white { @white } else { @black }
+}
+
 type Table { state: Game, white: Player, black: Player, limits: Limits }
 
 fn Table.player(self, side: Side) -> edit Player {
