@@ -7,6 +7,7 @@ import sockets
 import system
 import ./dialect
 import ./player { CannotStart, Entrant, Interrupted }
+import ./position { PitNumber }
 import ./profile { Profile }
 import ./record
 import ./referee { Limits }
@@ -45,11 +46,21 @@ fn read_input(file: cli.File) -> Text {
   io.read_text(file.path()) catch e { fail BadInput { message: "{e.unquoted()}" } }
 }
 
+// These moves are legal, and try the labels of both sides.
+const trial_opening: List<PitNumber> = [1, 1, 2]
+
 fn check(file: cli.File, limits: Limits) -> u8 {
   entrant = load_entrant(file)
-  played = referee.play(entrant, entrant, limits)
-  io.write_stdout(record.write(played))
-  if played.outcome is :agreed(_) { 0 } else { 1 }
+  var openings: List<List<PitNumber>> = [[]]
+  if entrant.profile.openings is not none { openings.push(trial_opening) }
+  for opening in openings {
+    played = referee.play(entrant, entrant, opening, limits)
+    title = if opening.is_empty() { "From the start" } else { "\nAfter an opening" }
+    io.write_stdout("{title}\n{record.write(played)}")
+    if played.outcome is not :agreed(_) { return 1 }
+  }
+
+  0
 }
 
 fn run(options: Options) -> u8 {

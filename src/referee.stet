@@ -2,8 +2,8 @@
 import ./dialect { Dialect }
 import ./game { Game, Outcome }
 import ./player { Entrant, Player }
-import ./position { Side }
-import ./profile { Profile, Setup }
+import ./position { PitNumber, Side }
+import ./profile { Openings, Profile, Setup }
 
 pub data Limits {
   time: Duration,      // on each program's clock
@@ -25,9 +25,15 @@ fn Table.player(self, side: Side) -> edit Player {
   if side is :white { @white } else { @black }
 }
 
-// If this fails, dropping the players kills their programs.
-pub fn play(white: Entrant, black: Entrant, limits: Limits) -> Played {
-  var table = set_up(white, black, limits)
+// If there's an opening, both profiles have to say how to enter one. If this fails, dropping the
+// players kills their programs.
+pub fn play(white: Entrant, black: Entrant, opening: [PitNumber], limits: Limits) -> Played {
+  var table = if opening.is_empty() {
+    set_up(white, black, limits)
+  } else {
+    set_up_opening(white, black, opening, limits)
+  }
+
   used = table.play_out()
   Table { state, white: white_player, black: black_player, .. } = take table
   Played {
@@ -63,6 +69,59 @@ fn set_up(white: Entrant, black: Entrant, limits: Limits) -> Table {
   var state = Game(), second = start(black, :black, black.profile.as_black)
   await_ready(edit state, edit second, :black, limits)
   Table { state, white: start(white, :white, white.profile.as_white), black: second, limits }
+}
+
+fn openings_of(entrant: Entrant) -> read Openings {
+  entrant.profile.openings else panic("only programs that take openings are given one")
+}
+
+// Until it's given a side, a program is read as if it played Black.
+fn start_two_player_game(edit state: Game, entrant: Entrant, side: Side, limits: Limits) -> Player {
+  var seated = start(entrant, :black, openings_of(entrant).setup())
+  await_ready(edit state, edit seated, side, limits)
+  if state.outcome is none and openings_of(entrant).begin is some(keys) {
+    seated.type_command(keys)
+    await_ready(edit state, edit seated, side, limits)
+  }
+
+  seated
+}
+
+fn set_up_opening(white: Entrant, black: Entrant, opening: [PitNumber], limits: Limits) -> Table {
+  var state = Game()
+  first = start_two_player_game(edit state, white, :white, limits)
+  second = start_two_player_game(edit state, black, :black, limits)
+  var table = Table { state, white: first, black: second, limits }
+  for pit in opening { table.enter_move(pit) }
+
+  // The mover is given its side last, since its clock runs from then.
+  mover = table.state.mover()
+  for side in [mover.other(), mover] {
+    table.hand_over(side, if side is :white { white } else { black })
+  }
+
+  table
+}
+
+fn Table.enter_move(edit self, pit: PitNumber) {
+  if @state.outcome is not none { return }
+  (mover, patience) = (@state.mover(), @limits.patience)
+  @white.type_move(mover, pit)
+  (white, _) = @white.finish_turn(patience, 0s)
+  @black.type_move(mover, pit)
+  (black, _) = @black.finish_turn(patience, 0s)
+  @state.hear_opening(pit, white, black)
+}
+
+fn Table.hand_over(edit self, side: Side, entrant: Entrant) {
+  if @state.outcome is not none { return }
+  (openings, is_mover, patience) = (openings_of(entrant), side == @state.mover(), @limits.patience)
+  edit seated = @player(side)
+  seated.set_dialect(dialect_of(entrant.profile, side, openings.setup()))
+  if is_mover { return seated.type_command(openings.play) }
+  seated.type_command(openings.wait else return)
+  (heard, _) = seated.finish_turn(patience, 0s)
+  @state.hear_ready(side, heard)
 }
 
 // Relays moves until the game is over, and returns the time that each side used.

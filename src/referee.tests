@@ -46,7 +46,7 @@ fn black(last_board: u32) -> Entrant {
 }
 
 test "moves are relayed in each program's own labels" {
-  played = play(white(thinks: 5s), black(last_board: 3), limits)
+  played = play(white(thinks: 5s), black(last_board: 3), [], limits)
   expect played.outcome == :agreed(:white_wins)
   expect played.moves.map(move => (move.pit, move.position))
     == [(1, board(1)), (2, board(2)), (3, board(3))]
@@ -56,20 +56,70 @@ test "moves are relayed in each program's own labels" {
 }
 
 test "a program's clock adds up its moves" {
-  played = play(white(thinks: 5001ms), black(last_board: 3), limits)
+  played = play(white(thinks: 5001ms), black(last_board: 3), [], limits)
   expect played.outcome == :forfeited(:white, :time)
   expect played.moves.size == 2
 }
 
 test "a disagreement stops the game, and the screens are kept" {
-  played = play(white(thinks: 1s), black(last_board: 4), limits)
+  played = play(white(thinks: 1s), black(last_board: 4), [], limits)
   expect played.outcome is :disputed(game.Dispute { reason: :different_positions, .. })
   expect played.moves.size == 2
   expect played.black.screen.last() == "You win"
 }
 
 test "a program that never asks for a move isn't given one" {
-  played = play(white(thinks: 1s), entrant("black", [:stdout("Level? ")]), limits)
+  played = play(white(thinks: 1s), entrant("black", [:stdout("Level? ")]), [], limits)
   expect played.outcome is :disputed(game.Dispute { reason: :not_ready, .. })
   expect Exec.stdin_of(0) == ""
+}
+
+// A program that's told "both", is given White's pit 1, and then follows `steps`.
+fn after_opening(name: Str, first_board: u32, steps: [ScriptStep]) -> Entrant {
+  opening: List<ScriptStep> = [
+    :stdout("Move? "),
+    :read_until("both\r"),
+    :stdout("\r\nMove? "),
+    :read_until("9\r"),
+    :sleep(4s),
+    shows(first_board, :black),
+    :stdout("Move? "),
+  ]
+
+  var result = entrant(name, opening + steps)
+  result.profile.openings = Openings { begin: "both\r", play: "go\r", wait: "wait\r" }
+  result
+}
+
+fn second_mover() -> Entrant {
+  after_opening("black", 1, [
+    :read_until("go\r"),
+    :sleep(1s),
+    :stdout("I play b\r\n"),
+    shows(2, :black),
+    :stdout("Draw\r\n"),
+  ])
+}
+
+test "an opening is typed to both programs off the clock, and then they take their sides" {
+  waiter = after_opening("white", 1, [
+    :read_until("wait\r"),
+    shows(1, :white),
+    :stdout("Move? "),
+    :read_until("8\r"),
+    shows(2, :white),
+    :stdout("Draw\r\n"),
+  ])
+
+  played = play(waiter, second_mover(), [1], limits)
+  expect played.outcome == :agreed(:draw)
+  expect played.moves.map(move => (move.pit, move.position)) == [(1, board(1)), (2, board(2))]
+  expect (played.white.used, played.black.used) == (0s, 1s)
+}
+
+test "nothing more is typed after a disagreement in the opening" {
+  played = play(after_opening("white", 5, []), second_mover(), [1, 2], limits)
+  expect played.outcome
+    is :disputed(game.Dispute { reason: :different_positions, pit: some(1), .. })
+  expect Exec.stdin_of(each(0, 1)) == "both\r9\r"
 }
