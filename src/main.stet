@@ -5,12 +5,14 @@ import io
 import json
 import sockets
 import system
+import unicode
 import ./dialect
 import ./player { CannotStart, Entrant, Interrupted }
-import ./position { PitNumber }
 import ./profile { Profile }
 import ./record
 import ./referee { Limits }
+import ./schedule { Opening }
+import ./tournament { FolderInUse, Tournament }
 
 // Makes console togyzkumalak programs play each other.
 data Options {
@@ -22,9 +24,18 @@ data Options {
 type Positive = Duration where it > 0s, "has to be above 0"
 
 type Command =
-  | check(profile: cli.File)  // try a profile, by playing its program against itself
+  | play(profiles: Profiles, Play)  // play a tournament
+  | check(profile: cli.File)        // try a profile, by playing its program against itself
+
+type Profiles = List<cli.File> where it.size >= 2, "needs at least two programs"
+
+data Play {
+  out: cli.File,        // a new or empty folder for the results
+  openings: cli.File?,  // a file with one opening on each line
+}
 
 Options is cli.Cli { command as "COMMAND" }
+Play is cli.Cli { out as "--out FOLDER" }
 
 data BadInput { message: Text }
 
@@ -46,12 +57,53 @@ fn read_input(file: cli.File) -> Text {
   io.read_text(file.path()) catch e { fail BadInput { message: "{e.unquoted()}" } }
 }
 
+fn load_openings(file: cli.File) -> List<Opening> {
+  schedule.parse_openings(read_input(file)) catch schedule.Mistake(mistake) {
+    problem = match mistake {
+      :bad_move(line, word) => "line {line}: \"{word}\" isn't a pit from 1 to 9"
+      :no_openings => "it has no openings"
+    }
+
+    fail BadInput { message: "{file.text()}: {problem}" }
+  }
+}
+
+fn load_tournament(profiles: [cli.File], openings_file: cli.File?, limits: Limits) -> Tournament {
+  entrants = profiles.map(file => load_entrant(file))
+  openings: List<Opening> = if openings_file is some(file) { load_openings(file) } else { [[]] }
+  var names = Set<Text>()
+  for entrant in entrants {
+    name = entrant.profile.name
+    if not names.add(unicode.name_key(name)) {
+      fail BadInput { message: "two programs are named {name}" }
+    }
+
+    if entrant.profile.openings is none and openings.any(opening => not opening.is_empty()) {
+      fail BadInput { message: "the profile of {name} doesn't say how to enter an opening" }
+    }
+  }
+
+  Tournament { entrants, openings, limits }
+}
+
+fn play(profiles: [cli.File], options: Play, limits: Limits) {
+  planned = load_tournament(profiles, options.openings, limits)
+  table = planned.run(
+    options.out.path(),
+    line => io.write_stdout("{line}\n"),
+  ) catch FolderInUse(_) {
+    fail BadInput { message: "{options.out.text()} isn't empty" }
+  }
+
+  io.write_stdout("\n{table}")
+}
+
 // These moves are legal, and try the labels of both sides.
-const trial_opening: List<PitNumber> = [1, 1, 2]
+const trial_opening: Opening = [1, 1, 2]
 
 fn check(file: cli.File, limits: Limits) -> u8 {
   entrant = load_entrant(file)
-  var openings: List<List<PitNumber>> = [[]]
+  var openings: List<Opening> = [[]]
   if entrant.profile.openings is not none { openings.push(trial_opening) }
   for opening in openings {
     played = referee.play(entrant, entrant, opening, limits)
@@ -66,6 +118,10 @@ fn check(file: cli.File, limits: Limits) -> u8 {
 fn run(options: Options) -> u8 {
   limits = Limits { time: options.time, patience: options.patience }
   match options.command {
+    :play(profiles, chosen) => {
+      play(profiles, chosen, limits)
+      0
+    }
     :check(file) => check(file, limits)
   }
 }

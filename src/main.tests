@@ -1,6 +1,6 @@
 // These tests run the real main on a simulated machine.
 import exec { Exec, Script, ScriptStep }
-import server/scenarios { CommandResult, run_command, write_file }
+import server/scenarios { CommandResult, read_file, run_command, start_command, write_file }
 import ./helpers { sample_json, shows }
 
 with scenarios
@@ -56,5 +56,77 @@ test "a bad profile is refused" {
     expect run_command("check x.json")
       == refusal("can't start Sample: sample: no such file or folder")
     expect run_command("check x.json --time 0s").exit_code == 2
+  })
+}
+
+test "a tournament saves its records and standings, and sets disputed games aside" {
+  with_tool(() => {
+    install("aru")
+    install("bek")
+    install("dana", as_black: "Draw")
+    expect run_command("play aru.json bek.json dana.json --out results") == CommandResult {
+      stdout: """
+        Game 1 of 6: aru - bek: 1-0
+        Game 2 of 6: bek - aru: 1-0
+        Game 3 of 6: aru - dana: set aside: the programs disagree about the end of the game
+        Game 4 of 6: dana - aru: 1-0
+        Game 5 of 6: bek - dana: set aside: the programs disagree about the end of the game
+        Game 6 of 6: dana - bek: 1-0
+
+        Place  Program  Points  Won  Drawn  Lost  Set aside
+            1  dana        2.0    2      0     0          2
+            2  aru         1.0    1      0     2          1
+            2  bek         1.0    1      0     2          1
+
+        """,
+    }
+
+    saved = (read_file("results/standings.txt") else "").lines()
+    expect saved.first() == "Final standings, after 6 of 6 games"
+    expect saved.last() == "   6  dana   bek    start    1-0"
+    expect read_file("results/game-002.txt")?.starts_with("Game 2\nOpening: start\nWhite: bek")
+      == true
+    expect read_file("results/game-003.txt") is none
+    expect read_file("results/disputed/game-003.txt")?.contains("said that it's a draw") == true
+  })
+}
+
+test "a tournament that can't be played is refused before it begins" {
+  with_tool(() => {
+    install("aru")
+    install("bek")
+    play = "play aru.json bek.json --out results"
+    expect run_command("play aru.json --out results").exit_code == 2
+    expect run_command("{play} aru.json") == refusal("two programs are named aru")
+    write_file("list", "7 10")
+    expect run_command("{play} --openings list")
+      == refusal(`list: line 1: "10" isn't a pit from 1 to 9`)
+    write_file("list", "start\n7")
+    expect run_command("{play} --openings list")
+      == refusal("the profile of aru doesn't say how to enter an opening")
+    expect read_file("results/standings.txt") is none
+  })
+}
+
+test "earlier results are left alone" {
+  with_tool(() => {
+    install("aru")
+    install("bek")
+    earlier = each("results/standings.txt", "results/game-001.txt")
+    write_file(earlier, "earlier")
+    expect run_command("play aru.json bek.json --out results") == refusal("results isn't empty")
+    expect read_file(earlier) == "earlier"
+  })
+}
+
+test "of two runs that start at once, only one gets the folder" {
+  with_tool(() => {
+    install("aru")
+    install("bek")
+    one = start_command("play aru.json bek.json --out results")
+    other = start_command("play bek.json aru.json --out results")
+    codes = [one.wait_for_exit(1m), other.wait_for_exit(1m)]
+    expect codes == [0, 2] or codes == [2, 0]
+    expect Exec.calls.size == 4
   })
 }

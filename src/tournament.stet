@@ -1,0 +1,80 @@
+// Plays every game of a tournament, and saves the results after each.
+import io
+import unicode
+import ./player { Entrant }
+import ./record
+import ./referee { Limits }
+import ./schedule { Opening, Pairing }
+import ./standings { Entry }
+
+pub data Tournament { entrants: List<Entrant>, openings: List<Opening>, limits: Limits }
+
+pub data FolderInUse {}
+
+// A game's line in the list of games.
+data Finished { entry: Entry, summary: Text }
+
+// Calls `announce` with a line for each game as it ends, and returns the standings.
+pub fn Tournament.run<E>(self, folder: Path, announce: fn(Str) fails E) -> Text {
+  pairings = schedule.pairings(@entrants.size, @openings.size)
+  standings_file: Path = "{folder}/standings.txt"
+  var games = List<Finished>()
+  io.make_folders(folder)
+  if not io.list_names(folder).is_empty() { fail FolderInUse {} }
+
+  // If two runs found the folder empty, only one of them gets past this.
+  io.save_new(
+    standings_file,
+    @report(games, pairings.size),
+  ) catch io.Error { reason: :exists, .. } {
+    fail FolderInUse {}
+  }
+
+  for index, pairing in pairings {
+    opening = @openings[pairing.opening]
+    played = referee.play(@entrants[pairing.white], @entrants[pairing.black], opening, @limits)
+    games.push(Finished {
+      entry: Entry { pairing, outcome: played.outcome },
+      summary: record.summary(played),
+    })
+
+    // A game that has ended is saved even if Ctrl-C has just been pressed.
+    as_cleanup(() => {
+      save_record(folder, index + 1, opening, played)
+      io.save(standings_file, @report(games, pairings.size))
+    })
+
+    names = "{played.white.name} - {played.black.name}"
+    announce("Game {index + 1} of {pairings.size}: {names}: {games[index].summary}")
+  }
+
+  @table(games)
+}
+
+fn save_record(folder: Path, number: Int, opening: Opening, played: referee.Played) {
+  place: Path = if played.outcome is :disputed(_) { "{folder}/disputed" } else { folder }
+  io.make_folders(place)
+  io.save_new(
+    "{place}/game-{number.zero_pad(3)}.txt",
+    "Game {number}\nOpening: {schedule.describe(opening)}\n{record.write(played)}",
+  )
+}
+
+fn Tournament.name(self, program: Size) -> Text { @entrants[program].profile.name }
+
+fn Tournament.table(self, games: [Finished]) -> Text {
+  standings.write(@entrants.map(entrant => entrant.profile.name), games.map(game => game.entry))
+}
+
+fn Tournament.report(self, games: [Finished], total: Int) -> Text {
+  var rows: List<List<Text>> = [["Game", "White", "Black", "Opening", "Result"]]
+  for index, game in games {
+    Pairing { white, black, opening } = game.entry.pairing
+    moves = schedule.describe(@openings[opening])
+    rows.push(["{index + 1}", @name(white), @name(black), moves, game.summary])
+  }
+
+  title = if games.size == total { "Final standings" } else { "Unfinished standings" }
+  list = unicode.format_table(rows, [:right, :left, :left, :left, :left])
+  "{title}, after {games.size} of {total} games\n\n{@table(games)}\n{list}"
+}
