@@ -1,0 +1,36 @@
+#!/bin/sh
+# Plays the example programs against each other on real pseudo-terminals.
+set -eu
+. "$(dirname "$0")/helpers.sh"
+
+expect_exit 0 "$PROGRAM" play "$examples/aru.json" "$examples/bek.json" "$examples/dana.json" \
+  --openings "$examples/openings.txt" --out results
+cat out
+
+# The first disputed position is the one at which Dana's mistake shows.
+expect_text results/disputed/game-003.txt "The dispute began at move 10, Black's pit 9"
+expect_text results/disputed/game-003.txt "They differ in White's pit 1, Black's store."
+
+# Every accepted position has to be the one that the rules give for the recorded moves.
+PYTHONPATH=$examples python3 -B - results/game-*.txt results/disputed/game-*.txt <<'END'
+import re
+import sys
+
+from rules import Board
+
+assert len(sys.argv[1:]) == 12
+for path in sys.argv[1:]:
+    text = open(path, encoding="utf-8").read()
+    board = Board()
+    for pit, recorded in re.findall(r"^ +\d+  (?:White|Black) +(\d)  (.*)$", text, re.MULTILINE):
+        board.play(int(pit) - 1)
+        rows = [
+            " ".join("X" if board.tuzdyks[1 - side] == at else str(count) for at, count in enumerate(pits))
+            + f" ({board.stores[side]})"
+            for side, pits in enumerate(board.pits)
+        ]
+        assert recorded == " / ".join(rows), (path, recorded, rows)
+    lead = board.lead(0)
+    result = "1-0" if lead > 0 else "0-1" if lead < 0 else "1/2-1/2"
+    assert f"Result: {result if board.is_over() else 'set aside'}" in text, path
+END
