@@ -130,3 +130,18 @@ test "of two runs that start at once, only one gets the folder" {
     expect Exec.calls.size == 4
   })
 }
+
+test "whatever fails, the standings only count games whose records were saved" {
+  with_tool(() => {
+    install("aru")
+    install("bek")
+    result = simulate(() => run_command("play aru.json bek.json --out results"))
+    saved = read_file("results/standings.txt") else ""
+    if result.exit_code == 0 { expect saved.starts_with("Final standings") }
+    for number in 1..=2 {
+      row = saved.lines().first_where(line => line.starts_with("   {number}  ")) else continue
+      folder = if row.contains("set aside") { "results/disputed" } else { "results" }
+      expect read_file("{folder}/game-00{number}.txt")?.contains(" position:\n") == true
+    }
+  })
+}

@@ -1,4 +1,5 @@
 // Plays every game of a tournament, and saves the results after each.
+import exec
 import io
 import unicode
 import ./player { Entrant }
@@ -16,6 +17,10 @@ data Finished { entry: Entry, summary: Text }
 
 // Calls `announce` with a line for each game as it ends, and returns the standings.
 pub fn Tournament.run<E>(self, folder: Path, announce: fn(Str) fails E) -> Text {
+  // The only file that's ever replaced is one that this run created.
+  claim before io.save(path, _) { io.save_new(path, _) returned _ }
+  claim never uses files except [files.read, io.make_folders, io.save_new, io.save, exec.start]
+
   pairings = schedule.pairings(@entrants.size, @openings.size)
   standings_file: Path = "{folder}/standings.txt"
   var games = List<Finished>()
