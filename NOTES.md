@@ -15,3 +15,16 @@
 5. Every two programs play each opening once from each side.
 6. A program is charged only for its own time, and never wins by a move that wasn't accepted.
 7. Earlier results are never overwritten, and no program is left running.
+
+## Other rules
+- A turn is timed from the last key typed to the program's last output. White's first turn also includes its start-up, unless there's an opening.
+- An opening's moves are off the clock, and are checked like any others. One that's illegal, or that ends the game, sets the game aside.
+- A program that draws a board before the first move has to show nine stones in each pit.
+- At the end of a game, a program may draw the last move, the final count or both. The two have to agree on whatever they both draw. A board that comes within half a second after the result still counts.
+- A late move loses even if it would have won, but a disagreement in the same turn comes first.
+- A program that exits with code 0 and no ending hasn't crashed, so its game is set aside.
+- A program that asks the same question twice in a turn, with no new board between, is taken to have refused the answer.
+- Programs with the same points share a place. Two programs can't have the same name.
+- The results folder has to be new or empty. The standings are saved after each game, and say so if they're unfinished. A tournament can't be resumed.
+- Ctrl-C abandons the game in progress, which isn't recorded. Ctrl-Z is ignored, since a program's clock would run on.
+- Games are played one at a time. Programs see a VT100 terminal, and their output is read as UTF-8.
