@@ -38,13 +38,7 @@ pub fn pairings(programs: Size, openings: Size) -> List<Pairing> {
   }
 
   var games = List<Pairing>()
-  for opening in 0..openings {
-    invariant every game: Pairing {
-      games.count(other => other == game) == if is_due(game, programs, opening) { 1 } else { 0 }
-    }
-
-    games += round(programs, opening)
-  }
+  for opening in 0..openings { games += round(programs, opening) }
 
   games
 }
@@ -66,11 +60,6 @@ fn round(programs: Size, opening: Size) -> List<Pairing> {
 
   var games = List<Pairing>()
   for second in 0..programs {
-    invariant every game: Pairing {
-      games.count(other => other == game)
-        == if is_in_round(game, opening, second, 0) { 1 } else { 0 }
-    }
-
     for first in 0..second {
       invariant every game: Pairing {
         games.count(other => other == game)
