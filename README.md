@@ -5,7 +5,7 @@ Makes console togyzkumalak programs play each other on Linux. It runs each on a 
 ## Running it
     stet release -o out/referee
     out/referee check examples/aru.json
-    out/referee play examples/aru.json examples/bek.json examples/dana.json --openings examples/openings.txt --out /tmp/results
+    out/referee play examples/aru.json examples/bek.json examples/dana.json --openings examples/openings.txt --out results
 
 Each program needs a profile, which says how to start it and how it draws its board: see [PROFILES.md](PROFILES.md). A profile can run any command, so read one before you use it. The three examples need Python 3, and Dana has a mistake in its rules for the referee to find.
 
@@ -22,7 +22,7 @@ It exits with 1 if a check fails, with 2 for bad input or a program that can't b
 - A result stands only if both programs announced it, or the loser was late, hung, crashed or resigned in its own turn.
 - The schedule has each opening exactly once from each side for every two programs, and no other games. Playing through it is only tested.
 - A program's points are 1 for each win, a half for each draw and nothing for a disputed game. Ranking and printing them are only tested.
-- A tournament replaces no file but one that it created.
+- A tournament replaces no file but one that it created. That says nothing about the programs that it runs.
 
 ## What's only tested
-Besides the above: relaying moves, the clocks, the records, stopping the programs, and saving results when the disk fails or two runs start at once. The scripts in test/ do whole tournaments on real pseudo-terminals, with programs that scroll, draw in place, hang, crash and flood. They're all stand-ins, and none of the school's own programs has been tried. Profiles and openings are checked when they're read.
+Besides the above: relaying moves, the clocks, the records, stopping the programs, and saving results when the disk fails or two runs start at once. The scripts in test/ play on real pseudo-terminals, with programs that scroll, draw in place, hang, crash and flood. They're all stand-ins, and none of the school's own programs has been tried. Profiles and openings are checked when they're read.
