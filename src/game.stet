@@ -31,6 +31,16 @@ pub table Forfeit | words: Str {
 
 pub type Outcome = agreed(Result) | forfeited(Side, Forfeit) | disputed(Dispute)
 
+// Whether the game was set aside, with `own` as the account of `side` and `other` as its
+// opponent's.
+spec fn has_accounts(outcome: Outcome?, side: Side, own: Account, other: Account) -> Bool {
+  some(:disputed(found)) = outcome else return false
+  match side {
+    :white => found.white == own and found.black == other
+    :black => found.black == own and found.white == other
+  }
+}
+
 // Two programs can pass a few stones round for ever, in almost no time on their clocks.
 const max_repetitions = 5
 
@@ -67,6 +77,16 @@ pub fn Game.hear_ready(edit self, side: Side, heard: Turn) {
   claim @moves == old @moves and @proposal == old @proposal
   claim @outcome == old @outcome or (old @outcome is none and @outcome is some(:disputed(_)))
 
+  // It's ready if it asks for a move, and the last board that it drew, if any, is the agreed one.
+  claim if old @outcome is none {
+    if heard.stop is :prompt and (heard.boards.is_empty() or heard.boards.last() == @position()) {
+      @outcome is none
+    } else {
+      said = Account { position: heard.boards.last(), stop: heard.stop }
+      has_accounts(@outcome, side, said, Account {})
+    }
+  }
+
   if @outcome is not none { return }
   shown = heard.boards.last() else @position()
   if heard.stop is not :prompt or shown != @position() {
@@ -84,6 +104,25 @@ pub fn Game.hear_opening(edit self, pit: PitNumber, white: Turn, black: Turn) {
     or (@moves == old @moves + [Move { pit, position: @position() }]
       and white.boards.has(@position())
       and black.boards.has(@position()))
+
+  // The move is accepted exactly if both end on the same new position, and ask for the next move.
+  claim if old @outcome is none {
+    if white.boards.last() is some(shown)
+        and black.boards.last() == shown
+        and shown != (old self).position()
+        and shown.stones() == 162
+        and white.stop is :prompt
+        and black.stop is :prompt {
+      @moves == old @moves + [Move { pit, position: shown }] and @outcome is none
+    } else {
+      agreed = (old self).position()
+      @moves == old @moves
+        and @outcome is some(:disputed(found))
+        and found.pit == pit
+        and found.white == Account { position: white.boards_after(agreed).last(), stop: white.stop }
+        and found.black == Account { position: black.boards_after(agreed).last(), stop: black.stop }
+    }
+  }
 
   if @outcome is not none { return }
   ours = account(white.boards_after(@position()).last(), white)

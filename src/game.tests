@@ -51,6 +51,11 @@ test "a move isn't accepted if the opponent draws nothing new" {
   expect after([first_move(), answer]).reason() == :not_confirmed
 }
 
+test "a move that the opponent shows and then takes back isn't accepted" {
+  answer = Turn { boards: [board(0), board(1), board(0)], pit: 3 }
+  expect after([first_move(), answer]).reason() == :not_confirmed
+}
+
 test "a program has to name its move and show it" {
   answer = each(Turn { boards: [board(1), board(2)] }, Turn { boards: [board(1)], pit: 3 })
   game = after([first_move(), answer])
@@ -147,7 +152,9 @@ test "a game that goes round in circles is set aside" {
 
 test "an opening's move is accepted when both programs show it" {
   var game = Game()
-  game.hear_opening(7, Turn { boards: [board(1)] }, Turn { boards: [board(0), board(1)] })
+  white = Turn { boards: each([board(1)], [board(0), board(1)], [board(5), board(1)]) }
+  black = Turn { boards: each([board(1)], [board(0), board(1)], [board(5), board(1)]) }
+  game.hear_opening(7, white, black)
   expect game.moves == [Move { pit: 7, position: board(1) }]
   expect game.awaited() == (Side.black, none)
 }
@@ -159,6 +166,12 @@ test "an opening's move is checked like any other" {
     (Turn { boards: [board(0)] }, Turn { boards: [board(0)] }, Reason.not_confirmed),
     (Turn { boards: [board(1)] }, Turn { stop: :refused }, Reason.not_confirmed),
     (Turn { boards: [board(1)] }, ending([board(1)], :draw), Reason.not_ready),
+    (ending([board(1)], :draw), Turn { boards: [board(1)] }, Reason.not_ready),
+    (
+      Turn { boards: [board(1)] },
+      Turn { boards: [board(1), board(2)] },
+      Reason.different_positions,
+    ),
   )
 
   var game = Game()

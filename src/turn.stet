@@ -38,6 +38,11 @@ pub data Turn {
 pub fn Turn.boards_after(self, agreed: Position) -> List<Position> {
   claim every board in result { @boards.has(board) and board != agreed }
   claim if not @boards.has(agreed) { result == @boards }
+  claim if @boards.has(agreed) {
+    result.size < @boards.size
+      and @boards[@boards.size - result.size - 1] == agreed
+      and @boards[@boards.size - result.size..] == result
+  }
 
   last = @boards.find_last_where(board => board == agreed) else return @boards
   copy @boards[last + 1..]
