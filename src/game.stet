@@ -259,10 +259,16 @@ fn Game.judge_own_move(edit self, boards: [Position], heard: Turn) {
   was_thinking = boards.is_empty() and not (@moves.is_empty() and heard.boards.is_empty())
   @outcome = if was_thinking and forfeit_for(heard.stop) is some(forfeit) {
     :forfeited(@mover(), forfeit)
+  } else if heard.stop is :ended(_) {
+    dispute(:different_results, none, @mover(), account(boards.last(), heard), @waiting_account())
   } else {
-    reason: Reason = if heard.stop is :ended(_) { :different_results } else { :no_move }
-    dispute(reason, none, @mover(), account(boards.last(), heard), Account {})
+    dispute(:no_move, none, @mover(), account(boards.last(), heard), Account {})
   }
+}
+
+// A game only goes on after a move if the program that now waits showed it and asked for the next.
+fn Game.waiting_account(self) -> Account {
+  Account { position: @moves.last()?.position, stop: :prompt }
 }
 
 table forfeit_for(stop: Stop) -> Forfeit? {

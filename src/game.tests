@@ -88,6 +88,15 @@ test "an ending that only one program gives is disputed" {
   expect after([first_move(), win]).reason() == :different_results
 }
 
+test "if only the opponent ends the game, the mover's account is kept too" {
+  expect after([first_move(), ending([board(1)], :draw)]).outcome == :disputed(Dispute {
+    reason: :different_results,
+    pit: none,
+    white: Account { position: board(1), stop: :prompt },
+    black: Account { stop: :ended(:draw) },
+  })
+}
+
 fn end_with(ours: [Position], theirs: [Position]) -> Game {
   after([ending([board(0)] + ours, :draw), ending(theirs, :draw)])
 }
