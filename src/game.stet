@@ -72,6 +72,14 @@ pub fn Game.awaited(self) -> (Side, PitNumber?) {
   if @proposal is some(proposal) { (@mover().other(), proposal.pit) } else { (@mover(), none) }
 }
 
+// How often the game has been at its present position an even number of moves ago, counting now.
+spec fn times_seen(moves: [Move]) -> Int {
+  present = moves.last()?.position else position.start
+  at_start = if present == position.start and moves.size % 2 == 0 { 1 } else { 0 }
+  at_start + range_list(0, moves.size)
+    .count(index => moves[index].position == present and (moves.size - 1 - index) % 2 == 0)
+}
+
 // Takes the turn of a program that only has to wait for a move.
 pub fn Game.hear_ready(edit self, side: Side, heard: Turn) {
   claim @moves == old @moves and @proposal == old @proposal
@@ -113,7 +121,8 @@ pub fn Game.hear_opening(edit self, pit: PitNumber, white: Turn, black: Turn) {
         and shown.stones() == 162
         and white.stop is :prompt
         and black.stop is :prompt {
-      @moves == old @moves + [Move { pit, position: shown }] and @outcome is none
+      @moves == old @moves + [Move { pit, position: shown }]
+        and (@outcome is none) == (times_seen(@moves) < 5)
     } else {
       agreed = (old self).position()
       @moves == old @moves
@@ -131,6 +140,9 @@ pub fn Game.hear_opening(edit self, pit: PitNumber, white: Turn, black: Turn) {
     @outcome = dispute(reason, pit, :white, ours, theirs)
   } else if white.stop is :prompt and black.stop is :prompt and ours.position is some(shown) {
     @moves.push(Move { pit, position: shown })
+    if @repetitions() >= max_repetitions {
+      @outcome = dispute(:repetition, none, :white, ours, theirs)
+    }
   } else {
     @outcome = dispute(:not_ready, pit, :white, ours, theirs)
   }
@@ -215,7 +227,9 @@ fn Game.judge_proposal(edit self, proposal: Proposal, boards: [Position], heard:
 
 // How often the last accepted position has come up with the same side to move.
 fn Game.repetitions(self) -> Int {
-  var count = 0
+  claim result == times_seen(@moves)
+
+  var count = if @position() == position.start and @mover() is :white { 1 } else { 0 }
   for index, move in @moves {
     if move.position == @position() and side_of_move(index) != @mover() { count += 1 }
   }

@@ -159,6 +159,37 @@ test "a game that goes round in circles is set aside" {
   expect game.moves.size == 17
 }
 
+// Plays through these boards over and over, until the game is set aside.
+fn circling(numbers: [u32]) -> Game {
+  boards = List.filled_by(100, index => board(numbers[index % numbers.size]))
+  var game = after([Turn { boards: [boards[0]], pit: 1 }])
+  for index in 1..boards.size {
+    game.hear(Turn { boards: [boards[index - 1], boards[index]], pit: 1 })
+  }
+
+  expect game.reason() == :repetition
+  game
+}
+
+test "a position isn't repeated if the other side is to move" {
+  expect circling([1, 2, 3]).moves.size == 1 + 4 * 6
+}
+
+test "the starting position has come up once before any move" {
+  expect circling([1, 2, 3, 0]).moves.size == 4 * 4
+  expect circling([1, 2, 0]).moves.size == 4 * 6
+}
+
+test "an opening can't go round in circles either" {
+  var game = Game()
+  for index in 0..20 {
+    shown = Turn { boards: [board(u32(index % 2 + 1))] }
+    game.hear_opening(1, shown, shown)
+  }
+
+  expect (game.reason(), game.moves.size) == (:repetition, 9)
+}
+
 test "an opening's move is accepted when both programs show it" {
   var game = Game()
   white = Turn { boards: each([board(1)], [board(0), board(1)], [board(5), board(1)]) }
