@@ -31,16 +31,6 @@ pub table Forfeit | words: Str {
 
 pub type Outcome = agreed(Result) | forfeited(Side, Forfeit) | disputed(Dispute)
 
-// Whether the game was set aside, with `own` as the account of `side` and `other` as its
-// opponent's.
-spec fn has_accounts(outcome: Outcome?, side: Side, own: Account, other: Account) -> Bool {
-  some(:disputed(found)) = outcome else return false
-  match side {
-    :white => found.white == own and found.black == other
-    :black => found.black == own and found.white == other
-  }
-}
-
 // Two programs can pass a few stones round for ever, in almost no time on their clocks.
 const max_repetitions = 5
 
@@ -54,6 +44,7 @@ pub type Game {
   proposal: Proposal? = none,
 }
   claim every move in @moves { move.position.stones() == 162 }
+  claim if @proposal is some(made) { made.stop is :prompt | :ended(_) }
 
 pub fn Game.new() -> Game { Game {} }
 
@@ -69,15 +60,10 @@ pub fn Game.mover(self) -> Side { side_of_move(@moves.size) }
 
 // The side that `hear` expects, and the move that has to be typed to it first.
 pub fn Game.awaited(self) -> (Side, PitNumber?) {
-  if @proposal is some(proposal) { (@mover().other(), proposal.pit) } else { (@mover(), none) }
-}
+  spec moves_made = @moves.size + if @proposal is none { 0 } else { 1 }
+  claim (result.0 is :white) == (moves_made % 2 == 0) and result.1 == @proposal?.pit
 
-// How often the game has been at its present position an even number of moves ago, counting now.
-spec fn times_seen(moves: [Move]) -> Int {
-  present = moves.last()?.position else position.start
-  at_start = if present == position.start and moves.size % 2 == 0 { 1 } else { 0 }
-  at_start + range_list(0, moves.size)
-    .count(index => moves[index].position == present and (moves.size - 1 - index) % 2 == 0)
+  if @proposal is some(proposal) { (@mover().other(), proposal.pit) } else { (@mover(), none) }
 }
 
 // Takes the turn of a program that only has to wait for a move.
@@ -152,6 +138,7 @@ pub fn Game.hear_opening(edit self, pit: PitNumber, white: Turn, black: Turn) {
 pub fn Game.hear(edit self, heard: Turn) {
   spec before = old self
   spec speaker = before.awaited().0
+  spec shown = heard.boards_after(before.position())
 
   // Nothing that's said after the end of a game, or after a dispute, changes it.
   claim if before.outcome is not none { self == before }
@@ -190,6 +177,37 @@ pub fn Game.hear(edit self, heard: Turn) {
 
   claim if before.outcome is none and @outcome is some(:forfeited(loser, _)) {
     loser == speaker and (heard.is_late or heard.stop is :silent | :crashed | :resigned)
+  }
+
+  // Any move that both programs show is accepted. Otherwise both of their accounts are kept.
+  claim if before.outcome is none and before.proposal is some(made) {
+    if common_position(made, shown, heard.stop) is some(common) and common.stones() == 162 {
+      @moves == before.moves + [Move { pit: made.pit, position: common }]
+    } else {
+      @moves == before.moves and disputes_move(@outcome, before.mover(), made, shown, heard.stop)
+    }
+  }
+
+  // After an accepted move, an ending that both announce stands. With no ending, play goes on.
+  claim if before.proposal is some(made) and @moves != before.moves {
+    if made.stop is :ended(said) and heard.stop == made.stop {
+      @outcome == :agreed(said)
+    } else if made.stop is :ended(_) or times_seen(@moves) >= 5 {
+      answer = Account { position: @position(), stop: heard.stop }
+      has_accounts(@outcome, speaker, answer, Account { position: @position(), stop: made.stop })
+    } else {
+      @has_judged_move(shown[1..], heard)
+    }
+  }
+
+  // If White draws a board before the first move, it has to show the starting position.
+  claim if before.outcome is none and before.proposal is none {
+    if before.moves.is_empty() and heard.boards.size > 1 and not heard.boards.has(position.start) {
+      said = Account { position: heard.boards[0], stop: heard.stop }
+      has_accounts(@outcome, :white, said, Account {})
+    } else {
+      @has_judged_move(shown, heard)
+    }
   }
 
   if @outcome is not none { return }
@@ -300,4 +318,83 @@ fn account(shown: Position?, heard: Turn) -> Account {
 fn dispute(reason: Reason, pit: PitNumber?, side: Side, own: Account, other: Account) -> Outcome {
   (white, black) = if side is :white { (own, other) } else { (other, own) }
   :disputed(Dispute { reason, pit, white, black })
+}
+
+// The rest of this file says what NOTES.md's rules mean, for the claims. It mustn't call the code
+// that it checks.
+
+// Whether the game was set aside, with `own` as the account of `side` and `other` as its
+// opponent's.
+spec fn has_accounts(outcome: Outcome?, side: Side, own: Account, other: Account) -> Bool {
+  some(:disputed(found)) = outcome else return false
+  found.account_of(side) == own and found.account_of(side.other()) == other
+}
+
+spec fn Dispute.account_of(self, side: Side) -> Account {
+  if side is :white { @white } else { @black }
+}
+
+// How often the game has been at its present position an even number of moves ago, counting now.
+spec fn times_seen(moves: [Move]) -> Int {
+  present = moves.last()?.position else position.start
+  at_start = if present == position.start and moves.size % 2 == 0 { 1 } else { 0 }
+  at_start + range_list(0, moves.size)
+    .count(index => moves[index].position == present and (moves.size - 1 - index) % 2 == 0)
+}
+
+// The position after a move that both programs show, given the opponent's new boards.
+spec fn common_position(made: Proposal, boards: [Position], stop: Stop) -> Position? {
+  (some(first), some(last)) = (boards.first(), boards.last()) else return none
+  (same_move, same_count) = (made.first == first, made.last == last)
+  if made.stop is not :ended(_) or stop is not :ended(_) {
+    if same_move { first } else { none }
+  } else if made.first != made.last and first != last {
+    if same_move and same_count { last } else { none }
+  } else {
+    if same_count { last } else if same_move { first } else { none }
+  }
+}
+
+// The dispute names the move, and has the first pair of boards that shows what's wrong with it.
+spec fn disputes_move(
+  outcome: Outcome?,
+  mover: Side,
+  made: Proposal,
+  boards: [Position],
+  stop: Stop,
+) -> Bool {
+  some(:disputed(found)) = outcome else return false
+  (ours, theirs) = (found.account_of(mover), found.account_of(mover.other()))
+  are_first = ours.position == made.first and theirs.position == boards.first()
+  are_last = ours.position == made.last and theirs.position == boards.last()
+  is_over = made.stop is :ended(_) and stop is :ended(_)
+  differ_in_both = made.first != boards.first() and made.last != boards.last()
+  found.pit == made.pit
+    and ours.stop == made.stop
+    and theirs.stop == stop
+    and (are_first or (are_last and is_over and not differ_in_both))
+    and (ours.position != theirs.position or ours.position?.stones() != 162)
+}
+
+// What has to come of the mover's turn, in which it drew `newer` after the last accepted position.
+spec fn Game.has_judged_move(self, newer: [Position], heard: Turn) -> Bool {
+  has_moved = heard.pit is not none and not newer.is_empty() and heard.stop is :prompt | :ended(_)
+
+  // Both programs have shown every accepted position, except perhaps the starting one.
+  is_thinking = newer.is_empty() and (@moves.size > 0 or heard.boards.has(position.start))
+  if has_moved and not heard.is_late {
+    @outcome is none
+      and @proposal is some(made)
+      and made.last == newer.last()
+      and made.first == if heard.stop is :prompt { newer.last() } else { newer.first() }
+  } else if has_moved or (is_thinking and heard.stop is :silent) {
+    @outcome == :forfeited(@mover(), :time)
+  } else if is_thinking and heard.stop is :crashed {
+    @outcome == :forfeited(@mover(), :crash)
+  } else if is_thinking and heard.stop is :resigned {
+    @outcome == :forfeited(@mover(), :resignation)
+  } else {
+    @outcome is some(:disputed(found))
+      and found.account_of(@mover()) == Account { position: newer.last(), stop: heard.stop }
+  }
 }

@@ -24,6 +24,12 @@ test "a move is accepted once the opponent shows the same position" {
   expect game.outcome is none
 }
 
+test "of the boards that a program draws as it sows, the last is its move" {
+  sowing = Turn { boards: [board(0), board(5), board(1)], pit: 7 }
+  expect after([sowing, Turn { boards: [board(1), board(2)], pit: 3 }]).positions() == [board(1)]
+  expect after([sowing, Turn { boards: [board(5), board(2)], pit: 3 }]).moves.is_empty()
+}
+
 test "the first difference stops the game, and both accounts are kept" {
   answer = Turn { boards: [board(5), board(1)], pit: 3 }
   game = after([first_move(), answer, Turn { boards: [board(1), board(2)], pit: 1 }])
