@@ -4,6 +4,7 @@ import ./game { Game, Outcome }
 import ./player { Entrant, Player }
 import ./position { PitNumber, Side }
 import ./profile { Openings, Profile, Setup }
+import ./turn { Turn }
 
 pub data Limits {
   time: Duration,      // on each program's clock
@@ -28,6 +29,18 @@ fn Table.player(self, side: Side) -> edit Player {
 // If there's an opening, both profiles have to say how to enter one. If this fails, dropping the
 // players kills their programs.
 pub fn play(white: Entrant, black: Entrant, opening: [PitNumber], limits: Limits) -> Played {
+  claim if succeeds {
+    every move in result.moves { move.position.stones() == 162 }
+  }
+
+  // A game begins with its opening, and is set aside unless all of that was accepted.
+  claim if succeeds { follows(opening, result.moves, result.outcome) }
+
+  // No turn that a program takes goes unjudged, and none is made up.
+  claim if succeeds { all_turns_judged() }
+  claim before Game.hear(_, heard) { was_just_heard(heard) }
+  claim before Game.hear_ready(_, _, heard) { was_just_heard(heard) }
+
   var table = if opening.is_empty() {
     set_up(white, black, limits)
   } else {
@@ -42,6 +55,20 @@ pub fn play(white: Entrant, black: Entrant, opening: [PitNumber], limits: Limits
     white: leave(white_player, white, used[Int(Side.white)]),
     black: leave(black_player, black, used[Int(Side.black)]),
   }
+}
+
+spec fn follows(opening: [PitNumber], moves: [game.Move], outcome: Outcome?) -> Bool {
+  (moves.size >= opening.size or outcome is some(:disputed(_)))
+    and every index in 0..min(opening.size, moves.size) { moves[index].pit == opening[index] }
+}
+
+spec fn all_turns_judged() -> Bool {
+  Player.finish_turn.calls.size
+    == Game.hear.calls.size + Game.hear_ready.calls.size + 2 * Game.hear_opening.calls.size
+}
+
+spec fn was_just_heard(heard: Turn) -> Bool {
+  last Player.finish_turn returned (said, _) and said == heard
 }
 
 fn leave(take seated: Player, entrant: Entrant, used: Duration) -> Seat {
@@ -88,11 +115,20 @@ fn start_two_player_game(edit state: Game, entrant: Entrant, side: Side, limits:
 }
 
 fn set_up_opening(white: Entrant, black: Entrant, opening: [PitNumber], limits: Limits) -> Table {
+  claim if succeeds { follows(opening, result.state.moves, result.state.outcome) }
+  claim if succeeds { all_turns_judged() }
+
   var state = Game()
   first = start_two_player_game(edit state, white, :white, limits)
   second = start_two_player_game(edit state, black, :black, limits)
   var table = Table { state, white: first, black: second, limits }
-  for pit in opening { table.enter_move(pit) }
+  for index, pit in opening {
+    invariant table.state.moves.size <= index
+    invariant table.state.outcome is none | some(:disputed(_))
+    invariant follows(opening[..index], table.state.moves, table.state.outcome)
+
+    table.enter_move(pit)
+  }
 
   // The mover is given its side last, since its clock runs from then.
   mover = table.state.mover()
@@ -126,6 +162,10 @@ fn Table.hand_over(edit self, side: Side, entrant: Entrant) {
 
 // Relays moves until the game is over, and returns the time that each side used.
 fn Table.play_out(edit self) -> [Duration; 2] {
+  claim (old @state.moves).is_prefix_of(@state.moves)
+  claim if old @state.outcome is not none { @state == old @state }
+  claim if succeeds { all_turns_judged() }
+
   var used = [0s; 2]
   limits = @limits
   while @state.outcome is none {
