@@ -1,14 +1,17 @@
 import exec { Exec, FakeExec, FakeStreams, Script, ScriptStep, Scripts }
 import sim
+import ./game { Account, Dispute, Move }
 import ./helpers { board, sample, shows }
 
 with Exec, Scripts = FakeExec.new(), Net = FakeStreams.new()
 
 const limits = Limits { time: 10s, patience: 5s }
 
-fn entrant(name: Str, steps: [ScriptStep]) -> Entrant {
+fn entrant(name: Str, steps: [ScriptStep]) -> Entrant { quitting(name, steps + [:read_to_end]) }
+
+fn quitting(name: Str, steps: [ScriptStep]) -> Entrant {
   sim.set_max_delay(0ms)  // These tests compare times exactly.
-  Exec.register(name, Script { steps: steps + [:read_to_end] })
+  Exec.register(name, Script { steps })
   Entrant { profile: Profile { ..sample(), name, command: [name] }, folder: "." }
 }
 
@@ -70,7 +73,13 @@ test "a disagreement stops the game, and the screens are kept" {
 
 test "a program that never asks for a move isn't given one" {
   played = play(white(thinks: 1s), entrant("black", [:stdout("Level? ")]), [], limits)
-  expect played.outcome is :disputed(game.Dispute { reason: :not_ready, .. })
+  expect played.outcome == :disputed(Dispute {
+    reason: :not_ready,
+    pit: none,
+    white: Account {},
+    black: Account { stop: :silent },
+  })
+
   expect Exec.stdin_of(0) == ""
 }
 
@@ -86,9 +95,12 @@ fn after_opening(name: Str, first_board: u32, steps: [ScriptStep]) -> Entrant {
     :stdout("Move? "),
   ]
 
-  var result = entrant(name, opening + steps)
-  result.profile.openings = Openings { begin: "both\r", play: "go\r", wait: "wait\r" }
-  result
+  with_openings(entrant(name, opening + steps))
+}
+
+fn with_openings(take program: Entrant) -> Entrant {
+  program.profile.openings = Openings { begin: "both\r", play: "go\r", wait: "wait\r" }
+  program
 }
 
 fn second_mover() -> Entrant {
@@ -122,4 +134,67 @@ test "nothing more is typed after a disagreement in the opening" {
   expect played.outcome
     is :disputed(game.Dispute { reason: :different_positions, pit: some(1), .. })
   expect Exec.stdin_of(each(0, 1)) == "both\r9\r"
+}
+
+type Stage = started | in_two_player_mode | after_move | given_side
+
+// A program that's taken through an opening of White's pit 1, and does `mishap` at one stage.
+fn failing_at(name: Str, stage: Stage?, mishap: [ScriptStep]) -> Entrant {
+  stages: List<(Text, ScriptStep)> = [
+    ("", shows(0, :black)),
+    ("both\r", shows(0, :black)),
+    ("9\r", shows(1, :black)),
+    ("wait\r", shows(1, :white)),
+  ]
+
+  var steps = List<ScriptStep>()
+  for index, (keys, drawn) in stages {
+    if not keys.is_empty() { steps.push(:read_until(keys)) }
+    if stage == Stage.all[index] { break }
+    steps += [drawn, :stdout("Move? ")]
+  }
+
+  with_openings(quitting(name, steps + mishap))
+}
+
+test "a program that changes its board or quits while an opening is entered is found out" {
+  (side, stage, quits) = (each(Side.all), each(Stage.all), each(false, true))
+  if side is :black and stage is :given_side { return }  // That begins Black's own move.
+
+  drawn = shows(5, if stage is :given_side { :white } else { :black })
+  mishap: List<ScriptStep> = if quits { [] } else { [drawn, :stdout("Move? "), :read_to_end] }
+  entrants = Side.all.map(seated => if seated == side {
+    failing_at(seated.name, stage, mishap)
+  } else {
+    failing_at(seated.name, none, [:read_to_end])
+  })
+
+  played = play(entrants[0], entrants[1], [1], limits)
+  expect played.outcome is :disputed(found)
+    and (if side is :white { found.white } else { found.black })
+      == if quits {
+        Account { stop: :exited }
+      } else {
+        Account { position: board(5), stop: :prompt }
+      }
+
+  expect played.moves.size == if stage is :given_side { 1 } else { 0 }
+  expect not Exec.stdin_of(1).contains("go")
+}
+
+test "a waiting program isn't allowed to start a new game when it's given its side" {
+  waiter = failing_at("white", :given_side, [shows(0, :white), :stdout("Move? "), :read_to_end])
+  expect play(waiter, second_mover(), [1], limits).outcome == :disputed(Dispute {
+    reason: :not_ready,
+    pit: none,
+    white: Account { position: board(0), stop: :prompt },
+    black: Account {},
+  })
+}
+
+test "nothing is typed to a program that needs no keys to wait" {
+  var waiter = after_opening("white", 1, [:read_until("\r"), shows(2, :white), :stdout("Draw\r\n")])
+  waiter.profile.openings = Openings { begin: "both\r", play: "go\r" }
+  expect play(waiter, second_mover(), [1], limits).outcome == :agreed(:draw)
+  expect Exec.stdin_of(0) == "both\r9\r8\r"
 }
