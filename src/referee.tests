@@ -2,6 +2,7 @@ import exec { Exec, FakeExec, FakeStreams, Script, ScriptStep, Scripts }
 import sim
 import ./game { Account, Dispute, Move }
 import ./helpers { board, sample, shows }
+import ./stand_in { Plan, PlannedMove }
 
 with Exec, Scripts = FakeExec.new(), Net = FakeStreams.new()
 
@@ -197,4 +198,75 @@ test "nothing is typed to a program that needs no keys to wait" {
   waiter.profile.openings = Openings { begin: "both\r", play: "go\r" }
   expect play(waiter, second_mover(), [1], limits).outcome == :agreed(:draw)
   expect Exec.stdin_of(0) == "both\r9\r8\r"
+}
+
+type Seconds = Int where 2 <= it <= 5
+type Index = Int where 0 <= it < 8
+type TimedMoves = List<(PitNumber, Seconds)> where 1 <= it.size <= 8
+
+// `mistake` is a side, and the index of a move whose position it gets wrong.
+fn play_plan(plan: Plan, mistake: (Side, Index)?) -> Played {
+  entrants = Side.all.map(side => {
+    name = side.name
+    Exec.register(name, plan.script(name, side, if mistake?.0 == side { mistake?.1 } else { none }))
+    openings = Openings { play: "go {name}\r", wait: "wait {name}\r" }
+    Entrant { profile: Profile { ..sample(), name, command: [name], openings }, folder: "." }
+  })
+
+  sim.set_max_delay(0ms)
+  play(entrants[0], entrants[1], plan.moves[..plan.opening_size].map(move => move.pit), limits)
+}
+
+type Verdict = drawn | late(Side) | set_aside
+data Expected { moves: List<Move> = [], verdict: Verdict = :drawn, used: [Duration; 2] = [0s; 2] }
+
+fn model(plan: Plan, wrong_at: Int?) -> Expected {
+  var expected = Expected {}
+  if plan.opening_size == 0 { expected.used[0] = stand_in.setup_time }
+  for index, move in plan.moves {
+    if index >= plan.opening_size { expected.used[index % 2] += move.thinks }
+    if expected.used[index % 2] > 10s {
+      return Expected { ..expected, verdict: :late(Side.all[index % 2]) }
+    }
+
+    if index == wrong_at {
+      // The opponent thinks about its reply in the same turn that shows the disagreement.
+      if index >= plan.opening_size and plan.moves.get(index + 1) is some(reply) {
+        expected.used[(index + 1) % 2] += reply.thinks
+      }
+
+      return Expected { ..expected, verdict: :set_aside }
+    }
+
+    expected.moves.push(Move { pit: move.pit, position: board(u32(index + 1)) })
+  }
+
+  expected
+}
+
+fn expect_as_model(plan: Plan, mistake: (Side, Index)?) {
+  (played, expected) = (play_plan(plan, mistake), model(plan, mistake?.1))
+  expect played.moves == expected.moves
+  expect [played.white.used, played.black.used] == expected.used
+  expect match expected.verdict {
+    :drawn => played.outcome == :agreed(:draw)
+    :late(side) => played.outcome == :forfeited(side, :time)
+    :set_aside => played.outcome is :disputed(Dispute { reason: :different_positions, .. })
+  }
+
+  expect Exec.signals.count(signal => signal is :hup) == 2
+}
+
+test "a whole game agrees with a plain model" (
+  timed: TimedMoves,
+  opening_size: Index,
+  mistake: (Side, Index)?,
+) {
+  moves = timed.map(((pit, seconds)) => PlannedMove { pit, thinks: 1s * seconds })
+  expect_as_model(Plan { moves, opening_size: opening_size % moves.size }, mistake)
+}
+
+test "either side may run out of time, whichever moves first after the opening" {
+  moves = List.filled(8, PlannedMove { pit: 4, thinks: 5s })
+  expect_as_model(Plan { moves, opening_size: each(0..4) }, none)
 }
