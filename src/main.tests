@@ -1,13 +1,19 @@
 // These tests run the real main on a simulated machine.
 import exec { Exec, Script, ScriptStep }
 import server/scenarios { CommandResult, read_file, run_command, start_command, write_file }
-import ./helpers { sample_json, shows }
+import ./helpers { board, sample_json, shows }
+import ./position { PitNumber, Side }
+import ./stand_in { Plan, PlannedMove }
 
 with scenarios
 
+fn write_profile(name: Str, source: Str) {
+  write_file("{name}.json", source.replace("Sample", name).replace("sample", name))
+}
+
 // Installs a program that plays a game of one move, and then says `as_white` or `as_black`.
 fn install(name: Str, as_white: Str = "I win", as_black: Str = "You win") {
-  write_file("{name}.json", sample_json.replace("Sample", name).replace("sample", name))
+  write_profile(name, sample_json)
   white: List<ScriptStep> = [:stdout("I play a\r\n"), shows(1, :white), :stdout(as_white)]
   black: List<ScriptStep> = [
     :stdout("Move? "),
@@ -88,6 +94,61 @@ test "a tournament saves its records and standings, and sets disputed games asid
       == true
     expect read_file("results/game-003.txt") is none
     expect read_file("results/disputed/game-003.txt")?.contains("said that it's a draw") == true
+  })
+}
+
+// Sets two programs up for their next game, which is drawn one move after its opening.
+fn prepare_game(white: Str, black: Str, opening: [PitNumber]) {
+  plan = Plan { moves: (opening + [5]).map(pit => PlannedMove { pit }), opening_size: opening.size }
+  for (name, side) in [(white, Side.white), (black, Side.black)] {
+    keys = `"openings": { "play": "go sample\r", "wait": "wait sample\r" }, "prompt"`
+    write_profile(name, sample_json.replace(`"prompt"`, keys))
+    Exec.register_once(name, plan.script(name, side))
+  }
+}
+
+test "each opening is played from both sides, and its records and standings say so" {
+  with_tool(() => {
+    write_file("list", "7 9\nstart\n3\n3")
+    openings: List<Opening> = [[7, 9], [], [3], [3]]
+    for opening in openings {
+      prepare_game("aru", "bek", opening)
+      prepare_game("bek", "aru", opening)
+    }
+
+    expect run_command("play aru.json bek.json --openings list --out results").exit_code == 0
+    expect read_file("results/standings.txt") == """
+      Final standings, after 8 of 8 games
+
+      Place  Program  Points  Won  Drawn  Lost  Set aside
+          1  aru         4.0    0      8     0          0
+          1  bek         4.0    0      8     0          0
+
+      Game  White  Black  Opening  Result
+         1  aru    bek    7 9      1/2-1/2
+         2  bek    aru    7 9      1/2-1/2
+         3  aru    bek    start    1/2-1/2
+         4  bek    aru    start    1/2-1/2
+         5  aru    bek    3        1/2-1/2
+         6  bek    aru    3        1/2-1/2
+         7  aru    bek    3        1/2-1/2
+         8  bek    aru    3        1/2-1/2
+
+      """
+
+    expect (read_file("results/game-006.txt") else "").lines().first_items(9) == [
+      "Game 6",
+      "Opening: 3",
+      "White: bek, 0.00 s used",
+      "Black: aru, 0.00 s used",
+      "Result: 1/2-1/2",
+      "",
+      "Move  Side   Pit  White's pits 1-9 (store) / Black's",
+      "   1  White    3  8 9 9 9 9 9 9 9 9 (1) / 9 9 9 9 9 9 9 9 9 (0)",
+      "   2  Black    5  7 9 9 9 9 9 9 9 9 (2) / 9 9 9 9 9 9 9 9 9 (0)",
+    ]
+
+    expect read_file("results/game-006.txt")?.ends_with(board(2).diagram()) == true
   })
 }
 

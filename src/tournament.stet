@@ -21,6 +21,33 @@ pub fn Tournament.run<E>(self, folder: Path, announce: fn(Str) fails E) -> Text 
   claim before io.save(path, _) { io.save_new(path, _) returned _ }
   claim never uses files except [files.read, io.make_folders, io.save_new, io.save, exec.start]
 
+  // The games are those of the schedule, in its order, and none is left out.
+  spec due = schedule.pairings(@entrants.size, @openings.size)
+  claim if succeeds { referee.play.calls.size == due.size }
+  claim before referee.play(white, black, opening, limits) {
+    due.get(referee.play.calls.size) is some(next)
+      and identical(white, @entrants[next.white])
+      and identical(black, @entrants[next.black])
+      and opening == @openings[next.opening]
+      and limits == @limits
+  }
+
+  // Each game is recorded under its own number, with the opening that was played.
+  claim if succeeds {
+    save_record.calls.size == due.size and save_record never failed
+  }
+
+  claim before save_record(_, number, opening, played) {
+    number == referee.play.calls.size and last referee.play(_, _, opening, _) returned played
+  }
+
+  // The standings are made from every game so far, each with the outcome that the referee gave it.
+  claim before standings.write(_, entries) {
+    entries.size == referee.play.calls.size and every index, entry in entries {
+      entry.pairing == due.get(index) and entry.outcome == referee.play.calls[index].result?.outcome
+    }
+  }
+
   pairings = schedule.pairings(@entrants.size, @openings.size)
   standings_file: Path = "{folder}/standings.txt"
   var games = List<Finished>()
@@ -36,6 +63,11 @@ pub fn Tournament.run<E>(self, folder: Path, announce: fn(Str) fails E) -> Text 
   }
 
   for index, pairing in pairings {
+    invariant games.size == index and referee.play.calls.size == index
+    invariant every at, game in games {
+      game.entry.pairing == due[at] and game.entry.outcome == referee.play.calls[at].result?.outcome
+    }
+
     opening = @openings[pairing.opening]
     played = referee.play(@entrants[pairing.white], @entrants[pairing.black], opening, @limits)
     games.push(Finished {

@@ -11,18 +11,25 @@ cat out
 expect_text results/disputed/game-003.txt "The dispute began at move 10, Black's pit 9"
 expect_text results/disputed/game-003.txt "They differ in White's pit 1, Black's store."
 
-# Every accepted position has to be the one that the rules give for the recorded moves.
+# Every accepted position has to be the one that the rules give for the recorded moves, and those
+# have to begin with the opening that the record names.
 PYTHONPATH=$examples python3 -B - results/game-*.txt results/disputed/game-*.txt <<'END'
 import re
 import sys
+from itertools import permutations
 
 from rules import Board
 
 assert len(sys.argv[1:]) == 12
+games = []
 for path in sys.argv[1:]:
     text = open(path, encoding="utf-8").read()
     board = Board()
-    for pit, recorded in re.findall(r"^ +\d+  (?:White|Black) +(\d)  (.*)$", text, re.MULTILINE):
+    opening, white, black = re.search(r"Opening: (.*)\nWhite: (.*),.*\nBlack: (.*),", text).groups()
+    games.append((opening, white, black))
+    moves = re.findall(r"^ +\d+  (?:White|Black) +(\d)  (.*)$", text, re.MULTILINE)
+    assert opening == "start" or " ".join(pit for pit, _ in moves).startswith(opening), path
+    for pit, recorded in moves:
         board.play(int(pit) - 1)
         rows = [
             " ".join("X" if board.tuzdyks[1 - side] == at else str(count) for at, count in enumerate(pits))
@@ -33,4 +40,7 @@ for path in sys.argv[1:]:
     lead = board.lead(0)
     result = "1-0" if lead > 0 else "0-1" if lead < 0 else "1/2-1/2"
     assert f"Result: {result if board.is_over() else 'set aside'}" in text, path
+
+pairs = list(permutations(["Aru", "Bek", "Дана"], 2))
+assert sorted(games) == [(opening, *pair) for opening in ["7 9", "start"] for pair in pairs], games
 END
