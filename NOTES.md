@@ -23,7 +23,7 @@
 - At the end of a game, a program may draw the last move, the final count or both. The two have to agree on whatever they both draw. A board that comes within half a second after the result still counts.
 - A late move loses even if it would have won, but a disagreement in the same turn comes first.
 - A program that exits with code 0 and no ending hasn't crashed, so its game is set aside.
-- A program that asks the same question twice in a turn, with no new board between, is taken to have refused the answer.
+- A program that asks the same question twice in a turn, with no new board between, is taken to have refused the answer. Only a turn's first four boards count as new for this.
 - An opening that's listed twice is played twice from each side.
 - Programs with the same points share a place. Two programs can't have the same name.
 - The results folder has to be new or empty. The standings are saved after each game, and say so if they're unfinished. A tournament can't be resumed.

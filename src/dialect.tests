@@ -25,6 +25,13 @@ test "who has won depends on the program's side" {
   expect playing(:black).stop_announced(tokenize("Draw")) == :ended(:draw)
 }
 
+test "an ending that names a color means the same from either side" {
+  source = Profile { ..sample(), endings: profile.Endings { white: ["White"], black: ["Black"] } }
+  by_color = Dialect(source, each(Side.all), Setup {})
+  expect by_color.stop_announced(["White"]) == :ended(:white_wins)
+  expect by_color.stop_announced(["Black"]) == :ended(:black_wins)
+}
+
 test "a side's own answer comes before a general one" {
   setup = Setup { answers: [profile.Answer { question: "Name?", keys: "White\r" }] }
   expect Dialect(sample(), :white, setup).answer_to(tokenize("Name? "))?.1 == "White\r"
@@ -51,4 +58,7 @@ test "a profile's mistakes are explained" {
   expect complaint("Move?", `Move {pit}?`) == `prompt can't have {pit}`
   expect complaint("Name?", " ") == "question can't be blank"
   expect complaint(`"prompt"`, `"pause_ms": 0, "prompt"`) == "pause_ms has to be above 0"
+
+  openings = `"openings": { "play": "go", "answers": [{ "question": " ", "keys": "" }] }, "prompt"`
+  expect complaint(`"prompt"`, openings) == "question can't be blank"
 }

@@ -4,10 +4,11 @@ import ./helpers { board, sample, shows }
 
 with Exec, Scripts = FakeExec.new(), Net = FakeStreams.new()
 
-fn running(steps: [ScriptStep], code: Int = 0) -> Player {
+fn running(steps: [ScriptStep], code: Int = 0, pause: Duration = 20ms) -> Player {
   sim.set_max_delay(0ms)  // These tests compare times exactly.
   Exec.register("sample", Script { steps, code })
-  start(Entrant { profile: sample(), folder: "." }, Dialect(sample(), :black, Setup {}), Setup {})
+  source = Profile { ..sample(), pause_ms: pause }
+  start(Entrant { profile: source, folder: "." }, Dialect(source, :black, Setup {}), Setup {})
 }
 
 test "a program is charged for its own time, and not for pauses or for its opponent's time" {
@@ -56,8 +57,14 @@ test "a crash is told from quitting" {
 }
 
 test "the final board is waited for, off the clock" {
-  var player = running([:stdout("Draw\r\n"), :sleep(200ms), shows(1, :black), :read_to_end])
+  var player =
+    running([:stdout("Draw\r\n"), :sleep(each(200ms, 500ms)), shows(1, :black), :read_to_end])
   expect player.finish_turn(100ms, 0s) == (Turn { boards: [board(1)], stop: :ended(:draw) }, 0s)
+}
+
+test "a board that comes well after the result doesn't count" {
+  var player = running([:stdout("Draw\r\n"), :sleep(600ms), shows(1, :black), :read_to_end])
+  expect player.finish_turn(1m, 0s) == (Turn { stop: :ended(:draw) }, 0s)
 }
 
 test "what a program writes while it waits isn't taken for its answer" {
@@ -67,4 +74,36 @@ test "what a program writes while it waits isn't taken for its answer" {
   _ = tasks.sleep(2s)
   player.type_move(:white, 3)
   expect player.finish_turn(5s, 1s).0 == Turn { stop: :silent, is_late: true }
+}
+
+test "a prompt is believed only after the profile's pause" {
+  (pause, stop) = each((50ms, Stop.prompt), (200ms, Stop.resigned))
+  var player = running([:stdout("Move?"), :sleep(100ms), :stdout("\r\nI resign\r\n")], pause: pause)
+  expect player.finish_turn(5s, 0s).0.stop == stop
+}
+
+test "a program that asks where the cursor is doesn't lose time waiting to be told" {
+  var player =
+    running([:stdout("\u{1b}[6n"), :read_until("[1;1R"), :stdout("Move? "), :read_to_end])
+  expect player.finish_turn(5s, 0s) == (Turn {}, 0s)
+}
+
+test "a program runs on a VT100 of the size that its profile gives" {
+  source = Profile { ..sample(), rows: 30, columns: 100 }
+  Exec.register("sample", Script {})
+  start(Entrant { profile: source, folder: "." }, Dialect(source, :black, Setup {}), Setup {})
+    .stop()
+  started = Exec.start_settings[0]
+  expect (started.rows, started.columns) == (30, 100)
+  expect started.settings.any(each => each.name == "TERM" and each.value == "vt100")
+}
+
+test "an interruption isn't taken for a program's hanging or quitting" {
+  var player = running([:read_to_end])
+  has_closed_terminal = each(false, true)
+  if has_closed_terminal { Net.read.answer_next(:closed) }
+  expect tasks.cancel_when(
+    () => player.finish_turn(5s, 0s),
+    () => { _ = tasks.sleep(100ms) },
+  ) fails Interrupted {}
 }

@@ -50,6 +50,27 @@ test "a question is answered, but not over and over" {
   expect reader.pause() is none and reader.stop() == :refused
 }
 
+test "different questions are each answered" {
+  var source = sample()
+  source.answers.push(profile.Answer { question: "Level?", keys: "3\r" })
+  var reader = reader_for(source)
+  for (output, keys) in [("Name? ", "Referee\r"), ("\r\nLevel? ", "3\r")] {
+    reader.receive(output)
+    expect reader.pause() == keys
+  }
+}
+
+// Waiting for a question to be finished is off the clock, so this could otherwise go on for hours.
+test "new boards don't let a program ask a question for ever" {
+  var reader = reader_for(sample())
+  for number in 1..=5 {
+    reader.receive("\r\n{drawn(u32(number))}Name? ")
+    expect (reader.pause() is not none) == (number <= 4)
+  }
+
+  expect reader.stop() == :refused
+}
+
 test "the first thing that ends a turn counts" {
   expect read("Illegal\r\n{drawn(1)}Move? ") == Turn { stop: :refused }
   expect read("{drawn(1)}I resign\r\nYou win\r\n") == Turn { boards: [board(1)], stop: :resigned }
@@ -83,6 +104,17 @@ test "a board that's changed in place is read only when it's whole" {
   human_move = at(2, 5, "8") + at(2, 24, "1") + at(4, 1, "Thinking")
   own_move = at(2, 5, "7") + at(2, 24, "2") + at(4, 1, "Move? \u{1b}[K")
   expect reader.turn_of(human_move + own_move) == Turn { boards: [board(1), board(2)], pit: 2 }
+}
+
+test "the move that's named lowest on the screen counts" {
+  var reader = reader_for(Profile { ..sample(), drawn: ["Thinking"] })
+  expect reader.turn_of("{drawn(1)}I play b\r\nI play c\r\nMove? ").pit == 3
+}
+
+test "a board that was changed in place before a hang is seen, so that isn't a forfeit" {
+  var reader = reader_for(Profile { ..sample(), drawn: ["Thinking"] })
+  expect reader.turn_of("{drawn(1)}Thinking{at(1, 1, drawn(2))}")
+    == Turn { boards: [board(1), board(2)], stop: :silent }
 }
 
 test "any output at all can be read" (output: List<u8>, in_place: Bool) {
