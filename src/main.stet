@@ -135,7 +135,7 @@ fn run_and_report(options: Options) -> u8 {
     match e {
       BadInput(bad) => report(2, bad.message)
       CannotStart(failure) => report(2, "can't start {failure.name}: {failure.reason}")
-      Interrupted(_) => report(1, "interrupted")
+      Interrupted(_) | io.Error { reason: :canceled, .. } => report(1, "interrupted")
       io.Error(failure) => report(3, "can't write the results: {failure.unquoted()}")
     }
   }

@@ -1,6 +1,6 @@
 // These tests run the real main on a simulated machine.
 import exec { Exec, Script, ScriptStep }
-import server/scenarios { CommandResult, read_file, run_command, start_command, write_file }
+import server/scenarios { CommandResult, read_file, run_command, start_command, wait, write_file }
 import ./helpers { board, sample_json, shows }
 import ./position { PitNumber, Side }
 import ./stand_in { Plan, PlannedMove }
@@ -103,7 +103,8 @@ fn prepare_game(white: Str, black: Str, opening: [PitNumber]) {
   for (name, side) in [(white, Side.white), (black, Side.black)] {
     keys = `"openings": { "play": "go sample\r", "wait": "wait sample\r" }, "prompt"`
     write_profile(name, sample_json.replace(`"prompt"`, keys))
-    Exec.register_once(name, plan.script(name, side))
+    arguments: List<Text> = if side is :white and opening.is_empty() { ["--first"] } else { [] }
+    Exec.register_once(name, plan.script(name, side), arguments)
   }
 }
 
@@ -152,6 +153,63 @@ test "each opening is played from both sides, and its records and standings say 
   })
 }
 
+test "check tries a profile's openings too" {
+  with_tool(() => {
+    (expected_opening, exit_code) = each((trial_opening, 0), (trial_opening + [9], 1))
+    prepare_game("aru", "aru", [])
+    prepare_game("aru", "aru", expected_opening)
+    result = run_command("check aru.json")
+    expect result.stdout.contains("\nAfter an opening\n")
+    expect result.exit_code == exit_code
+  })
+}
+
+// Like `install`, but as White it thinks for ten seconds, and it takes a second to be stopped.
+fn install_slow(name: Str) {
+  write_profile(name, sample_json)
+  plan = Plan { moves: [PlannedMove { pit: 1, thinks: 10s }], opening_size: 0 }
+  Exec.register(name, Script { ..plan.script(name, :white), ignores_signals: true }, ["--first"])
+  Exec.register(name, Script { ..plan.script(name, :black), ignores_signals: true })
+}
+
+test "a loss on time is scored and recorded like any other, but fails a check" {
+  with_tool(() => {
+    install_slow("aru")
+    install("bek", as_white: "Draw")
+    expect run_command("play aru.json bek.json --out results --time 5s --patience 1m").stdout == """
+      Game 1 of 2: aru - bek: 0-1 (aru ran out of time)
+      Game 2 of 2: bek - aru: 1/2-1/2
+
+      Place  Program  Points  Won  Drawn  Lost  Set aside
+          1  bek         1.5    1      1     0          0
+          2  aru         0.5    0      1     1          0
+
+      """
+
+    expect read_file("results/game-001.txt")?.contains("The last screen of aru (White):") == true
+    expect run_command("check aru.json --time 5s").exit_code == 1
+  })
+}
+
+test "a signal abandons the game in progress, and keeps every game that has ended" {
+  with_tool(() => {
+    install_slow("aru")
+    install_slow("bek")
+
+    // The first game ends after 13 seconds, and its programs are stopped in the next two.
+    (delay, games) = each((5s, 0), (14s, 1), (20s, 1))
+    running = start_command("play aru.json bek.json --out results")
+    wait(delay)
+    running.signal(each(:int, :term, :hup))
+    expect running.wait_for_exit(4s) is some(code) and code > 128
+    expect running.stderr() == "referee: interrupted\n"
+    expect (read_file("results/standings.txt") else "").lines().first()
+      == "Unfinished standings, after {games} of 2 games"
+    expect (read_file("results/game-001.txt") is not none) == (games == 1)
+    expect read_file("results/disputed/game-00{games + 1}.txt") is none
+  })
+}
+
 test "a tournament that can't be played is refused before it begins" {
   with_tool(() => {
     install("aru")
@@ -159,6 +217,8 @@ test "a tournament that can't be played is refused before it begins" {
     play = "play aru.json bek.json --out results"
     expect run_command("play aru.json --out results").exit_code == 2
     expect run_command("{play} aru.json") == refusal("two programs are named aru")
+    install("ARU")
+    expect run_command("{play} ARU.json") == refusal("two programs are named ARU")
     write_file("list", "7 10")
     expect run_command("{play} --openings list")
       == refusal(`list: line 1: "10" isn't a pit from 1 to 9`)
