@@ -29,3 +29,39 @@ test "every game that isn't disputed gives out exactly one point" (results: List
   expect half_points(games, 0) + half_points(games, 1) + half_points(games, 2)
     == 2 * games.count(each => each.outcome is not :disputed(_))
 }
+
+// How many games a program won, drew, lost and had set aside.
+fn model_counts(games: [Entry], program: Size) -> [Int; 4] {
+  var counts = [0; 4]
+  for game in games {
+    (white_column, black_column) = match game.outcome {
+      :agreed(:white_wins) | :forfeited(:black, _) => (0, 2)
+      :agreed(:draw) => (1, 1)
+      :agreed(:black_wins) | :forfeited(:white, _) => (2, 0)
+      :disputed(_) => (3, 3)
+    }
+
+    if game.pairing.white == program { counts[white_column] += 1 }
+    if game.pairing.black == program { counts[black_column] += 1 }
+  }
+
+  counts
+}
+
+test "the printed table agrees with a plain model" (results: List<(u8, Outcome)>) {
+  pairings = schedule.pairings(4, 1)
+  games = results.map(((index, outcome)) => Entry { pairing: pairings[index % 12], outcome })
+  counts = List.filled_by(4, program => model_counts(games, program))
+  var expected = List<Text>()
+  for halves in reverse 0..=2 * games.size {
+    (place, points) = (expected.size + 1, (F64(halves) / 2.0).to_fixed(1))
+    for program, [won, drawn, lost, set_aside] in counts {
+      if 2 * won + drawn == halves {
+        expected.push("{place} p{program} {points} {won} {drawn} {lost} {set_aside}")
+      }
+    }
+  }
+
+  printed = write(["p0", "p1", "p2", "p3"], games)
+  expect printed.lines()[1..].map(line => line.words().list().join(" ")) == expected
+}
