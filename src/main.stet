@@ -1,6 +1,7 @@
 // The command line. Exits with 1 if a check fails, with 2 for bad input or a program that can't be
 // started, and with 3 if results can't be written.
 import cli
+import exec
 import io
 import json
 import sockets
@@ -13,6 +14,9 @@ import ./record
 import ./referee { Limits }
 import ./schedule { Opening }
 import ./tournament { FolderInUse, Tournament }
+
+// Only a tournament writes files, so its claim about what it replaces covers the whole program.
+claim never uses files except [files.read, Tournament.run, exec.start]
 
 // Makes console togyzkumalak programs play each other.
 data Options {
