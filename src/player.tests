@@ -101,7 +101,7 @@ test "a program runs on a VT100 of the size that its profile gives" {
 test "an interruption isn't taken for a program's hanging or quitting" {
   var player = running([:read_to_end])
   has_closed_terminal = each(false, true)
-  if has_closed_terminal { Net.read.answer_next(:closed) }
+  if has_closed_terminal { Scripts.take.answer_next(:closed) }
   expect tasks.cancel_when(
     () => player.finish_turn(5s, 0s),
     () => { _ = tasks.sleep(100ms) },
