@@ -40,6 +40,10 @@ pub fn play(white: Entrant, black: Entrant, opening: [PitNumber], limits: Limits
   claim if succeeds { all_turns_judged() }
   claim before Game.hear(_, heard) { was_just_heard(heard) }
   claim before Game.hear_ready(_, _, heard) { was_just_heard(heard) }
+  claim before Game.hear_opening(_, _, first, second) {
+    turns = Player.finish_turn.calls
+    turns.get(turns.size - 2)?.result?.0 == first and was_just_heard(second)
+  }
 
   var table = if opening.is_empty() {
     set_up(white, black, limits)
