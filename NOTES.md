@@ -5,7 +5,7 @@
 - **What does a program lose by running out of time or crashing?** It loses the game if it finishes its move late. If it crashes, resigns or never finishes, it loses only if it had shown the last accepted position and nothing newer. Otherwise the game is set aside, since an illegal move or a wrong template could be the cause. So a program that always hangs before it draws the board collects games for the teacher, and not losses.
 - **Should the other game of a disputed opening count?** SPEC.md sets aside only the disputed game, so the other one scores.
 - **What about a program that doesn't draw the board after its opponent's move?** No position is ever shown by both programs, so all its games are disputed.
-- **What if a game never ends?** The rules are left to the players, so the referee calls no draw. It sets the game aside when a position comes up for the fifth time with the same side to move.
+- **What if a game never ends?** The rules are left to the players, so the referee calls no draw. It sets the game aside when a position comes up for the fifth time with the same side to move, counting the starting position and the opening.
 
 ## Rules that must always hold
 1. A move is accepted only when both programs show the same position, whichever way up they draw it.
@@ -20,6 +20,7 @@
 - A turn is timed from the last key typed to the program's last output. White's first turn also includes its start-up, unless there's an opening.
 - An opening's moves are off the clock, and are checked like any others. One that's illegal, or that ends the game, sets the game aside.
 - A program that draws a board before the first move has to show nine stones in each pit.
+- If a program draws several boards, the last counts for its own move, for an opening's move and while it waits. For its opponent's move, the first new one counts.
 - At the end of a game, a program may draw the last move, the final count or both. The two have to agree on whatever they both draw. A board that comes within half a second after the result still counts.
 - A late move loses even if it would have won, but a disagreement in the same turn comes first.
 - A program that exits with code 0 and no ending hasn't crashed, so its game is set aside.

@@ -17,12 +17,25 @@ Each program needs a profile, which says how to start it and how it draws its bo
 It exits with 1 if a check fails, with 2 for bad input or a program that can't be started, and with 3 if it can't write the results.
 
 ## What's proved
-- A move is accepted only if both programs showed the same position, and that position has 162 stones. Reading positions from the screens, which includes turning the boards round, is only tested.
-- A move that the opponent doesn't confirm makes the game disputed, and nothing changes a game once it's disputed or over.
-- A result stands only if both programs announced it, or the loser was late, hung, crashed or resigned in its own turn.
-- The schedule has each opening exactly once from each side for every two programs, and no other games. Playing through it is only tested.
-- A program's points are 1 for each win, a half for each draw and nothing for a disputed game. Ranking and printing them are only tested.
-- A tournament replaces no file but one that it created. That says nothing about the programs that it runs.
+**Judging a game.** These proofs begin with a turn that has been read: its boards, its move, how it ended and whether it was late. Reading that from a screen, which includes turning the board round, and timing it are only tested.
+- A move is accepted only if both programs showed the same position, and that position has 162 stones.
+- A move that's named in time is always accepted if the mover's last board and the opponent's first new one agree in that way. At the end of a game, the boards that count are the move and the final count. In an opening, they're each program's last, and both have to ask for the next move.
+- If a move that was passed on isn't accepted, the game is disputed, with each program's board and how its turn ended. Nothing changes a game once it's disputed or over. The reason that's given for a dispute is only tested.
+- A program that has to wait passes as ready exactly if it asks for a move, and its last board, if it draws any, is the agreed position.
+- A result stands if both programs announce it after an accepted move. The only other result is a forfeit.
+- Unless the same turn has already ended the game or disputed it, a program forfeits exactly if it finishes its move late, or if it hangs, crashes or resigns when it has shown the last accepted position and nothing newer. Any other failure to move sets the game aside.
+- A game that would go on is set aside when a position comes up for the fifth time with the same side to move, and not for an earlier repetition.
+
+**Running a game.** Its accepted moves begin with its opening, and it's set aside unless all of the opening was accepted. Every turn that's read is judged as it was read. That the right program gets the right keys, and is listened to at each stage, is only tested.
+
+**Running a tournament.**
+- The schedule has each listed opening exactly once from each side for every two programs, and no other games. A tournament that finishes has played just those games, each with its own programs and opening.
+- Each game's record is made from that game and the opening that was played, and the standings are made from the outcomes of all the games so far. The text of both is only tested.
+- A program's points are 1 for each win, a half for each draw and nothing for a disputed game. Ranking them is only tested.
+- The referee replaces no file but one that it created in the same run. That says nothing about the programs that it runs.
 
 ## What's only tested
-Besides the above: relaying moves, the clocks, the records, stopping the programs, and saving results when the disk fails or two runs start at once. The scripts in test/ play on real pseudo-terminals, with programs that scroll, draw in place, hang, crash and flood. They're all stand-ins, and none of the school's own programs has been tried. Profiles and openings are checked when they're read.
+Besides the above: stopping the programs, signals, and saving results when the disk fails or two runs start at once. Whole games with their clocks, the standings and the matching of patterns are compared with plain models, on generated inputs. The scripts in test/ play on real pseudo-terminals, with programs that scroll, draw in place, hang, crash and flood. They're all stand-ins, and none of the school's own programs has been tried.
+
+## What's checked at run time
+Profiles and openings are checked when they're read, and the results folder has to be empty when a tournament begins.
