@@ -118,6 +118,14 @@ test "a final count is compared only if both programs draw it" {
   expect end_with([moved, counted], [board(3), counted]).reason() == :different_positions
 }
 
+test "an ending is disputed if the opponent makes another move before it gives the same result" {
+  (moved, counted) = (board(1), board(2))
+  early = ending([board(0)] + each([moved, counted], [counted], [moved]), :draw)
+  game = after([early, Turn { ..ending([moved, counted], :draw), pit: 3 }])
+  expect game.outcome is some(:disputed(_))
+  expect not game.positions().has(counted)
+}
+
 test "a program that fails while it's thinking loses" {
   (stop, forfeit) = each(
     (Stop.silent, Forfeit.time),
