@@ -175,6 +175,11 @@ pub fn Game.hear(edit self, heard: Turn) {
     heard.stop == :ended(said) and before.proposal is some(made) and made.stop == :ended(said)
   }
 
+  // The record of an agreed game doesn't leave out a move that was named and drawn at its end.
+  claim if before.outcome is none and @outcome is some(:agreed(_)) and shown.size > 1 {
+    heard.pit is none or heard.pit == @moves.last()?.pit or heard.pit == before.moves.last()?.pit
+  }
+
   claim if before.outcome is none and @outcome is some(:forfeited(loser, _)) {
     loser == speaker and (heard.is_late or heard.stop is :silent | :crashed | :resigned)
   }
