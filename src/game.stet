@@ -14,6 +14,7 @@ pub table Reason      | explanation: Str {
   not_confirmed       | "a program didn't show the position after a move that was typed"
   no_move             | "a program didn't name a move, show it and ask for the next"
   different_results   | "the programs disagree about the end of the game"
+  played_on           | "one program ended the game, but the other made another move"
   repetition          | "the same position keeps coming back, and neither program ends the game"
 }
 
@@ -139,6 +140,7 @@ pub fn Game.hear(edit self, heard: Turn) {
   spec before = old self
   spec speaker = before.awaited().0
   spec shown = heard.boards_after(before.position())
+  spec is_over = before.both_end_here(shown, heard)
 
   // Nothing that's said after the end of a game, or after a dispute, changes it.
   claim if before.outcome is not none { self == before }
@@ -186,16 +188,17 @@ pub fn Game.hear(edit self, heard: Turn) {
 
   // Any move that both programs show is accepted. Otherwise both of their accounts are kept.
   claim if before.outcome is none and before.proposal is some(made) {
-    if common_position(made, shown, heard.stop) is some(common) and common.stones() == 162 {
+    if common_position(made, shown, is_over) is some(common) and common.stones() == 162 {
       @moves == before.moves + [Move { pit: made.pit, position: common }]
     } else {
-      @moves == before.moves and disputes_move(@outcome, before.mover(), made, shown, heard.stop)
+      @moves == before.moves
+        and disputes_move(@outcome, before.mover(), made, shown, heard.stop, is_over)
     }
   }
 
   // After an accepted move, an ending that both announce stands. With no ending, play goes on.
   claim if before.proposal is some(made) and @moves != before.moves {
-    if made.stop is :ended(said) and heard.stop == made.stop {
+    if is_over and made.stop is :ended(said) and heard.stop == made.stop {
       @outcome == :agreed(said)
     } else if made.stop is :ended(_) or times_seen(@moves) >= 5 {
       answer = Account { position: @position(), stop: heard.stop }
@@ -229,7 +232,9 @@ pub fn Game.hear(edit self, heard: Turn) {
 
 fn Game.judge_proposal(edit self, proposal: Proposal, boards: [Position], heard: Turn) {
   side = @mover()
-  (ours, theirs) = boards_to_compare(proposal, boards, heard.stop)
+  has_played_on = boards.size > 1 and @names_new_move(proposal, heard)
+  is_over = proposal.stop is :ended(_) and heard.stop is :ended(_) and not has_played_on
+  (ours, theirs) = boards_to_compare(proposal, boards, is_over)
   (proposed, answer) = (Account { position: ours, stop: proposal.stop }, account(theirs, heard))
   if objection(ours, theirs) is some(reason) {
     @outcome = dispute(reason, proposal.pit, side, proposed, answer)
@@ -238,14 +243,21 @@ fn Game.judge_proposal(edit self, proposal: Proposal, boards: [Position], heard:
 
   @moves.push(Move { pit: proposal.pit, position: ours })
   if proposal.stop is :ended(result) {
-    @outcome = if heard.stop == proposal.stop {
-      :agreed(result)
-    } else {
+    @outcome = if heard.stop != proposal.stop {
       dispute(:different_results, none, side, proposed, answer)
+    } else if has_played_on {
+      dispute(:played_on, none, side, proposed, answer)
+    } else {
+      :agreed(result)
     }
   } else if @repetitions() >= max_repetitions {
     @outcome = dispute(:repetition, none, side, proposed, answer)
   }
+}
+
+// Some programs go on showing their own last move, or repeat the one that was typed.
+fn Game.names_new_move(self, typed: Proposal, heard: Turn) -> Bool {
+  heard.pit is some(pit) and pit != typed.pit and pit != @moves.last()?.pit
 }
 
 // How often the last accepted position has come up with the same side to move.
@@ -262,10 +274,13 @@ fn Game.repetitions(self) -> Int {
 
 // Picks each program's board for a proposed move. At the end of a game, a program may draw the
 // move, the final count or both, and they have to agree on whatever they both draw.
-fn boards_to_compare(proposal: Proposal, boards: [Position], stop: Stop) -> (Position, Position?) {
+fn boards_to_compare(
+  proposal: Proposal,
+  boards: [Position],
+  is_over: Bool,
+) -> (Position, Position?) {
   first = boards.first() else return (proposal.first, none)
   last = boards[boards.size - 1]
-  is_over = proposal.stop is :ended(_) and stop is :ended(_)
   both_drew_twice = proposal.first != proposal.last and first != last
   uses_count = if both_drew_twice { proposal.first == first } else { proposal.last == last }
   if is_over and uses_count { (proposal.last, last) } else { (proposal.first, first) }
@@ -347,11 +362,20 @@ spec fn times_seen(moves: [Move]) -> Int {
     .count(index => moves[index].position == present and (moves.size - 1 - index) % 2 == 0)
 }
 
+// Whether both programs end the game with the proposed move, given the opponent's new boards.
+spec fn Game.both_end_here(self, boards: [Position], heard: Turn) -> Bool {
+  made = @proposal else return false
+  is_old_move = heard.pit == made.pit or heard.pit == @moves.last()?.pit
+  made.stop is :ended(_)
+    and heard.stop is :ended(_)
+    and (boards.size <= 1 or heard.pit is none or is_old_move)
+}
+
 // The position after a move that both programs show, given the opponent's new boards.
-spec fn common_position(made: Proposal, boards: [Position], stop: Stop) -> Position? {
+spec fn common_position(made: Proposal, boards: [Position], is_over: Bool) -> Position? {
   (some(first), some(last)) = (boards.first(), boards.last()) else return none
   (same_move, same_count) = (made.first == first, made.last == last)
-  if made.stop is not :ended(_) or stop is not :ended(_) {
+  if not is_over {
     if same_move { first } else { none }
   } else if made.first != made.last and first != last {
     if same_move and same_count { last } else { none }
@@ -367,12 +391,12 @@ spec fn disputes_move(
   made: Proposal,
   boards: [Position],
   stop: Stop,
+  is_over: Bool,
 ) -> Bool {
   some(:disputed(found)) = outcome else return false
   (ours, theirs) = (found.account_of(mover), found.account_of(mover.other()))
   are_first = ours.position == made.first and theirs.position == boards.first()
   are_last = ours.position == made.last and theirs.position == boards.last()
-  is_over = made.stop is :ended(_) and stop is :ended(_)
   differ_in_both = made.first != boards.first() and made.last != boards.last()
   found.pit == made.pit
     and ours.stop == made.stop
