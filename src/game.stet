@@ -179,7 +179,8 @@ pub fn Game.hear(edit self, heard: Turn) {
 
   // The record of an agreed game doesn't leave out a move that was named and drawn at its end.
   claim if before.outcome is none and @outcome is some(:agreed(_)) and shown.size > 1 {
-    heard.pit is none or heard.pit == @moves.last()?.pit or heard.pit == before.moves.last()?.pit
+    is_recorded = heard.pit == @moves.last()?.pit or heard.pit == before.moves.last()?.pit
+    heard.pit is none or (heard.repeats_moves and is_recorded)
   }
 
   claim if before.outcome is none and @outcome is some(:forfeited(loser, _)) {
@@ -257,7 +258,8 @@ fn Game.judge_proposal(edit self, proposal: Proposal, boards: [Position], heard:
 
 // Some programs go on showing their own last move, or repeat the one that was typed.
 fn Game.names_new_move(self, typed: Proposal, heard: Turn) -> Bool {
-  heard.pit is some(pit) and pit != typed.pit and pit != @moves.last()?.pit
+  pit = heard.pit else return false
+  not heard.repeats_moves or (pit != typed.pit and pit != @moves.last()?.pit)
 }
 
 // How often the last accepted position has come up with the same side to move.
@@ -365,7 +367,7 @@ spec fn times_seen(moves: [Move]) -> Int {
 // Whether both programs end the game with the proposed move, given the opponent's new boards.
 spec fn Game.both_end_here(self, boards: [Position], heard: Turn) -> Bool {
   made = @proposal else return false
-  is_old_move = heard.pit == made.pit or heard.pit == @moves.last()?.pit
+  is_old_move = heard.repeats_moves and (heard.pit == made.pit or heard.pit == @moves.last()?.pit)
   made.stop is :ended(_)
     and heard.stop is :ended(_)
     and (boards.size <= 1 or heard.pit is none or is_old_move)

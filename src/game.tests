@@ -104,7 +104,7 @@ test "if only the opponent ends the game, the mover's account is kept too" {
 }
 
 fn end_with(ours: [Position], theirs: [Position]) -> Game {
-  after([ending([board(0)] + ours, :draw), ending(theirs, :draw)])
+  after([ending([board(0)] + ours, :draw), Turn { boards: theirs, stop: :ended(:draw) }])
 }
 
 test "a final count is compared only if both programs draw it" {
@@ -121,9 +121,24 @@ test "a final count is compared only if both programs draw it" {
 test "an ending is disputed if the opponent makes another move before it gives the same result" {
   (moved, counted) = (board(1), board(2))
   early = ending([board(0)] + each([moved, counted], [counted], [moved]), :draw)
-  game = after([early, Turn { ..ending([moved, counted], :draw), pit: 3 }])
+  game = after([early, Turn { ..ending([moved, counted], :draw), pit: each(3, 7) }])
   expect game.outcome is some(:disputed(_))
   expect not game.positions().has(counted)
+}
+
+test "an old move beside the final count isn't another move, if the program repeats moves" {
+  (pit, repeats_moves) = (PitNumber(each(1..=9)), each(false, true))
+  game = after([
+    Turn { boards: [board(1)], pit: 5 },
+    ending([board(1), board(2)], :draw),
+    Turn { ..ending([board(2), board(3)], :draw), pit, repeats_moves },
+  ])
+
+  if repeats_moves and pit is 5 | 7 {
+    expect game.outcome == :agreed(:draw)
+  } else {
+    expect game.reason() == :played_on
+  }
 }
 
 test "a program that fails while it's thinking loses" {

@@ -18,10 +18,15 @@ data Progress {
   questions_answered: Set<(Int, Int)> = Set(),  // each with the number of boards before it
 }
 
-pub type Reader { pub dialect: Dialect, pub screen: Screen, progress: Progress = Progress {} }
+pub type Reader {
+  pub dialect: Dialect,
+  pub screen: Screen,
+  progress: Progress = Progress {},
+  repeats_moves: Bool,  // true if it draws in place, or has ever named two pits in one turn
+}
 
 pub fn Reader.new(take dialect: Dialect, take screen: Screen) -> Reader {
-  Reader { dialect, screen }
+  Reader { repeats_moves: dialect.draws_in_place(), dialect, screen }
 }
 
 // Call this on typing a move or a command.
@@ -63,7 +68,7 @@ pub fn Reader.close(edit self) {
 // `otherwise` is how the turn ends if the program's output didn't end it.
 pub fn Reader.end_turn(edit self, otherwise: Stop) -> Turn {
   @read_screen()
-  Turn { ..@progress.turn, stop: @progress.stop else otherwise }
+  Turn { ..@progress.turn, stop: @progress.stop else otherwise, repeats_moves: @repeats_moves }
 }
 
 fn Reader.answer(edit self, question: Int, take keys: Text) -> Text? {
@@ -114,6 +119,7 @@ fn Reader.screen_lines(self) -> List<Tokens> {
 
 fn Reader.note_pit(edit self, line: [Text]) {
   if not @progress.is_complete and @dialect.pit_announced(line) is some(pit) {
+    if @progress.turn.pit is some(earlier) and earlier != pit { @repeats_moves = true }
     @progress.turn.pit = pit
   }
 }

@@ -94,6 +94,14 @@ test "only the first boards and the latest are kept" {
   expect read(output).boards == [board(1), board(2), board(3), board(9)]
 }
 
+test "a program that names two pits in one turn is known from then on to repeat moves" {
+  var reader = reader_for(sample())
+  expect not reader.turn_of("I play a\r\nI play a\r\n").repeats_moves
+  expect not reader.turn_of("I play b\r\n").repeats_moves
+  expect reader.turn_of("I play b\r\nI play c\r\n").repeats_moves
+  expect reader.turn_of("I play c\r\n").repeats_moves
+}
+
 fn at(row: Int, column: Int, text: Str) -> Text { "\u{1b}[{row};{column}H{text}" }
 
 test "a board that's changed in place is read only when it's whole" {
@@ -103,7 +111,8 @@ test "a board that's changed in place is read only when it's whole" {
   // The program's move is the same as its last, so that line isn't written again.
   human_move = at(2, 5, "8") + at(2, 24, "1") + at(4, 1, "Thinking")
   own_move = at(2, 5, "7") + at(2, 24, "2") + at(4, 1, "Move? \u{1b}[K")
-  expect reader.turn_of(human_move + own_move) == Turn { boards: [board(1), board(2)], pit: 2 }
+  expect reader.turn_of(human_move + own_move)
+    == Turn { boards: [board(1), board(2)], pit: 2, repeats_moves: true }
 }
 
 test "the move that's named lowest on the screen counts" {
@@ -114,7 +123,7 @@ test "the move that's named lowest on the screen counts" {
 test "a board that was changed in place before a hang is seen, so that isn't a forfeit" {
   var reader = reader_for(Profile { ..sample(), drawn: ["Thinking"] })
   expect reader.turn_of("{drawn(1)}Thinking{at(1, 1, drawn(2))}")
-    == Turn { boards: [board(1), board(2)], stop: :silent }
+    == Turn { boards: [board(1), board(2)], stop: :silent, repeats_moves: true }
 }
 
 test "any output at all can be read" (output: List<u8>, in_place: Bool) {

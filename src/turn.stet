@@ -32,6 +32,7 @@ pub data Turn {
   pit: PitNumber? = none,  // the move that it announced
   stop: Stop = :prompt,
   is_late: Bool = false,
+  repeats_moves: Bool = false,  // whether this program also names moves that were made earlier
 }
 
 // The boards that came after the last drawing of the position that's already agreed.
