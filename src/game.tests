@@ -118,6 +118,16 @@ test "a final count is compared only if both programs draw it" {
   expect end_with([moved, counted], [board(3), counted]).reason() == :different_positions
 }
 
+test "a final count doesn't make up for a last move that both programs show a stone short" {
+  boards = [short_board(1), board(2)]
+  expect end_with(boards, boards).outcome == :disputed(Dispute {
+    reason: :wrong_total,
+    pit: 7,
+    white: Account { position: short_board(1), stop: :ended(:draw) },
+    black: Account { position: short_board(1), stop: :ended(:draw) },
+  })
+}
+
 test "an ending is disputed if the opponent makes another move before it gives the same result" {
   (moved, counted) = (board(1), board(2))
   early = ending([board(0)] + each([moved, counted], [counted], [moved]), :draw)
