@@ -177,6 +177,15 @@ pub fn Game.hear(edit self, heard: Turn) {
     heard.stop == :ended(said) and before.proposal is some(made) and made.stop == :ended(said)
   }
 
+  // No result is agreed if both programs show a last move or a final count without its 162 stones.
+  claim if before.outcome is none
+      and @outcome is some(:agreed(_))
+      and before.proposal is some(made) {
+    every drawn in [made.first, made.last] {
+      if drawn == shown.first() or drawn == shown.last() { drawn.stones() == 162 }
+    }
+  }
+
   // The record of an agreed game doesn't leave out a move that was named and drawn at its end.
   claim if before.outcome is none and @outcome is some(:agreed(_)) and shown.size > 1 {
     is_recorded = heard.pit == @moves.last()?.pit or heard.pit == before.moves.last()?.pit
