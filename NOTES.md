@@ -21,7 +21,7 @@
 - An opening's moves are off the clock, and are checked like any others. One that's illegal, or that ends the game, sets the game aside.
 - A program that draws a board before the first move has to show nine stones in each pit.
 - If a program draws several boards, the last counts for its own move, for an opening's move and while it waits. For its opponent's move, the first new one counts.
-- At the end of a game, a program may draw the last move, the final count or both. The two have to agree on whatever they both draw. A board that comes within half a second after the result still counts.
+- At the end of a game, a program may draw the last move, the final count or both. Whatever they both draw has to be the same, with 162 stones. A board that comes within half a second after the result still counts.
 - If one program ends the game, and the other names and draws another move first, the game is set aside even if they give the same result.
 - A late move loses even if it would have won, but a disagreement in the same turn comes first.
 - A program that exits with code 0 and no ending hasn't crashed, so its game is set aside.

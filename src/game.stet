@@ -293,7 +293,12 @@ fn boards_to_compare(
   first = boards.first() else return (proposal.first, none)
   last = boards[boards.size - 1]
   both_drew_twice = proposal.first != proposal.last and first != last
-  uses_count = if both_drew_twice { proposal.first == first } else { proposal.last == last }
+  uses_count = if both_drew_twice {
+    objection(proposal.first, first) is none
+  } else {
+    proposal.last == last
+  }
+
   if is_over and uses_count { (proposal.last, last) } else { (proposal.first, first) }
 }
 
@@ -389,7 +394,7 @@ spec fn common_position(made: Proposal, boards: [Position], is_over: Bool) -> Po
   if not is_over {
     if same_move { first } else { none }
   } else if made.first != made.last and first != last {
-    if same_move and same_count { last } else { none }
+    if same_move and first.stones() == 162 and same_count { last } else { none }
   } else {
     if same_count { last } else if same_move { first } else { none }
   }
