@@ -1,6 +1,6 @@
 import exec { FakeExec, FakeStreams, Script, ScriptStep, Scripts }
 import sim
-import ./helpers { board, sample, shows }
+import ./helpers { board, drawing, sample, shows }
 
 with Exec, Scripts = FakeExec.new(), Net = FakeStreams.new()
 
@@ -42,6 +42,11 @@ test "a program that hangs is given up on" {
   var player = running([shows(1, :black), :read_to_end])
   expect player.finish_turn(5s, 10s)
     == (Turn { boards: [board(1)], stop: :silent, is_late: true }, 15s)
+}
+
+test "a board is seen even if the program hangs before it ends the last line" {
+  var player = running([:stdout(drawing(board(1), :black).trim_end()), :read_to_end])
+  expect player.finish_turn(5s, 10s).0 == Turn { boards: [board(1)], stop: :silent, is_late: true }
 }
 
 test "a program that never stops talking is given up on" {
