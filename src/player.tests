@@ -49,6 +49,28 @@ test "a board is seen even if the program hangs before it ends the last line" {
   expect player.finish_turn(5s, 10s).0 == Turn { boards: [board(1)], stop: :silent, is_late: true }
 }
 
+type BoardCount = u32 where it <= 3
+
+test "all that's on the screen is read, however the output stops" (
+  count: BoardCount,
+  names_move: Bool,
+  ends_line: Bool,
+  hangs: Bool,
+) {
+  boards = List.filled_by(count, index => board(u32(index + 1)))
+  var output = boards.map(shown => drawing(shown, :black)).join("")
+  if names_move { output += "I play b\r\n" }
+  var steps: List<ScriptStep> = [:stdout(if ends_line { output } else { output.trim_end() })]
+  if hangs { steps.push(:read_to_end) }
+  var player = running(steps, code: 1)
+  expect player.finish_turn(5s, 1s).0 == Turn {
+    boards,
+    pit: if names_move { 2 } else { none },
+    stop: if hangs { :silent } else { :crashed },
+    is_late: hangs,
+  }
+}
+
 test "a program that never stops talking is given up on" {
   chatter: List<ScriptStep> = [:stdout("Thinking\r\n"), :sleep(10ms)]
   var player = running(List.filled(200, chatter).flat_map(steps => steps))
