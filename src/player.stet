@@ -145,12 +145,14 @@ pub fn Player.finish_turn(edit self, allowed: Duration, grace: Duration) -> (Tur
       break
     }
 
-    if heard is :quiet {
-      if has_paused { break }
-      if @reader.pause() is some(keys) {
-        @send(keys)
-        counted_to = Clock.monotonic()
-      }
+    if heard is :quiet and has_paused {
+      @reader.close()
+      break
+    }
+
+    if heard is :quiet and @reader.pause() is some(keys) {
+      @send(keys)
+      counted_to = Clock.monotonic()
     }
 
     has_paused = heard is :quiet
