@@ -20,6 +20,12 @@ test "colors, titles and skipped spaces don't split a line" {
   expect lines("{csi}31m9{csi}0m{csi}2C9\u{1b}]0;title\u{7}\t9\r\n") == ["9  9    9"]
 }
 
+test "a line isn't split where the cursor is placed further along it" {
+  expect lines("Me{csi}1;5H9{csi}9G12\r\n") == ["Me  9   12"]
+}
+
+test "a line is read before it's erased" { expect lines("Thinking{csi}2K\r") == ["Thinking"] }
+
 test "a line is read before the screen is cleared" {
   expect lines("I play 3{csi}2J{csi}Hnext{csi}3;1H") == ["I play 3", "next"]
 }
@@ -37,6 +43,12 @@ test "the question is what's left of the cursor, even if that's hidden" {
   var screen = Screen(20, 4)
   _ = screen.lines_of("{csi}?25l| Жүріс?      |{csi}1;10H")
   expect screen.text_before_cursor() == "| Жүріс?"
+}
+
+test "a question may end in the last column" {
+  var screen = Screen(5, 4)
+  _ = screen.lines_of("Move?")
+  expect screen.text_before_cursor() == "Move?"
 }
 
 test "a question that has been answered isn't read again" {
