@@ -77,6 +77,49 @@ test "half a character isn't completed by a byte that comes after a sequence" {
   expect screen.lines_of([0xe4, 0xb8, 0x1b, 0xaf, '\r']) == ["\u{fffd}\u{fffd}"]
 }
 
+type Gap = spaces | forward | to_column | to_position
+
+// Moves the cursor along the second row. Columns are counted from 0.
+fn Gap.output(self, from: Int, to: Int) -> Text {
+  match self {
+    :spaces => " ".repeat(to - from)
+    :forward => "{csi}C".repeat(to - from)
+    :to_column => "{csi}{to + 1}G"
+    :to_position => "{csi}2;{to + 1}H"
+  }
+}
+
+table Departure | output: Str {
+  newline       | "\r\n"
+  line_start    | "\u{1b}[2;1H"
+  row_above     | "\u{1b}[1;99H"
+  row_below     | "\u{1b}[3;99f"
+  clear_screen  | "\u{1b}[2J"
+  erase_line    | "\u{1b}[2K"
+  erase_left    | "\u{1b}[1K"
+  other_screen  | "\u{1b}[?1049h"
+}
+
+type GapWidth = Int where 0 <= it <= 3
+type Cells = List<(Gap, GapWidth)> where it.size <= 9
+
+test "a line is read once and whole, however it's spaced and left" (
+  cells: Cells,
+  margin: GapWidth,
+  departure: Departure,
+) {
+  var line = "Me", output = "\r\nMe"
+  for (gap, width) in cells {
+    output += gap.output(line.size, line.size + width) + "9"
+    line += " ".repeat(width) + "9"
+  }
+
+  var screen = Screen(line.size + margin, 4)
+  expect screen.lines_of(output).is_empty()
+  expect screen.text_before_cursor() == line
+  expect screen.lines_of(departure.output) == [line]
+}
+
 // Bytes that make up sequences and characters, to be put together in any order.
 const alphabet = concat(["\u{1b}[](PHJmh?2; \r\n\u{7}\u{8}\u{18}\u{7f}ү丯\u{9b}", [0xff]])
 
