@@ -1,7 +1,7 @@
 // The terminal that a program writes to, read a line at a time as a person would see it.
 //
-// A line is finished when the cursor leaves it. It's read just before that, because what moves the
-// cursor may also scroll or clear the screen.
+// A line is finished when the cursor leaves it or goes back along it, or when it's wiped. It's read
+// before anything that may scroll or clear the screen.
 import extra/tui
 import ./sequences
 
@@ -38,25 +38,43 @@ pub fn Screen.next_line(edit self) -> Text? {
 
     // The pane never gets half a character or sequence, so it can always be asked for the cursor.
     whole = @unread[@offset..@offset + size].utf8_lossy()
-    if kind is not :ignored { @replies.add(@pane.push(whole)) }
     @offset += size
+    if kind is :places_cursor {
+      if @place_cursor(whole) is some(line) { return line }
+    } else if kind is not :ignored {
+      @replies.add(@pane.push(whole))
+    }
   }
+}
+
+// Returns the line that this finishes, if any.
+fn Screen.place_cursor(edit self, command: Str) -> Text? {
+  (row, column) = @cursor()
+  _ = @pane.push(command)
+  (new_row, new_column) = @cursor()
+  line = if new_row != row or new_column < column { @finish_row(row) } else { none }
+  @answered = ""
+  line
 }
 
 // Returns the cursor's line if it has been written to since it was last returned.
 pub fn Screen.finish_line(edit self) -> Text? {
+  if @is_written { @finish_row(@cursor().0) } else { none }
+}
+
+fn Screen.finish_row(edit self, row: Size) -> Text? {
   if not @is_written { return none }
   @is_written = false
-  (row, _) = @cursor()
   (@wrapped_above(row) + @row_text(row)).trim_prefix(@answered).trim_end()
 }
 
 // What a person would take to be the question, if the program now waited.
 pub fn Screen.text_before_cursor(edit self) -> Text {
   (row, column) = @cursor()
+  is_at_edge = column == @pane.columns - 1  // There the cursor stays on what was last written.
   var text = @wrapped_above(row), width = 0
   for char in @row_text(row).chars {
-    if width >= column { break }
+    if width >= column and not is_at_edge { break }
     text.push_char(char)
     width += tui.display_width("{char}")
   }

@@ -1,7 +1,8 @@
 // Cuts a terminal's input into runs of text and whole control sequences.
 
 // What's `ignored` changes nothing on the screen, like a window's title or a broken sequence.
-pub type Kind = text | leaves_line | stays_on_line | ignored
+// Whether `places_cursor` leaves the line depends on where the cursor was.
+pub type Kind = text | leaves_line | stays_on_line | places_cursor | ignored
 
 const escape: u8 = 0x1b
 const bell: u8 = 0x07
@@ -16,7 +17,13 @@ const intermediates = ascii_set_where(c => c is ' '..='/')
 // Moving right along a line doesn't leave it, since that's a short way to write spaces.
 const leaving_controls = ascii_set("\r\n\u{8}\u{b}\u{c}")
 const leaving_escapes = ascii_set("DEM8c")
-const leaving_commands = ascii_set("ABDEFGHJLMSTdefru`")
+const leaving_commands = ascii_set("ABDEFJLMSTderu")
+const placing_commands = ascii_set("GHf`")
+
+// These take away what has just been written, by erasing it or by switching screens.
+const wiping_commands: List<Text> = [
+  "1K", "2K", "?47h", "?47l", "?1047h", "?1047l", "?1049h", "?1049l",
+]
 
 // Returns the kind and the size of what comes first, or none if more bytes are needed to tell.
 pub fn first(bytes: [u8]) -> (Kind, Size)? {
@@ -41,13 +48,23 @@ fn kind_by(leaving: AsciiSet, byte: u8) -> Kind {
 
 fn first_escape(bytes: [u8]) -> (Kind, Size)? {
   match try bytes.get(1) {
-    '[' => ending_at(bytes, bytes.skip(2, parameters), leaving_commands)
+    '[' => first_command(bytes)
     ']' | 'P' | 'X' | '^' | '_' => {
       // A string ends with a bell, or with ESC \, which is then taken as a sequence of its own.
       (:ignored, 2 + try bytes[2..].find_where(byte => byte == bell or byte == escape))
     }
     else => ending_at(bytes, bytes.skip(1, intermediates), leaving_escapes)
   }
+}
+
+fn first_command(bytes: [u8]) -> (Kind, Size)? {
+  end = bytes.skip(2, parameters)
+  if placing_commands.has(try bytes.get(end)) { return (:places_cursor, end + 1) }
+  if wiping_commands.any(command => command.bytes == bytes[2..end + 1]) {
+    return (:leaves_line, end + 1)
+  }
+
+  ending_at(bytes, end, leaving_commands)
 }
 
 fn ending_at(bytes: [u8], end: Size, leaving: AsciiSet) -> (Kind, Size)? {
