@@ -50,6 +50,15 @@ test "a question is answered, but not over and over" {
   expect reader.pause() is none and reader.stop() == :refused
 }
 
+test "each page of a program's instructions may end with the same question" {
+  var reader =
+    reader_for(Profile { ..sample(), answers: [profile.Answer { question: "More?", keys: "\r" }] })
+  for page in ["How to sow", "How to capture"] {
+    reader.receive("\r\n{page}\r\nMore? ")
+    expect reader.pause() == "\r"
+  }
+}
+
 test "different questions are each answered" {
   var source = sample()
   source.answers.push(profile.Answer { question: "Level?", keys: "3\r" })
