@@ -59,6 +59,24 @@ test "each page of a program's instructions may end with the same question" {
   }
 }
 
+type Interlude = nothing | text | new_board
+type Interludes = List<Interlude> where it.size <= 162
+
+test "a question may come once for every stone, whatever is shown between" (between: Interludes) {
+  var reader = reader_for(sample())
+  for index, interlude in between {
+    reader.receive(match interlude {
+      :nothing => "\r\n"
+      :text => "\r\nPage {index}\r\n"
+      :new_board => "\r\n{drawn(u32(index % 10))}"
+    })
+
+    reader.receive("Name? ")
+    expect reader.pause() == "Referee\r"
+    expect reader.pause() is none and reader.stop() is none
+  }
+}
+
 test "different questions are each answered" {
   var source = sample()
   source.answers.push(profile.Answer { question: "Level?", keys: "3\r" })
