@@ -25,7 +25,7 @@
 - If one program ends the game, and the other names and draws another move first, the game is set aside even if they give the same result.
 - A late move loses even if it would have won, but a disagreement in the same turn comes first.
 - A program that exits with code 0 and no ending hasn't crashed, so its game is set aside.
-- A program that asks the same question twice in a turn, with no new board between, is taken to have refused the answer. Only a turn's first four boards count as new for this.
+- A program that asks more than 200 questions in one turn is taken to have refused an answer.
 - An opening that's listed twice is played twice from each side.
 - Programs with the same points share a place. Two programs can't have the same name.
 - The results folder has to be new or empty. The standings are saved after each game, and say so if they're unfinished. A tournament can't be resumed.

@@ -134,10 +134,8 @@ pub fn Dialect.keys_for(self, side: Side, pit: PitNumber) -> Text {
 
 pub fn Dialect.is_prompt(self, line: [Text]) -> Bool { @prompts.any(each => each.matches(line)) }
 
-// Returns the question's number, and the keys that answer it.
-pub fn Dialect.answer_to(self, line: [Text]) -> (Int, Text)? {
-  index = try @questions.find_where(((question, _)) => question.matches(line))
-  (index, @questions[index].1)
+pub fn Dialect.answer_to(self, line: [Text]) -> Text? {
+  @questions.first_where(((question, _)) => question.matches(line))?.1
 }
 
 pub fn Dialect.pit_announced(self, line: [Text]) -> PitNumber? {

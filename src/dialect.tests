@@ -34,8 +34,8 @@ test "an ending that names a color means the same from either side" {
 
 test "a side's own answer comes before a general one" {
   setup = Setup { answers: [profile.Answer { question: "Name?", keys: "White\r" }] }
-  expect Dialect(sample(), :white, setup).answer_to(tokenize("Name? "))?.1 == "White\r"
-  expect playing(:black).answer_to(tokenize("Name? "))?.1 == "Referee\r"
+  expect Dialect(sample(), :white, setup).answer_to(tokenize("Name? ")) == "White\r"
+  expect playing(:black).answer_to(tokenize("Name? ")) == "Referee\r"
 }
 
 // What's wrong with the sample profile after one edit.

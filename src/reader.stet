@@ -9,13 +9,17 @@ import ./turn { Stop, Turn }
 // a program that draws more, the first three and the latest are kept.
 const max_boards = 4
 
+// This is enough for a question after each stone that's sown. Waiting for one is off the clock, so
+// there has to be a limit.
+const max_answers = 200
+
 // All that's forgotten between turns.
 data Progress {
   turn: Turn = Turn {},
   stop: Stop? = none,
   is_complete: Bool = false,
   recent_lines: List<Tokens> = [],
-  questions_answered: Set<(Int, Int)> = Set(),  // each with the number of boards before it
+  answers_given: Int = 0,
 }
 
 pub type Reader {
@@ -55,7 +59,7 @@ pub fn Reader.pause(edit self) -> Text? {
   if line.is_empty() { line = try @progress.recent_lines.last() }
   @read_announcement(line)
   if @progress.stop is not none { return none }
-  if @dialect.answer_to(line) is some((question, keys)) { return @answer(question, keys) }
+  if @dialect.answer_to(line) is some(keys) { return @answer(keys) }
   if @dialect.is_prompt(line) { @stop_at(:prompt) }
   none
 }
@@ -71,14 +75,13 @@ pub fn Reader.end_turn(edit self, otherwise: Stop) -> Turn {
   Turn { ..@progress.turn, stop: @progress.stop else otherwise, repeats_moves: @repeats_moves }
 }
 
-fn Reader.answer(edit self, question: Int, take keys: Text) -> Text? {
-  asked = (question, @progress.turn.boards.size)
-  if @progress.questions_answered.has(asked) {
+fn Reader.answer(edit self, take keys: Text) -> Text? {
+  if @progress.answers_given >= max_answers {
     @stop_at(:refused)
     return none
   }
 
-  @progress.questions_answered.add(asked)
+  @progress.answers_given += 1
   @progress.recent_lines.clear()
   @screen.mark_answered()
   keys

@@ -38,18 +38,6 @@ test "a prompt that has been answered doesn't end the next turn" {
   expect reader.turn_of("").stop == :silent
 }
 
-test "a question is answered, but not over and over" {
-  var reader = reader_for(sample())
-  for output in ["Name? ", "\r\n{drawn(0)}Name? "] {
-    reader.receive(output)
-    expect reader.pause() == "Referee\r"
-    expect reader.pause() is none and reader.stop() is none
-  }
-
-  reader.receive("\r\nName? ")
-  expect reader.pause() is none and reader.stop() == :refused
-}
-
 test "each page of a program's instructions may end with the same question" {
   var reader =
     reader_for(Profile { ..sample(), answers: [profile.Answer { question: "More?", keys: "\r" }] })
@@ -88,11 +76,12 @@ test "different questions are each answered" {
 }
 
 // Waiting for a question to be finished is off the clock, so this could otherwise go on for hours.
-test "new boards don't let a program ask a question for ever" {
+test "a program can't ask a question for ever, with or without new boards" {
   var reader = reader_for(sample())
-  for number in 1..=5 {
-    reader.receive("\r\n{drawn(u32(number))}Name? ")
-    expect (reader.pause() is not none) == (number <= 4)
+  draws = each(false, true)
+  for number in 1..=201 {
+    reader.receive("\r\n{if draws { drawn(u32(number % 10)) } else { "" }}Name? ")
+    expect (reader.pause() is not none) == (number <= 200)
   }
 
   expect reader.stop() == :refused
