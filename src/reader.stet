@@ -20,6 +20,7 @@ data Progress {
   is_complete: Bool = false,
   recent_lines: List<Tokens> = [],
   answers_given: Int = 0,
+  follows_cue: Bool = false,  // whether the last line said that the board is drawn
 }
 
 pub type Reader {
@@ -98,8 +99,19 @@ fn Reader.read_line(edit self, line: Tokens) {
 
 fn Reader.read_announcement(edit self, line: [Text]) {
   @note_pit(line)
-  if @dialect.says_board_is_drawn(line) { @note_board(@dialect.board.find(@screen_lines())) }
+  @note_cue(line)
   if @progress.stop is none and @dialect.stop_announced(line) is some(stop) { @stop_at(stop) }
+}
+
+// A cue may hold a counter that's rewritten all the time. The program would have to wait, on its
+// clock, if the same board were searched for after each.
+fn Reader.note_cue(edit self, line: [Text]) {
+  is_cue = @dialect.says_board_is_drawn(line)
+  if is_cue and (not @progress.follows_cue or @dialect.board.has_line(line)) {
+    @note_board(@dialect.board.find(@screen_lines()))
+  }
+
+  @progress.follows_cue = is_cue
 }
 
 fn Reader.stop_at(edit self, stop: Stop) {

@@ -131,6 +131,17 @@ test "a board that's changed in place is read only when it's whole" {
     == Turn { boards: [board(1), board(2)], pit: 2, repeats_moves: true }
 }
 
+test "a board is read again at a second cue, even if the cue is one of its own lines" {
+  var reader =
+    reader_for(Profile { ..sample(), drawn: each(["Thinking"], [`You {*}`, "Thinking"]) })
+  var output = drawn(0)
+  for number in 1..=3 {
+    output += at(2, 1, drawn(u32(number)).lines()[1]) + at(3, 1, "Thinking")
+  }
+
+  expect reader.turn_of(output).boards_after(board(0)) == [board(1), board(2), board(3)]
+}
+
 test "the move that's named lowest on the screen counts" {
   var reader = reader_for(Profile { ..sample(), drawn: ["Thinking"] })
   expect reader.turn_of("{drawn(1)}I play b\r\nI play c\r\nMove? ").pit == 3

@@ -93,6 +93,8 @@ fn marks(texts: [Text]) -> List<Word> { texts.map(text => Word(text, mark)) }
 
 pub fn Template.height(self) -> Int { @lines.size }
 
+pub fn Template.has_line(self, line: [Text]) -> Bool { @lines.any(each => each.matches(line)) }
+
 // Returns the position if these lines, and no others, are a board.
 pub fn Template.read(self, lines: [Tokens]) -> Position? {
   if lines.size != @lines.size { return none }
