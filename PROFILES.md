@@ -10,6 +10,8 @@ A profile is a JSON file that describes one program. Play a game by hand, note w
 ## Patterns
 A pattern matches a whole line of output. Spaces only separate words and numbers, and colors are ignored. `{*}` matches any text, so `{*} I win {*}` matches any line with those words. A prompt or a question is matched against the text to the left of the cursor, or the line before if there's none, once the output has paused.
 
+If the output pauses in the middle of a line, the part so far is matched too, so raise `pause_ms` for a program that prints slowly. Rows that run on past the right edge, with no newline, are one line. Lines are misread while a program has the VT100's origin mode on.
+
 In keys, `\r` is Enter.
 
 ## Fields

@@ -9,7 +9,7 @@ Makes console togyzkumalak programs play each other on Linux. It runs each on a 
 
 Each program needs a profile, which says how to start it and how it draws its board: see [PROFILES.md](PROFILES.md). A profile can run any command, so read one before you use it. The three examples need Python 3, and Dana has a mistake in its rules for the referee to find.
 
-- `check` plays a program against itself and prints the record, to try a profile.
+- `check` plays a program against itself and prints the record, to try a profile. It passes only if both sides announce the same result.
 - `play` has every two programs play each opening from both sides. In the folder it saves `standings.txt` and a record of each game, such as `game-001.txt`. A disputed game's record goes in `disputed/`, with the first disputed position as each program showed it.
 - `--openings` names a file with one opening on each line: the pits that are played, as in `7 9`, or `start` for none. Without it, games begin at the starting position.
 - `--time` is each program's time for a whole game (5m). `--patience` is how long to wait for a program that's off the clock or out of time (10s).
@@ -19,14 +19,14 @@ It exits with 1 if a check fails, with 2 for bad input or a program that can't b
 ## What's proved
 **Judging a game.** These proofs begin with a turn that has been read: its boards, its move, how it ended and whether it was late. Reading that from a screen, which includes turning the board round, and timing it are only tested.
 - A move is accepted only if both programs showed the same position, and that position has 162 stones.
-- If a program names a move, shows it and asks for the next in time, the move is passed on, unless White began from a wrong board. It's then always accepted if the mover's last board and the opponent's first new one agree in that way. At the end of a game, the boards that count are the move and the final count. In an opening, they're each program's last, and both have to ask for the next move.
+- If a program names a move, shows it and asks for the next in time, the move is passed on, unless the same turn has already ended the game or disputed it. It's then always accepted if the mover's last board and the opponent's first new one agree in that way. At the end of a game, the boards that count are the move and the final count. In an opening, they're each program's last, and both have to ask for the next move.
 - If a move that was passed on isn't accepted, the game is disputed, with each program's board and how its turn ended. Nothing changes a game once it's disputed or over. The reason that's given for a dispute is only tested.
 - A program that has to wait passes as ready exactly if it asks for a move, and its last board, if it draws any, is the agreed position.
-- A result stands if both programs announce it after an accepted move. The only other result is a forfeit.
-- Unless the same turn has already ended the game or disputed it, a program forfeits exactly if it finishes its move late, or if it hangs, crashes or resigns when it has shown the last accepted position and nothing newer. Any other failure to move sets the game aside.
+- A result stands if both programs announce it after an accepted move, and the opponent hasn't made another move first. The only other result is a forfeit. Two things can go unnoticed at the end of a game: a wrong board that only one program draws, and an extra move that looks like an old one (see [NOTES.md](NOTES.md)).
+- Unless the same turn has already ended the game or disputed it, a program forfeits exactly if it finishes its move late, or if it hangs, crashes or resigns after showing the position that it has to move from, and nothing newer. Any other failure to move sets the game aside.
 - A game that would go on is set aside when a position comes up for the fifth time with the same side to move, and not for an earlier repetition.
 
-**Running a game.** Its accepted moves begin with its opening, and it's set aside unless all of the opening was accepted. Every turn that's read is judged as it was read. That the right program gets the right keys, and is listened to at each stage, is only tested.
+**Running a game.** Its accepted moves begin with its opening, and it's set aside unless all of the opening was accepted. Every turn that's read is judged as it was read. It's only tested that the right program gets the right keys and is listened to at each stage, and that the verdict and the later moves are handed to the tournament unchanged.
 
 **Running a tournament.**
 - The schedule has each listed opening exactly once from each side for every two programs, and no other games. A tournament that finishes has played just those games, each with its own programs and opening.
