@@ -97,6 +97,117 @@ test "a tournament saves its records and standings, and sets disputed games asid
   })
 }
 
+// A program that draws its board on one line, with White's row first.
+const one_line_json = `
+  {
+    "name": "Sample",
+    "command": ["sample"],
+    "as_white": { "arguments": ["--first"] },
+    "board": [
+      "{w1} {w2} {w3} {w4} {w5} {w6} {w7} {w8} {w9} ({ws}) / {b1} {b2} {b3} {b4} {b5} {b6} {b7} {b8} {b9} ({bs})"
+    ],
+    "prompt": ["Move?"],
+    "plays": ["I play {pit}"],
+    "endings": { "white": ["White wins"], "black": ["Black wins"], "draw": ["Drawn"] }
+  }
+  `
+
+// Draws the starting position and prints these lines. After each "Move?" it waits for a move.
+fn printing(lines: [Text]) -> Script {
+  var steps: List<ScriptStep> = [:stdout("{position.start.summary()}\r\n")]
+  for line in lines {
+    steps.push(:stdout("{line}\r\n"))
+    if line == "Move?" { steps.push(:read_until("\r")) }
+  }
+
+  Script { steps }
+}
+
+fn install_printing(name: Str, as_white: [Text], as_black: [Text]) {
+  write_profile(name, one_line_json)
+  Exec.register(name, printing(as_white), ["--first"])
+  Exec.register(name, printing(as_black))
+}
+
+// Installs a program that prints these lines after White's first move, whichever side it plays.
+fn install_ending(name: Str, lines: [Text]) {
+  install_printing(name, ["I play 8"] + lines, ["Move?"] + lines)
+}
+
+// Plays A against B. Both games have to be won by White, or else set aside for this reason.
+fn expect_both_games(reason: Str?) {
+  (summary, totals) = if reason is some(given) {
+    ("set aside: {given}", Text("0.0    0      0     0          2"))
+  } else {
+    (Text("1-0"), Text("1.0    1      0     1          0"))
+  }
+
+  expect run_command("play A.json B.json --out results") == CommandResult {
+    stdout: """
+      Game 1 of 2: A - B: {summary}
+      Game 2 of 2: B - A: {summary}
+
+      Place  Program  Points  Won  Drawn  Lost  Set aside
+          1  A           {totals}
+          1  B           {totals}
+
+      """,
+  }
+}
+
+fn expect_in_disputed_record(number: Int, phrases: [Text]) {
+  saved = read_file("results/disputed/game-00{number}.txt") else ""
+  for phrase in phrases { expect saved.contains(phrase) }
+}
+
+const last_move: Text = "0 0 0 0 0 0 0 0 7 (85) / 0 0 0 0 0 0 0 0 0 (70)"
+const half_sown: Text = "0 0 0 0 0 0 0 0 6 (85) / 0 0 0 0 0 0 0 0 0 (70)"
+const right_count: Text = "0 0 0 0 0 0 0 0 0 (92) / 0 0 0 0 0 0 0 0 0 (70)"
+const short_count: Text = "0 0 0 0 0 0 0 0 0 (91) / 0 0 0 0 0 0 0 0 0 (70)"
+const count_with_full_pits: Text = "0 0 0 0 0 0 0 0 7 (92) / 0 0 0 0 0 0 0 0 0 (70)"
+
+test "a wrong final count that only one program draws sets the game aside" {
+  with_tool(() => {
+    (count, stones) = each((count_with_full_pits, 169), (short_count, 161))
+    (wrong, right) = each(("A", "B"), ("B", "A"))
+    install_ending(wrong, [last_move, count, "White wins"])
+    install_ending(right, [last_move, "White wins"])
+    expect_both_games("the position doesn't have 162 stones")
+    for number, (as_a, as_b) in [("White", "Black"), ("Black", "White")] {
+      expect_in_disputed_record(number + 1, [
+        "The dispute began at move 1, White's pit 8: ",
+        "A ({as_a}) showed this, with {if wrong == "A" { stones } else { 162 }} stones",
+        "B ({as_b}) showed this, with {if wrong == "B" { stones } else { 162 }} stones",
+      ])
+    }
+  })
+}
+
+test "a right final count that only one program draws lets the result stand" {
+  with_tool(() => {
+    install_ending("A", [last_move, right_count, "White wins"])
+    install_ending("B", [last_move, "White wins"])
+    expect_both_games(none)
+  })
+}
+
+test "a board that one program draws as it sows the last move isn't counted" {
+  with_tool(() => {
+    ending = [last_move, "White wins"]
+    install_printing("A", ["I play 8", half_sown] + ending, ["Move?"] + ending)
+    install_ending("B", ending)
+    expect_both_games(none)
+  })
+}
+
+test "final counts that differ are reported as that, even if one has too many stones" {
+  with_tool(() => {
+    install_ending("A", [last_move, count_with_full_pits, "White wins"])
+    install_ending("B", [last_move, right_count, "White wins"])
+    expect_both_games("the programs show different positions")
+  })
+}
+
 // Sets two programs up for their next game, which is drawn one move after its opening.
 fn prepare_game(white: Str, black: Str, opening: [PitNumber]) {
   plan = Plan { moves: (opening + [5]).map(pit => PlannedMove { pit }), opening_size: opening.size }
