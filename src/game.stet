@@ -186,6 +186,12 @@ pub fn Game.hear(edit self, heard: Turn) {
     }
   }
 
+  // No result is agreed unless the last board that each program drew has its 162 stones.
+  claim if before.outcome is none and @proposal is some(made) { made.last == heard.boards.last() }
+  claim if before.outcome is none and @outcome is some(:agreed(_)) {
+    before.proposal?.last.stones() == 162 and heard.boards.last()?.stones() == 162
+  }
+
   // The record of an agreed game doesn't leave out a move that was named and drawn at its end.
   claim if before.outcome is none and @outcome is some(:agreed(_)) and shown.size > 1 {
     is_recorded = heard.pit == @moves.last()?.pit or heard.pit == before.moves.last()?.pit
