@@ -6,14 +6,13 @@
 - **Should the other game of a disputed opening count?** SPEC.md sets aside only the disputed game, so the other one scores.
 - **What about a program that doesn't draw the board after its opponent's move?** No position is ever shown by both programs, so all its games are disputed. So are those of a program that draws its opponent's move a stone at a time, since its first new board counts. Accepting any of its boards would allow that, but could hide a wrong one.
 - **What about a program that draws a tuzdyk as an empty pit?** Tuzdyks are part of a position, so against a program that marks them, its games are disputed at the first one. The alternative is to compare only the stones for that pair.
-- **Should a last board that only one program draws need 162 stones?** It isn't counted. So if just one program draws a final count, and gets it wrong, a result that both announce still stands. Counting it would also dispute a program that adds up its stores without clearing its pits.
 - **Should `check` pass a program that resigns?** It passes only a result that both sides announce, since a wrong `resigns` pattern looks the same as a resignation. So a good profile can fail, and its openings then go untried.
 - **Do any programs use an older encoding, such as Windows-1251?** Output is read as UTF-8, so their Cyrillic matches no pattern. A profile would need a field for the encoding.
 - **What if a game never ends?** The rules are left to the players, so the referee calls no draw. It sets the game aside when a position comes up for the fifth time with the same side to move, counting the starting position and the opening.
 
 ## Rules that must always hold
 1. A move is accepted only when both programs show the same position, whichever way up they draw it.
-2. Every accepted position has all 162 stones.
+2. Every accepted position has all 162 stones, and no announced result scores unless each program's last board has them too.
 3. A game stops at the first disagreement, and its record shows what each program said there.
 4. A disputed game scores for neither program.
 5. Every two programs play each opening once from each side.
@@ -26,6 +25,7 @@
 - A program that draws a board before the first move has to show nine stones in each pit.
 - If a program draws several boards, the last counts for its own move, for an opening's move and while it waits. For its opponent's move, the first new one counts.
 - At the end of a game, a program may draw the last move, the final count or both. Whatever they both draw has to be the same, with 162 stones. A board that comes within half a second after the result still counts.
+- If a game would stand but for the stones on a last board, its last move isn't accepted, and its record shows each program's last board. Any other reason for a dispute comes first. An earlier board that only one program draws, as while it sows, isn't counted.
 - If one program ends the game, and the other names and draws another move first, the game is set aside even if they give the same result. But a program that draws in place, or has ever named two pits in one turn, may be showing an old move. From such a program, the pit of either of the last two moves isn't taken for a new one.
 - A late move loses even if it would have won, but a disagreement in the same turn comes first.
 - A program that exits with code 0 and no ending hasn't crashed, so its game is set aside.

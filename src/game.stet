@@ -202,10 +202,19 @@ pub fn Game.hear(edit self, heard: Turn) {
     loser == speaker and (heard.is_late or heard.stop is :silent | :crashed | :resigned)
   }
 
-  // Any move that both programs show is accepted. Otherwise both of their accounts are kept.
+  // Any move that both programs show is accepted, unless they give the same result and either's
+  // last board is miscounted. Otherwise both of their accounts are kept.
   claim if before.outcome is none and before.proposal is some(made) {
     if common_position(made, shown, is_over) is some(common) and common.stones() == 162 {
-      @moves == before.moves + [Move { pit: made.pit, position: common }]
+      are_counted = made.last.stones() == 162 and shown.last()?.stones() == 162
+      if is_over and heard.stop == made.stop and not are_counted {
+        answer = Account { position: shown.last(), stop: heard.stop }
+        @moves == before.moves
+          and is_disputed_for(@outcome, :wrong_total, made.pit)
+          and has_accounts(@outcome, speaker, answer, Account { ..answer, position: made.last })
+      } else {
+        @moves == before.moves + [Move { pit: made.pit, position: common }]
+      }
     } else {
       @moves == before.moves
         and disputes_move(@outcome, before.mover(), made, shown, heard.stop, is_over)
@@ -255,6 +264,16 @@ fn Game.judge_proposal(edit self, proposal: Proposal, boards: [Position], heard:
   if objection(ours, theirs) is some(reason) {
     @outcome = dispute(reason, proposal.pit, side, proposed, answer)
     return
+  }
+
+  // A last board that only one program draws hasn't been compared, but still has to add up.
+  if is_over and heard.stop == proposal.stop {
+    (our_last, their_last) = (proposal.last, boards[boards.size - 1])
+    if our_last.stones() != all_stones or their_last.stones() != all_stones {
+      counted = Account { ..proposed, position: our_last }
+      @outcome = dispute(:wrong_total, proposal.pit, side, counted, account(their_last, heard))
+      return
+    }
   }
 
   @moves.push(Move { pit: proposal.pit, position: ours })
@@ -370,6 +389,10 @@ fn dispute(reason: Reason, pit: PitNumber?, side: Side, own: Account, other: Acc
 spec fn has_accounts(outcome: Outcome?, side: Side, own: Account, other: Account) -> Bool {
   some(:disputed(found)) = outcome else return false
   found.account_of(side) == own and found.account_of(side.other()) == other
+}
+
+spec fn is_disputed_for(outcome: Outcome?, reason: Reason, pit: PitNumber) -> Bool {
+  outcome is some(:disputed(found)) and found.reason == reason and found.pit == pit
 }
 
 spec fn Dispute.account_of(self, side: Side) -> Account {

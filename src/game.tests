@@ -128,6 +128,18 @@ test "a final count doesn't make up for a last move that both programs show a st
   })
 }
 
+test "a wrong final count doesn't change the reason for another dispute about the ending" {
+  miscounted = ending([board(0), board(1), short_board(2)], :draw)
+  (answer, reason) = each(
+    (ending([board(1)], :white_wins), Reason.different_results),
+    (Turn { boards: [board(1), board(3)], pit: 3 }, Reason.different_results),
+    (ending([board(1), board(3)], :draw), Reason.played_on),
+  )
+
+  game = after([miscounted, answer])
+  expect (game.reason(), game.positions()) == (reason, [board(1)])
+}
+
 test "an ending is disputed if the opponent makes another move before it gives the same result" {
   (moved, counted) = (board(1), board(2))
   early = ending([board(0)] + each([moved, counted], [counted], [moved]), :draw)
