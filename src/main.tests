@@ -183,6 +183,24 @@ test "a wrong final count that only one program draws sets the game aside" {
   })
 }
 
+test "a wrong final count is found if it comes after the result and another board" {
+  with_tool(() => {
+    install_ending("A", ["White wins", last_move, count_with_full_pits])
+    install_ending("B", [last_move, "White wins"])
+    expect_both_games("the position doesn't have 162 stones")
+    expect_in_disputed_record(1, ["A (White) showed this, with 169 stones"])
+    expect_in_disputed_record(2, ["A (Black) showed this, with 169 stones"])
+  })
+}
+
+test "a board that's drawn between the result and a right final count isn't counted" {
+  with_tool(() => {
+    install_ending("A", [last_move, "White wins", count_with_full_pits, right_count])
+    install_ending("B", [last_move, "White wins"])
+    expect_both_games(none)
+  })
+}
+
 test "a right final count that only one program draws lets the result stand" {
   with_tool(() => {
     install_ending("A", [last_move, right_count, "White wins"])
