@@ -1,7 +1,7 @@
 import exec { Exec, FakeExec, FakeStreams, Script, ScriptStep, Scripts }
 import sim
 import ./game { Account, Dispute, Move }
-import ./helpers { board, sample, shows }
+import ./helpers { board, drawing, sample, short_board, shows }
 import ./stand_in { Plan, PlannedMove }
 
 with Exec, Scripts = FakeExec.new(), Net = FakeStreams.new()
@@ -198,6 +198,56 @@ test "nothing is typed to a program that needs no keys to wait" {
   waiter.profile.openings = Openings { begin: "both\r", play: "go\r" }
   expect play(waiter, second_mover(), [1], limits).outcome == :agreed(:draw)
   expect Exec.stdin_of(0) == "both\r9\r8\r"
+}
+
+// After the last move, a program draws a board for each of `is_short`. It gives its result after
+// some of its boards or none, and at the end it may begin a new game, in which it loses a stone.
+data Finale { is_short: Shortages, before_result: Index, plays_again: Bool }
+type Shortages = List<Bool> where it.size <= 6
+
+fn Finale.boards(self) -> List<position.Position> {
+  var boards: List<position.Position> = [board(1)]
+  for index, is_short in @is_short {
+    boards.push(if is_short { short_board(u32(index + 2)) } else { board(u32(index + 2)) })
+  }
+
+  boards
+}
+
+fn Finale.steps(self, side: Side) -> List<ScriptStep> {
+  var output = @boards().map(shown => drawing(shown, side))
+  output.insert(min(@before_result, output.size), "Draw\r\n")
+  if @plays_again {
+    output += [drawing(board(0), side), drawing(short_board(9), side)]
+  }
+
+  output.flat_map(text => [ScriptStep.stdout(text), :sleep(50ms)])
+}
+
+test "a result stands just if the last board adds up, however a program ends its game" (
+  finale: Finale,
+  side: Side,
+) {
+  plain = Finale { is_short: [], before_result: 1, plays_again: false }
+  (ours, theirs) = if side is :white { (finale, plain) } else { (plain, finale) }
+  played = play(
+    entrant("white", [shows(0, :white), :stdout("I play a\r\n")] + ours.steps(:white)),
+    entrant("black", [ScriptStep.stdout("Move? "), :read_until("\r")] + theirs.steps(:black)),
+    [],
+    limits,
+  )
+
+  expect played.outcome
+    == if finale.is_short.last() == true {
+      :disputed(Dispute {
+        reason: :wrong_total,
+        pit: 1,
+        white: Account { position: ours.boards().last(), stop: :ended(:draw) },
+        black: Account { position: theirs.boards().last(), stop: :ended(:draw) },
+      })
+    } else {
+      :agreed(:draw)
+    }
 }
 
 type Seconds = Int where 2 <= it <= 5
