@@ -36,8 +36,8 @@ pub type Outcome = agreed(Result) | forfeited(Side, Forfeit) | disputed(Dispute)
 const max_repetitions = 5
 
 // A move that one program has shown. At the end of a game, a second board may follow the first,
-// with the remaining stones moved to the stores.
-data Proposal { pit: PitNumber, first: Position, last: Position, stop: Stop }
+// with the remaining stones moved to the stores. `latest` is `last`, or a board that trails it.
+data Proposal { pit: PitNumber, first: Position, last: Position, latest: Position, stop: Stop }
 
 pub type Game {
   pub readonly moves: List<Move> = [],
@@ -187,9 +187,9 @@ pub fn Game.hear(edit self, heard: Turn) {
   }
 
   // No result is agreed unless the last board that each program drew has its 162 stones.
-  claim if before.outcome is none and @proposal is some(made) { made.last == heard.boards.last() }
+  claim if before.outcome is none and @proposal is some(made) { made.latest == heard.last_board() }
   claim if before.outcome is none and @outcome is some(:agreed(_)) {
-    before.proposal?.last.stones() == 162 and heard.boards.last()?.stones() == 162
+    before.proposal?.latest.stones() == 162 and heard.last_board()?.stones() == 162
   }
 
   // The record of an agreed game doesn't leave out a move that was named and drawn at its end.
@@ -206,12 +206,12 @@ pub fn Game.hear(edit self, heard: Turn) {
   // last board is miscounted. Otherwise both of their accounts are kept.
   claim if before.outcome is none and before.proposal is some(made) {
     if common_position(made, shown, is_over) is some(common) and common.stones() == 162 {
-      are_counted = made.last.stones() == 162 and shown.last()?.stones() == 162
+      are_counted = made.latest.stones() == 162 and heard.last_board()?.stones() == 162
       if is_over and heard.stop == made.stop and not are_counted {
-        answer = Account { position: shown.last(), stop: heard.stop }
+        answer = Account { position: heard.last_board(), stop: heard.stop }
         @moves == before.moves
           and is_disputed_for(@outcome, :wrong_total, made.pit)
-          and has_accounts(@outcome, speaker, answer, Account { ..answer, position: made.last })
+          and has_accounts(@outcome, speaker, answer, Account { ..answer, position: made.latest })
       } else {
         @moves == before.moves + [Move { pit: made.pit, position: common }]
       }
@@ -267,13 +267,11 @@ fn Game.judge_proposal(edit self, proposal: Proposal, boards: [Position], heard:
   }
 
   // A last board that only one program draws hasn't been compared, but still has to add up.
-  if is_over and heard.stop == proposal.stop {
-    (our_last, their_last) = (proposal.last, boards[boards.size - 1])
-    if our_last.stones() != all_stones or their_last.stones() != all_stones {
-      counted = Account { ..proposed, position: our_last }
-      @outcome = dispute(:wrong_total, proposal.pit, side, counted, account(their_last, heard))
-      return
-    }
+  adds_up = proposal.latest.stones() == all_stones and heard.last_board()?.stones() == all_stones
+  if is_over and heard.stop == proposal.stop and not adds_up {
+    latest = Account { ..proposed, position: proposal.latest }
+    @outcome = dispute(:wrong_total, proposal.pit, side, latest, account(heard.last_board(), heard))
+    return
   }
 
   @moves.push(Move { pit: proposal.pit, position: ours })
@@ -342,7 +340,8 @@ fn Game.judge_own_move(edit self, boards: [Position], heard: Turn) {
     if heard.is_late {
       @outcome = :forfeited(@mover(), :time)
     } else {
-      @proposal = Proposal { pit, first, last, stop: heard.stop }
+      latest = heard.trailing_board else last
+      @proposal = Proposal { pit, first, last, latest, stop: heard.stop }
     }
 
     return

@@ -13,11 +13,15 @@ const max_boards = 4
 // there has to be a limit.
 const max_answers = 200
 
+// A turn is `open` until it stops, or until the first new board after an ending. It's `trailing`
+// from that board until a new game begins.
+type Phase = open | trailing | closed
+
 // All that's forgotten between turns.
 data Progress {
   turn: Turn = Turn {},
   stop: Stop? = none,
-  is_complete: Bool = false,
+  phase: Phase = :open,
   recent_lines: List<Tokens> = [],
   answers_given: Int = 0,
   follows_cue: Bool = false,  // whether the last line said that the board is drawn
@@ -44,7 +48,7 @@ pub fn Reader.stop(self) -> Stop? { @progress.stop }
 
 // Some programs draw the last position after they say who has won.
 pub fn Reader.may_get_final_board(self) -> Bool {
-  @progress.stop is some(:ended(_)) and not @progress.is_complete
+  @progress.stop is some(:ended(_)) and @progress.phase is not :closed
 }
 
 pub fn Reader.receive(edit self, output: [u8]) {
@@ -117,7 +121,7 @@ fn Reader.note_cue(edit self, line: [Text]) {
 fn Reader.stop_at(edit self, stop: Stop) {
   @read_screen()
   @progress.stop = stop
-  @progress.is_complete = stop is not :ended(_)
+  if stop is not :ended(_) { @progress.phase = :closed }
 }
 
 // A program that draws in place doesn't write again what's already there, such as the same move.
@@ -133,7 +137,7 @@ fn Reader.screen_lines(self) -> List<Tokens> {
 }
 
 fn Reader.note_pit(edit self, line: [Text]) {
-  if not @progress.is_complete and @dialect.pit_announced(line) is some(pit) {
+  if @progress.phase is :open and @dialect.pit_announced(line) is some(pit) {
     if @progress.turn.pit is some(earlier) and earlier != pit { @repeats_moves = true }
     @progress.turn.pit = pit
   }
@@ -141,12 +145,18 @@ fn Reader.note_pit(edit self, line: [Text]) {
 
 fn Reader.note_board(edit self, found: Position?) {
   board = found else return
-  edit boards = @progress.turn.boards
-  if @progress.is_complete or boards.last() == board { return }
+  (phase, stop) = (@progress.phase, @progress.stop)
+  edit heard = @progress.turn
+  if phase is :closed or (phase is :open and heard.boards.last() == board) { return }
 
-  // After its ending, a program may draw one more board, or go straight on to a new game.
-  @progress.is_complete = @progress.stop is not none
-  if @progress.is_complete and board == position.start { return }
-  if boards.size == max_boards { _ = boards.pop() }
-  boards.push(board)
+  // After its ending, a program may draw more boards, or go straight on to a new game.
+  if stop is not none and board == position.start {
+    @progress.phase = :closed
+  } else if phase is :trailing {
+    heard.trailing_board = board
+  } else {
+    if heard.boards.size == max_boards { _ = heard.boards.pop() }
+    heard.boards.push(board)
+    if stop is not none { @progress.phase = :trailing }
+  }
 }

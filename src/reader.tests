@@ -98,6 +98,13 @@ test "one board may follow the ending, unless it begins a new game" {
     == Turn { boards: [board(1)], stop: :ended(:black_wins) }
 }
 
+test "of any more boards after an ending, the last before a new game is kept apart" {
+  last = u32(each(1, 2, 4))
+  new_game = each("", "{drawn(0)}{drawn(5)}")
+  expect read("{drawn(1)}I win\r\n{drawn(2)}{drawn(3)}I play a\r\n{drawn(last)}{new_game}")
+    == Turn { boards: [board(1), board(2)], stop: :ended(:black_wins), trailing_board: board(last) }
+}
+
 test "an ending is read even if the program quits in the middle of the line" {
   var reader = reader_for(sample())
   reader.receive("Draw")

@@ -33,7 +33,11 @@ pub data Turn {
   stop: Stop = :prompt,
   is_late: Bool = false,
   repeats_moves: Bool = false,  // whether this program also names moves that were made earlier
+  // Only one board after an ending is in `boards`, to be compared. This is the last of any others.
+  trailing_board: Position? = none,
 }
+
+pub fn Turn.last_board(self) -> Position? { @trailing_board else @boards.last() }
 
 // The boards that came after the last drawing of the position that's already agreed.
 pub fn Turn.boards_after(self, agreed: Position) -> List<Position> {
