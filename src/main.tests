@@ -226,6 +226,48 @@ test "final counts that differ are reported as that, even if one has too many st
   })
 }
 
+// The positions after White's pit 7, Black's pit 9 and White's pit 1.
+const after_7: Text = "9 9 9 9 9 9 1 10 10 (10) / 10 10 10 10 10 0 9 9 9 (0)"
+const after_9: Text = "10 10 10 10 10 10 2 11 10 (10) / 10 10 10 10 10 0 9 9 1 (0)"
+const after_1: Text = "1 11 11 11 11 11 3 12 11 (10) / 11 10 10 10 10 0 9 9 1 (0)"
+
+// Installs a program that plays those moves, and draws these boards for the one that's typed to it.
+fn install_replying(name: Str, as_white: [Text], as_black: [Text]) {
+  install_printing(
+    name,
+    ["I play 7", after_7, "Move?"] + as_white + ["I play 1", after_1, "Move?"],
+    ["Move?"] + as_black + ["I play 9", after_9, "Move?"],
+  )
+}
+
+test "a program that draws only the position after its reply is reported as that" {
+  with_tool(() => {
+    install_replying("A", as_white: [], as_black: [])
+    install_replying("B", as_white: [after_9], as_black: [after_7])
+    expect_both_games("a program drew only one board for two moves")
+    for number, place in ["move 2, Black's pit 9", "move 1, White's pit 7"] {
+      expect_in_disputed_record(number + 1, [
+        "The dispute began at {place}: ",
+        "(White) showed this, with 162 stones, and asked for a move",
+        "(Black) showed this, with 162 stones, and asked for a move",
+      ])
+    }
+  })
+}
+
+test "a program that draws the typed move wrongly, and then its reply, shows a different position" {
+  with_tool(() => {
+    install_replying(
+      "A",
+      as_white: ["11 9 10 10 10 10 2 11 10 (10) / 10 10 10 10 10 0 9 9 1 (0)"],
+      as_black: ["10 8 9 9 9 9 1 10 10 (10) / 10 10 10 10 10 0 9 9 9 (0)"],
+    )
+
+    install_replying("B", as_white: [after_9], as_black: [after_7])
+    expect_both_games("the programs show different positions")
+  })
+}
+
 // Sets two programs up for their next game, which is drawn one move after its opening.
 fn prepare_game(white: Str, black: Str, opening: [PitNumber]) {
   plan = Plan { moves: (opening + [5]).map(pit => PlannedMove { pit }), opening_size: opening.size }
