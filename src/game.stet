@@ -10,6 +10,7 @@ pub data Move { pit: PitNumber, position: Position }
 pub table Reason      | explanation: Str {
   not_ready           | "a program wasn't ready to play from the agreed position"
   different_positions | "the programs show different positions"
+  one_board           | "a program drew only one board for two moves"
   wrong_total         | "the position doesn't have 162 stones"
   not_confirmed       | "a program didn't show the position after a move that was typed"
   no_move             | "a program didn't name a move, show it and ask for the next"
@@ -203,7 +204,7 @@ pub fn Game.hear(edit self, heard: Turn) {
   }
 
   // Any move that both programs show is accepted, unless they give the same result and either's
-  // last board is miscounted. Otherwise both of their accounts are kept.
+  // last board is miscounted. Otherwise both of their accounts are kept, with the right reason.
   claim if before.outcome is none and before.proposal is some(made) {
     if common_position(made, shown, is_over) is some(common) and common.stones() == 162 {
       are_counted = made.latest.stones() == 162 and heard.last_board()?.stones() == 162
@@ -218,6 +219,8 @@ pub fn Game.hear(edit self, heard: Turn) {
     } else {
       @moves == before.moves
         and disputes_move(@outcome, before.mover(), made, shown, heard.stop, is_over)
+        and @outcome is some(:disputed(found))
+        and found.reason == true_reason(found, made, shown, heard)
     }
   }
 
@@ -447,6 +450,18 @@ spec fn disputes_move(
     and theirs.stop == stop
     and (are_first or (are_last and is_over and not differ_in_both))
     and (ours.position != theirs.position or ours.position?.stones() != 162)
+}
+
+// Why a typed move is disputed with these accounts, given the opponent's turn and its new boards.
+spec fn true_reason(found: Dispute, made: Proposal, boards: [Position], heard: Turn) -> Reason {
+  if boards.is_empty() { return :not_confirmed }
+  if found.white.position == found.black.position { return :wrong_total }
+  has_replied = heard.pit is not none and heard.stop is :prompt
+  if has_replied and boards.size == 1 and not boards.has(made.first) and not boards.has(made.last) {
+    :one_board
+  } else {
+    :different_positions
+  }
 }
 
 // What has to come of the mover's turn, in which it drew `newer` after the last accepted position.
