@@ -24,6 +24,7 @@
 - An opening's moves are off the clock, and are checked like any others. One that's illegal, or that ends the game, sets the game aside.
 - A program that draws a board before the first move has to show nine stones in each pit.
 - If a program draws several boards, the last counts for its own move, for an opening's move and while it waits. For its opponent's move, the first new one counts.
+- If a program that's given a move names a pit, draws exactly one new board and asks for the next move, and that board is neither the mover's move nor its final count, the reason is "a program drew only one board for two moves". An opening's moves never get that reason.
 - At the end of a game, a program may draw the last move, the final count or both. Whatever they both draw has to be the same, with 162 stones. Of the boards that come within half a second after the result, and before the starting position of a new game, the first new one is still compared, and the last is the program's last board.
 - If a game would stand but for the stones on a last board, its last move isn't accepted, and its record shows each program's last board. Any other reason for a dispute comes first. An earlier board that only one program draws, as while it sows, isn't counted.
 - If one program ends the game, and the other names and draws another move first, the game is set aside even if they give the same result. But a program that draws in place, or has ever named two pits in one turn, may be showing an old move. From such a program, the pit of either of the last two moves isn't taken for a new one.

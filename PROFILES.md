@@ -45,6 +45,13 @@ Each side's pits are counted from 1 to 9 in the direction of sowing, whatever th
 
 The program has to draw the board after the human's move, and again after its own.
 
+### "A program drew only one board for two moves"
+This reason means that a program was given a move, named its reply and asked for the next, but only one new board was read, and it wasn't its opponent's. That board may well be the position after both moves, so the program's rules may be right. The typed move can't be confirmed, though, so the game is set aside. Play a move by hand, and check:
+
+- **The program.** Does it draw the board after your move, before it replies? If not, look for an option that makes it, and put that in `command` or `answers`. Without one, the program has to be changed.
+- **The profile.** If it does draw both, `board` has to match both, including any heading or mark that differs. If it draws in place, `drawn` has to match something that it writes between the two.
+- **The record.** If the one board is from before the reply, the programs do disagree about the typed move. If the program hadn't replied at all, `plays` matches too much.
+
 ## Programs that draw in place
 If a program changes a few numbers on a board that stays on the screen, its board can't be read at just any moment. List in `drawn` the patterns of something that it writes once the human's move is on the screen, such as `Thinking...`. The board is read then, and at each prompt and ending. The program's own move is read from the lowest line of the screen that names one.
 

@@ -20,7 +20,7 @@ It exits with 1 if a check fails, with 2 for bad input or a program that can't b
 **Judging a game.** These proofs begin with a turn that has been read: its boards, its move, how it ended and whether it was late. Reading that from a screen, which includes turning the board round, and timing it are only tested.
 - A move is accepted only if both programs showed the same position, and that position has 162 stones.
 - If a program names a move, shows it and asks for the next in time, the move is passed on, unless the same turn has already ended the game or disputed it. It's then always accepted if the mover's last board and the opponent's first new one agree in that way. At the end of a game, the boards that count are the move and the final count, and the same result from both also needs 162 stones on each one's last board. In an opening, they're each program's last, and both have to ask for the next move.
-- If a move that was passed on isn't accepted, the game is disputed, with each program's board and how its turn ended. Nothing changes a game once it's disputed or over. The reason that's given for a dispute is only tested.
+- If a move that was passed on isn't accepted, the game is disputed, with each program's board and how its turn ended. Nothing changes a game once it's disputed or over. The reason that's given for not accepting a move after the opening is proved. The reason for any other dispute is only tested.
 - A program that has to wait passes as ready exactly if it asks for a move, and its last board, if it draws any, is the agreed position.
 - A result stands if both programs announce it after an accepted move, and the opponent hasn't made another move first. It never stands unless the last board that each drew has 162 stones. The only other result is a forfeit. Two things can go unnoticed at the end of a game: stones in the wrong place on a board that only one program draws, and an extra move that looks like an old one (see [NOTES.md](NOTES.md)).
 - Unless the same turn has already ended the game or disputed it, a program forfeits exactly if it finishes its move late, or if it hangs, crashes or resigns after showing the position that it has to move from, and nothing newer. Any other failure to move sets the game aside.

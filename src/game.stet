@@ -264,7 +264,8 @@ fn Game.judge_proposal(edit self, proposal: Proposal, boards: [Position], heard:
   is_over = proposal.stop is :ended(_) and heard.stop is :ended(_) and not has_played_on
   (ours, theirs) = boards_to_compare(proposal, boards, is_over)
   (proposed, answer) = (Account { position: ours, stop: proposal.stop }, account(theirs, heard))
-  if objection(ours, theirs) is some(reason) {
+  if objection(ours, theirs) is some(fault) {
+    reason = if draws_only_reply(proposal, boards, heard) { Reason.one_board } else { fault }
     @outcome = dispute(reason, proposal.pit, side, proposed, answer)
     return
   }
@@ -289,6 +290,12 @@ fn Game.judge_proposal(edit self, proposal: Proposal, boards: [Position], heard:
   } else if @repetitions() >= max_repetitions {
     @outcome = dispute(:repetition, none, side, proposed, answer)
   }
+}
+
+// Such a program may be playing correctly, since its one board can have its reply on it too.
+fn draws_only_reply(typed: Proposal, boards: [Position], heard: Turn) -> Bool {
+  [only] = boards else return false
+  heard.pit is not none and heard.stop is :prompt and only != typed.first and only != typed.last
 }
 
 // Some programs go on showing their own last move, or repeat the one that was typed.

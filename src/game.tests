@@ -42,6 +42,25 @@ test "the first difference stops the game, and both accounts are kept" {
   })
 }
 
+test "one board for two moves is a reply with one new board, which isn't the mover's" {
+  reply = Turn { boards: [board(2)], pit: 3 }
+  (answer, reason) = each(
+    (reply, Reason.one_board),
+    (Turn { ..reply, boards: [board(0), board(2)] }, Reason.one_board),
+    (Turn { ..reply, boards: [short_board(2)] }, Reason.one_board),
+    (Turn { ..reply, is_late: true }, Reason.one_board),
+    (Turn { ..reply, pit: none }, Reason.different_positions),
+    (Turn { ..reply, stop: :ended(:draw) }, Reason.different_positions),
+    (Turn { ..reply, stop: :silent }, Reason.different_positions),
+    (Turn { ..reply, boards: [board(5), board(2)] }, Reason.different_positions),
+    (Turn { ..reply, boards: [board(1)] }, Reason.no_move),
+  )
+
+  expect after([first_move(), answer]).reason() == reason
+  expect after([ending([board(0), board(1), board(2)], :draw), reply]).reason()
+    == :different_positions
+}
+
 test "a position that's a stone short is disputed even if both show it" {
   game = after([
     Turn { boards: [short_board(1)], pit: 7 },
@@ -253,6 +272,7 @@ test "an opening's move is accepted when both programs show it" {
 test "an opening's move is checked like any other" {
   (white, black, reason) = each(
     (Turn { boards: [board(1)] }, Turn { boards: [board(2)] }, Reason.different_positions),
+    (Turn { boards: [board(1)] }, Turn { boards: [board(2)], pit: 3 }, Reason.different_positions),
     (Turn { boards: [short_board(1)] }, Turn { boards: [short_board(1)] }, Reason.wrong_total),
     (Turn { boards: [board(0)] }, Turn { boards: [board(0)] }, Reason.not_confirmed),
     (Turn { boards: [board(1)] }, Turn { stop: :refused }, Reason.not_confirmed),
