@@ -6,7 +6,6 @@
 - **Should the other game of a disputed opening count?** SPEC.md sets aside only the disputed game, so the other one scores.
 - **What about a program that doesn't draw the board after its opponent's move?** No position is ever shown by both programs, so all its games are disputed. So are those of a program that draws its opponent's move a stone at a time, since its first new board counts. Accepting any of its boards would allow that, but could hide a wrong one.
 - **What about a program that draws a tuzdyk as an empty pit?** Tuzdyks are part of a position, so against a program that marks them, its games are disputed at the first one. The alternative is to compare only the stones for that pair.
-- **Should `check` pass a program that resigns?** It passes only a result that both sides announce, since a wrong `resigns` pattern looks the same as a resignation. So a good profile can fail, and its openings then go untried.
 - **Do any programs use an older encoding, such as Windows-1251?** Output is read as UTF-8, so their Cyrillic matches no pattern. A profile would need a field for the encoding.
 - **What if a game never ends?** The rules are left to the players, so the referee calls no draw. It sets the game aside when a position comes up for the fifth time with the same side to move, counting the starting position and the opening.
 
@@ -31,6 +30,7 @@
 - A late move loses even if it would have won, but a disagreement in the same turn comes first.
 - A program that exits with code 0 and no ending hasn't crashed, so its game is set aside.
 - A program that asks more than 200 questions in one turn is taken to have refused an answer.
+- A resignation fails `check`, since a wrong `resigns` pattern looks the same, but the game after an opening is still played. Any other failure stops it, including a game that's set aside in the turn in which a program resigns.
 - An opening that's listed twice is played twice from each side.
 - Programs with the same points share a place. Two programs can't have the same name.
 - The results folder has to be new or empty. The standings are saved after each game, and say so if they're unfinished. A tournament can't be resumed.

@@ -109,14 +109,20 @@ fn check(file: cli.File, limits: Limits) -> u8 {
   entrant = load_entrant(file)
   var openings: List<Opening> = [[]]
   if entrant.profile.openings is not none { openings.push(trial_opening) }
+  var exit_code: u8 = 0
   for opening in openings {
     played = referee.play(entrant, entrant, opening, limits)
     title = if opening.is_empty() { "From the start" } else { "\nAfter an opening" }
     io.write_stdout("{title}\n{record.write(played)}")
-    if played.outcome is not :agreed(_) { return 1 }
+    match played.outcome {
+      :agreed(_) => {}
+      // A good profile's program may resign, but a wrong `resigns` pattern looks the same.
+      :forfeited(_, :resignation) => exit_code = 1
+      :forfeited(_, :time | :crash) | :disputed(_) => return 1
+    }
   }
 
-  0
+  exit_code
 }
 
 fn run(options: Options) -> u8 {

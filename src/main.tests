@@ -268,12 +268,16 @@ test "a program that draws the typed move wrongly, and then its reply, shows a d
   })
 }
 
+fn json_with_openings() -> Text {
+  keys = `"openings": { "play": "go sample\r", "wait": "wait sample\r" }, "prompt"`
+  sample_json.replace(`"prompt"`, keys)
+}
+
 // Sets two programs up for their next game, which is drawn one move after its opening.
 fn prepare_game(white: Str, black: Str, opening: [PitNumber]) {
   plan = Plan { moves: (opening + [5]).map(pit => PlannedMove { pit }), opening_size: opening.size }
   for (name, side) in [(white, Side.white), (black, Side.black)] {
-    keys = `"openings": { "play": "go sample\r", "wait": "wait sample\r" }, "prompt"`
-    write_profile(name, sample_json.replace(`"prompt"`, keys))
+    write_profile(name, json_with_openings())
     arguments: List<Text> = if side is :white and opening.is_empty() { ["--first"] } else { [] }
     Exec.register_once(name, plan.script(name, side), arguments)
   }
@@ -332,6 +336,55 @@ test "check tries a profile's openings too" {
     result = run_command("check aru.json")
     expect result.stdout.contains("\nAfter an opening\n")
     expect result.exit_code == exit_code
+  })
+}
+
+table Finish         | summary: Str {
+  agrees             | "1/2-1/2"
+  resigns            | "1-0 (aru resigned)"
+  crashes            | "1-0 (aru crashed)"
+  hangs              | "1-0 (aru ran out of time)"
+  resigns_in_dispute | "set aside: a program didn't name a move, show it and ask for the next"
+}
+
+// Sets a program up for a game against itself, which `finish` ends at Black's first own move.
+fn prepare_finish(finish: Finish, opening: [PitNumber]) {
+  moves: List<PitNumber> = if opening.is_empty() { [1] } else { opening }
+  planned = (moves + [5]).map(pit => PlannedMove { pit })
+  plan = Plan { moves: planned, opening_size: opening.size }
+  var black = plan.script("aru", :black)
+  if finish is not :agrees {
+    reply = black.steps.find(:stdout("I play e\r\n")) else panic("Black's reply is pit 5")
+    black.steps.truncate(reply)
+    black.steps += match finish {
+      :resigns => [:stdout("I resign\r\n")]
+      :resigns_in_dispute => [shows(9, :black), :stdout("I resign\r\n")]
+      :hangs => [:read_to_end]
+      :crashes | :agrees => []
+    }
+
+    black.code = 1
+  }
+
+  arguments: List<Text> = if opening.is_empty() { ["--first"] } else { [] }
+  Exec.register_once("aru", plan.script("aru", :white), arguments)
+  Exec.register_once("aru", black)
+}
+
+test "check goes on to its opening after a result or a resignation, and passes only results" {
+  with_tool(() => {
+    (first, second) = (each(Finish.all), each(Finish.agrees, Finish.resigns))
+    has_openings = each(true, false)
+    write_profile("aru", if has_openings { json_with_openings() } else { sample_json })
+    prepare_finish(first, [])
+    prepare_finish(second, trial_opening)
+    result = run_command("check aru.json")
+    goes_on = has_openings and first is :agrees | :resigns
+    played: List<Finish> = if goes_on { [first, second] } else { [first] }
+    expect result.stdout.lines().filter_map(line => line.strip_prefix("Result: "))
+      == played.map(finish => finish.summary)
+    expect result.stdout.contains("\nAfter an opening\n") == goes_on
+    expect result.exit_code == if played.all(finish => finish is :agrees) { 0 } else { 1 }
   })
 }
 
