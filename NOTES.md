@@ -1,14 +1,5 @@
 # Notes
 
-## Open questions
-- **How is an opening given to a program that picks its own moves?** SPEC.md doesn't say. Here an opening is a list of moves, typed into both programs' two-player mode. A program without such a mode can only play from the starting position.
-- **What does a program lose by running out of time or crashing?** It loses the game if it finishes its move late. If it crashes, resigns or never finishes, it loses only if it had shown the last accepted position and nothing newer. Otherwise the game is set aside, since an illegal move or a wrong template could be the cause. So a program that always hangs before it draws the board collects games for the teacher, and not losses.
-- **Should the other game of a disputed opening count?** SPEC.md sets aside only the disputed game, so the other one scores.
-- **What about a program that doesn't draw the board after its opponent's move?** No position is ever shown by both programs, so all its games are disputed. So are those of a program that draws its opponent's move a stone at a time, since its first new board counts. Accepting any of its boards would allow that, but could hide a wrong one.
-- **What about a program that draws a tuzdyk as an empty pit?** Tuzdyks are part of a position, so against a program that marks them, its games are disputed at the first one. The alternative is to compare only the stones for that pair.
-- **Do any programs use an older encoding, such as Windows-1251?** Output is read as UTF-8, so their Cyrillic matches no pattern. A profile would need a field for the encoding.
-- **What if a game never ends?** The rules are left to the players, so the referee calls no draw. It sets the game aside when a position comes up for the fifth time with the same side to move, counting the starting position and the opening.
-
 ## Rules that must always hold
 1. A move is accepted only when both programs show the same position, whichever way up they draw it.
 2. Every accepted position has all 162 stones, and no announced result scores unless each program's last board has them too.
@@ -20,19 +11,24 @@
 
 ## Other rules
 - A turn is timed from the last key typed to the program's last output. White's first turn also includes its start-up, unless there's an opening. As on any terminal, a program that prints faster than it can be read waits on its own clock.
+- An opening is a list of moves, typed into both programs' two-player mode. A program without such a mode can only play from the starting position.
 - An opening's moves are off the clock, and are checked like any others. One that's illegal, or that ends the game, sets the game aside.
 - A program that draws a board before the first move has to show nine stones in each pit.
-- If a program draws several boards, the last counts for its own move, for an opening's move and while it waits. For its opponent's move, the first new one counts.
+- If a program draws several boards, the last counts for its own move, for an opening's move and while it waits. For its opponent's move, the first new one counts. So a program that doesn't draw its opponent's move, or draws it stone by stone, is disputed.
+- Tuzdyks are part of a position. A program that doesn't mark them is disputed at the first one that its opponent marks.
 - If a program that's given a move names a pit, draws exactly one new board and asks for the next move, and that board is neither the mover's move nor its final count, the reason is "a program drew only one board for two moves". An opening's moves never get that reason.
 - At the end of a game, a program may draw the last move, the final count or both. Whatever they both draw has to be the same, with 162 stones. Of the boards that come within half a second after the result, and before the starting position of a new game, the first new one is still compared, and the last is the program's last board.
 - If a game would stand but for the stones on a last board, its last move isn't accepted, and its record shows each program's last board. Any other reason for a dispute comes first. An earlier board that only one program draws, as while it sows, isn't counted.
 - If one program ends the game, and the other names and draws another move first, the game is set aside even if they give the same result. But a program that draws in place, or has ever named two pits in one turn, may be showing an old move. From such a program, the pit of either of the last two moves isn't taken for a new one.
+- A program loses if it finishes its move late. If it crashes, resigns or never finishes, it loses only if it had shown the last accepted position and nothing newer. Otherwise the game is set aside, since an illegal move or a wrong template could be the cause. So one that hangs before drawing its opponent's move doesn't lose.
 - A late move loses even if it would have won, but a disagreement in the same turn comes first.
+- The referee calls no draw. It sets a game aside when a position comes up for the fifth time with the same side to move, counting the starting position and the opening.
 - A program that exits with code 0 and no ending hasn't crashed, so its game is set aside.
 - A program that asks more than 200 questions in one turn is taken to have refused an answer.
 - A resignation fails `check`, since a wrong `resigns` pattern looks the same, but the game after an opening is still played. Any other failure stops it, including a game that's set aside in the turn in which a program resigns.
-- An opening that's listed twice is played twice from each side.
+- An opening that's listed twice is played twice from each side, which is how a teacher asks for more games.
+- If one game of an opening is disputed, the other still scores.
 - Programs with the same points share a place. Two programs can't have the same name.
 - The results folder has to be new or empty. The standings are saved after each game, and say so if they're unfinished. A tournament can't be resumed.
 - Ctrl-C abandons the game in progress, which isn't recorded. Ctrl-Z is ignored, since a program's clock would run on.
-- Games are played one at a time. Programs see a VT100 terminal.
+- Games are played one at a time. Programs see a VT100 terminal, and their output is read as UTF-8 only.

@@ -11,7 +11,7 @@ Each program needs a profile, which says how to start it and how it draws its bo
 
 - `check` plays a program against itself and prints the record, to try a profile. If the profile has `openings`, and that game ends in a result or a resignation, it then plays one after an opening. It passes only if both sides announce the same result in each game.
 - `play` has every two programs play each opening from both sides. In the folder it saves `standings.txt` and a record of each game, such as `game-001.txt`. A disputed game's record goes in `disputed/`, with the first disputed position as each program showed it.
-- `--openings` names a file with one opening on each line: the pits that are played, as in `7 9`, or `start` for none. Without it, games begin at the starting position.
+- `--openings` names a file with one opening on each line: the pits that are played, as in `7 9`, or `start` for none. Without it, games begin at the starting position. For more games, list an opening more than once.
 - `--time` is each program's time for a whole game (5m). `--patience` is how long to wait for a program that's off the clock or out of time (10s).
 
 It exits with 1 if a check fails, with 2 for bad input or a program that can't be started, and with 3 if it can't write the results.
