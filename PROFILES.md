@@ -10,7 +10,7 @@ A profile is a JSON file that describes one program. Play a game by hand, note w
 ## Patterns
 A pattern matches a whole line of output. Spaces only separate words and numbers, and colors are ignored. `{*}` matches any text, so `{*} I win {*}` matches any line with those words. A prompt or a question is matched against the text to the left of the cursor, or the line before if there's none, once the output has paused.
 
-If the output pauses in the middle of a line, the part so far is matched too, so raise `pause_ms` for a program that prints slowly. Rows that run on past the right edge, with no newline, are one line. Lines are misread while a program has the VT100's origin mode on.
+If the output pauses in the middle of a line, the part so far is matched too, so raise `pause_ms` for a program that prints slowly.
 
 In keys, `\r` is Enter.
 
@@ -53,7 +53,7 @@ This reason means that a program was given a move, named its reply and asked for
 - **The record.** If the one board is from before the reply, the programs do disagree about the typed move. If the program hadn't replied at all, `plays` matches too much.
 
 ## Programs that draw in place
-If a program changes a few numbers on a board that stays on the screen, its board can't be read at just any moment. List in `drawn` the patterns of something that it writes once the human's move is on the screen, such as `Thinking...`. The board is read then, and at each prompt and ending. The program's own move is read from the lowest line of the screen that names one.
+If a program changes a few numbers on a board that stays on the screen, its board can't be read at just any moment. List in `drawn` the patterns of something that it writes once the human's move is on the screen, such as `Thinking...`. The board is read then, at each prompt and ending, and again half a second after an ending. The program's own move is read from the lowest line of the screen that names one.
 
 ## Openings
 An opening is typed into a mode in which the human plays both sides. There, `c` and `computer` mean Black.
@@ -64,3 +64,35 @@ An opening is typed into a mode in which the human plays both sides. There, `c` 
 | `begin` | keys that enter the mode at the first prompt, if any are needed |
 | `play` * | keys that make the program take the side that's to move |
 | `wait` | keys that make it take the other side and prompt again, if any are needed |
+
+## Programs that can't be refereed
+These are the known kinds of program that play correctly, and yet have games set aside whatever their profiles say. Look for an option that changes what the program prints, or else change the program.
+
+**During a game,** a program that:
+- doesn't draw the board after its opponent's move, or after its own.
+- draws its opponent's move stone by stone, since the first new board counts.
+- draws in place, and writes nothing between its opponent's move and its own that `drawn` could match.
+- doesn't name its move, has no prompt, or leaves a pit or a store off its board.
+- doesn't mark tuzdyks. It's disputed at the first one that its opponent marks.
+- resigns before it has drawn its opponent's move, or after it has drawn a newer board.
+- asks more than 200 questions in one turn.
+
+**At the start,** a program that:
+- draws a sample board, as in its instructions, and doesn't draw the starting position after it.
+- as White, doesn't draw the starting position, and draws its first move stone by stone.
+- has no mode in which the human plays both sides. It can play from the start, but a tournament with openings is refused.
+
+**At the end,** a program that:
+- doesn't announce the result.
+- adds up its stores and leaves its pits full, so that its last board has more than 162 stones.
+- draws only the last move, against one that draws only the final count, or the other way round.
+- draws its own last move stone by stone, unless both programs end on the same board and its opponent draws no other.
+- names a pit, such as the one that was typed, as it draws its opponent's last move and a final count, if `plays` can't tell that from a move of its own. It's taken to have played on, unless it's known to repeat moves (see [NOTES.md](NOTES.md)).
+- draws the last move more than half a second after the result.
+- starts a new game and moves at once, without drawing the starting position. That move is taken for part of the old game.
+- draws in place, writes the result above its board, and clears the screen within half a second. The board isn't there yet when the result is read, and it's gone when the screen is read again.
+
+**On the terminal,** a program that:
+- writes in an encoding other than UTF-8, such as Windows-1251, where a pattern needs a letter that isn't ASCII.
+- lets its rows run on past the right edge with no newline, since they're read as one line.
+- has the VT100's origin mode on, since its lines are then misread.

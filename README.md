@@ -7,7 +7,7 @@ Makes console togyzkumalak programs play each other on Linux. It runs each on a 
     out/referee check examples/aru.json
     out/referee play examples/aru.json examples/bek.json examples/dana.json --openings examples/openings.txt --out results
 
-Each program needs a profile, which says how to start it and how it draws its board: see [PROFILES.md](PROFILES.md). A profile can run any command, so read one before you use it. The three examples need Python 3, and Dana has a mistake in its rules for the referee to find.
+Each program needs a profile, which says how to start it and how it draws its board: see [PROFILES.md](PROFILES.md), which also lists the kinds of program that can't be refereed. A profile can run any command, so read one before you use it. The three examples need Python 3, and Dana has a mistake in its rules for the referee to find.
 
 - `check` plays a program against itself and prints the record, to try a profile. If the profile has `openings`, and that game ends in a result or a resignation, it then plays one after an opening. It passes only if both sides announce the same result in each game.
 - `play` has every two programs play each opening from both sides. In the folder it saves `standings.txt` and a record of each game, such as `game-001.txt`. A disputed game's record goes in `disputed/`, with the first disputed position as each program showed it.
@@ -16,13 +16,19 @@ Each program needs a profile, which says how to start it and how it draws its bo
 
 It exits with 1 if a check fails, with 2 for bad input or a program that can't be started, and with 3 if it can't write the results.
 
+## What can go unnoticed
+At the end of a game:
+- An extra move that looks like an old one. From a program that draws in place or repeats old moves, the pit of either of the last two moves isn't taken for a new move.
+- A mistake on a board that only one program draws, unless it's that program's last board and doesn't have 162 stones.
+- A wrong final count that isn't read as the last board: one that comes more than half a second after the result, or is followed by a new game's move without the starting position. A board that's drawn in place is read only at the moments that PROFILES.md gives.
+
 ## What's proved
-**Judging a game.** These proofs begin with a turn that has been read: its boards, its move, how it ended and whether it was late. Reading that from a screen, which includes turning the board round, and timing it are only tested.
+**Judging a game.** These proofs begin with a turn that has been read: its boards and which came last, its move, how it ended and whether it was late. Reading that from a screen, which includes turning the board round, and timing it are only tested.
 - A move is accepted only if both programs showed the same position, and that position has 162 stones.
 - If a program names a move, shows it and asks for the next in time, the move is passed on, unless the same turn has already ended the game or disputed it. It's then always accepted if the mover's last board and the opponent's first new one agree in that way. At the end of a game, the boards that count are the move and the final count, and the same result from both also needs 162 stones on each one's last board. In an opening, they're each program's last, and both have to ask for the next move.
-- If a move that was passed on isn't accepted, the game is disputed, with each program's board and how its turn ended. Nothing changes a game once it's disputed or over. The reason that's given for not accepting a move after the opening is proved. The reason for any other dispute is only tested.
+- If a move that was passed on isn't accepted, the game is disputed, with each program's board and how its turn ended. The reason that's given is proved too, but for any other dispute, including one in an opening, it's only tested. Nothing changes a game once it's disputed or over.
 - A program that has to wait passes as ready exactly if it asks for a move, and its last board, if it draws any, is the agreed position.
-- A result stands if both programs announce it after an accepted move, and the opponent hasn't made another move first. It never stands unless the last board that each drew has 162 stones. The only other result is a forfeit. Two things can go unnoticed at the end of a game: stones in the wrong place on a board that only one program draws, and an extra move that looks like an old one (see [NOTES.md](NOTES.md)).
+- A result stands if both programs announce it after an accepted move, and the opponent hasn't made another move first. It never stands unless the last board that each drew has 162 stones. The only other result is a forfeit.
 - Unless the same turn has already ended the game or disputed it, a program forfeits exactly if it finishes its move late, or if it hangs, crashes or resigns after showing the position that it has to move from, and nothing newer. Any other failure to move sets the game aside.
 - A game that would go on is set aside when a position comes up for the fifth time with the same side to move, and not for an earlier repetition.
 
