@@ -8,6 +8,9 @@
 5. Every two programs play each opening once from each side.
 6. A program is charged only for its own time, and never wins by a move that wasn't accepted.
 7. Earlier results are never overwritten, and no program is left running.
+8. A game that has scored is never played again, and no record is ever changed, moved or removed.
+9. However a tournament is stopped, resumed and replayed, each played game counts exactly once, by its latest attempt, with its scheduled programs, colors, opening and time.
+10. If the programs play alike each time, a tournament played in pieces ends with the same `standings.txt` as one played at once.
 
 ## Other rules
 - A turn is timed from the last key typed to the program's last output. White's first turn also includes its start-up, unless there's an opening. As on any terminal, a program that prints faster than it can be read waits on its own clock.
@@ -29,6 +32,12 @@
 - An opening that's listed twice is played twice from each side, which is how a teacher asks for more games.
 - If one game of an opening is disputed, the other still scores.
 - Programs with the same points share a place. Two programs can't have the same name.
-- The results folder has to be new or empty. The standings are saved after each game, and say so if they're unfinished. A tournament can't be resumed.
+- `play` needs a new or empty folder. The hidden file of a save that was killed doesn't count.
+- The standings are saved at the start of each run and after each game. They're final once every game has been played, even if some are set aside.
+- An attempt counts exactly if its whole record was saved, even if the run was stopped before it printed the game's line. An abandoned attempt uses no number.
+- A tournament is damaged if `tournament.json` or any attempt's record is cut short or edited, if a record is missing, or if a file is named like a record but isn't one of its own. Other files, and whatever `standings.txt` holds, don't matter.
+- A profile is found again by its file name, in the folder that it was really in. So a link to a profile is followed afresh, and a link to its folder isn't. Messages name it as it was given to `play`.
+- `resume` and `replay` check every profile, even with nothing to play. A name that differs only in case counts as renamed.
+- `replay --games N` takes the first N games that are set aside, even if the last run took the same ones.
 - Ctrl-C abandons the game in progress, which isn't recorded. Ctrl-Z is ignored, since a program's clock would run on.
 - Games are played one at a time. Programs see a VT100 terminal, and their output is read as UTF-8 only.
