@@ -3,24 +3,39 @@ import unicode
 import ./game { Outcome }
 import ./position { Side }
 import ./schedule { Pairing }
-import ./turn
+import ./turn { Result }
 
-pub data Entry { pairing: Pairing, outcome: Outcome }
+// A game that's set aside has no score.
+pub data Entry { pairing: Pairing, score: Result? }
+
+pub fn score_of(outcome: Outcome) -> Result? {
+  claim match outcome {
+    :agreed(:white_wins) | :forfeited(:black, _) => result is some(:white_wins)
+    :agreed(:black_wins) | :forfeited(:white, _) => result is some(:black_wins)
+    :agreed(:draw) => result is some(:draw)
+    :disputed(_) => result is none
+  }
+
+  match outcome {
+    :agreed(announced) => announced
+    :forfeited(loser, _) => turn.win_for(loser.other())
+    :disputed(_) => none
+  }
+}
 
 type Mark = won | drew | lost | set_aside
 
-fn mark_for(outcome: Outcome, side: Side) -> Mark {
-  match outcome {
-    :agreed(:draw) => :drew
-    :agreed(winner) => if winner == turn.win_for(side) { :won } else { :lost }
-    :forfeited(loser, _) => if loser == side { :lost } else { :won }
-    :disputed(_) => :set_aside
+fn mark_for(score: Result?, side: Side) -> Mark {
+  match score {
+    some(:draw) => :drew
+    some(winner) => if winner == turn.win_for(side) { :won } else { :lost }
+    none => :set_aside
   }
 }
 
 fn Entry.gives(self, program: Size, mark: Mark) -> Bool {
-  (@pairing.white == program and mark_for(@outcome, :white) == mark)
-    or (@pairing.black == program and mark_for(@outcome, :black) == mark)
+  (@pairing.white == program and mark_for(@score, :white) == mark)
+    or (@pairing.black == program and mark_for(@score, :black) == mark)
 }
 
 fn tally(games: [Entry], program: Size, mark: Mark) -> Size {
@@ -36,11 +51,11 @@ fn half_points(games: [Entry], program: Size) -> Int {
 // A win is worth one point, a draw half a point, and a disputed game nothing to anyone.
 spec fn half_points_earned(entry: Entry, program: Int) -> Int {
   (is_white, is_black) = (entry.pairing.white == program, entry.pairing.black == program)
-  match entry.outcome {
-    :agreed(:white_wins) | :forfeited(:black, _) => if is_white { 2 } else { 0 }
-    :agreed(:black_wins) | :forfeited(:white, _) => if is_black { 2 } else { 0 }
-    :agreed(:draw) => if is_white or is_black { 1 } else { 0 }
-    :disputed(_) => 0
+  match entry.score {
+    some(:white_wins) => if is_white { 2 } else { 0 }
+    some(:black_wins) => if is_black { 2 } else { 0 }
+    some(:draw) => if is_white or is_black { 1 } else { 0 }
+    none => 0
   }
 }
 

@@ -1,7 +1,7 @@
 import ./game { Account, Dispute }
 
 fn entry(white: Size, black: Size, outcome: Outcome) -> Entry {
-  Entry { pairing: Pairing { white, black, opening: 0 }, outcome }
+  Entry { pairing: Pairing { white, black, opening: 0 }, score: score_of(outcome) }
 }
 
 const dispute = Dispute { reason: :wrong_total, pit: 1, white: Account {}, black: Account {} }
@@ -25,24 +25,28 @@ test "programs are ranked by their points, and a disputed game gives none" {
 
 test "every game that isn't disputed gives out exactly one point" (results: List<(u8, Outcome)>) {
   pairings = schedule.pairings(3, 1)
-  games = results.map(((index, outcome)) => Entry { pairing: pairings[index % 6], outcome })
+  games = results.map(((index, outcome)) => Entry {
+    pairing: pairings[index % 6],
+    score: score_of(outcome),
+  })
+
   expect half_points(games, 0) + half_points(games, 1) + half_points(games, 2)
-    == 2 * games.count(each => each.outcome is not :disputed(_))
+    == 2 * results.count(((_, outcome)) => outcome is not :disputed(_))
 }
 
 // How many games a program won, drew, lost and had set aside.
-fn model_counts(games: [Entry], program: Size) -> [Int; 4] {
+fn model_counts(games: [(Pairing, Outcome)], program: Size) -> [Int; 4] {
   var counts = [0; 4]
-  for game in games {
-    (white_column, black_column) = match game.outcome {
+  for (pairing, outcome) in games {
+    (white_column, black_column) = match outcome {
       :agreed(:white_wins) | :forfeited(:black, _) => (0, 2)
       :agreed(:draw) => (1, 1)
       :agreed(:black_wins) | :forfeited(:white, _) => (2, 0)
       :disputed(_) => (3, 3)
     }
 
-    if game.pairing.white == program { counts[white_column] += 1 }
-    if game.pairing.black == program { counts[black_column] += 1 }
+    if pairing.white == program { counts[white_column] += 1 }
+    if pairing.black == program { counts[black_column] += 1 }
   }
 
   counts
@@ -50,7 +54,7 @@ fn model_counts(games: [Entry], program: Size) -> [Int; 4] {
 
 test "the printed table agrees with a plain model" (results: List<(u8, Outcome)>) {
   pairings = schedule.pairings(4, 1)
-  games = results.map(((index, outcome)) => Entry { pairing: pairings[index % 12], outcome })
+  games = results.map(((index, outcome)) => (pairings[index % 12], outcome))
   counts = List.filled_by(4, program => model_counts(games, program))
   var expected = List<Text>()
   for halves in reverse 0..=2 * games.size {
@@ -62,6 +66,7 @@ test "the printed table agrees with a plain model" (results: List<(u8, Outcome)>
     }
   }
 
-  printed = write(["p0", "p1", "p2", "p3"], games)
+  entries = games.map(((pairing, outcome)) => Entry { pairing, score: score_of(outcome) })
+  printed = write(["p0", "p1", "p2", "p3"], entries)
   expect printed.lines()[1..].map(line => line.words().list().join(" ")) == expected
 }

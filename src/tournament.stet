@@ -44,7 +44,9 @@ pub fn Tournament.run<E>(self, folder: Path, announce: fn(Str) fails E) -> Text 
   // The standings are made from every game so far, each with the outcome that the referee gave it.
   claim before standings.write(_, entries) {
     entries.size == referee.play.calls.size and every index, entry in entries {
-      entry.pairing == due.get(index) and entry.outcome == referee.play.calls[index].result?.outcome
+      entry.pairing == due.get(index)
+        and referee.play.calls[index].result is some(played)
+        and entry.score == standings.score_of(played.outcome)
     }
   }
 
@@ -65,13 +67,15 @@ pub fn Tournament.run<E>(self, folder: Path, announce: fn(Str) fails E) -> Text 
   for index, pairing in pairings {
     invariant games.size == index and referee.play.calls.size == index
     invariant every at, game in games {
-      game.entry.pairing == due[at] and game.entry.outcome == referee.play.calls[at].result?.outcome
+      game.entry.pairing == due[at]
+        and referee.play.calls[at].result is some(ended)
+        and game.entry.score == standings.score_of(ended.outcome)
     }
 
     opening = @openings[pairing.opening]
     played = referee.play(@entrants[pairing.white], @entrants[pairing.black], opening, @limits)
     games.push(Finished {
-      entry: Entry { pairing, outcome: played.outcome },
+      entry: Entry { pairing, score: standings.score_of(played.outcome) },
       summary: record.summary(played),
     })
 
