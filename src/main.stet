@@ -13,7 +13,7 @@ import ./profile { Profile }
 import ./record
 import ./referee { Limits }
 import ./schedule { Opening }
-import ./tournament { FolderInUse, Tournament }
+import ./tournament { FolderInUse, GameCount, Tournament }
 
 // Only a tournament writes files, so its claim about what it replaces covers the whole program.
 claim never uses files except [files.read, Tournament.run, exec.start]
@@ -36,10 +36,11 @@ type Profiles = List<cli.File> where it.size >= 2, "needs at least two programs"
 data Play {
   out: cli.File,        // a new or empty folder for the results
   openings: cli.File?,  // a file with one opening on each line
+  games: GameCount?,    // stop after this many games
 }
 
 Options is cli.Cli { command as "COMMAND" }
-Play is cli.Cli { out as "--out FOLDER" }
+Play is cli.Cli { out as "--out FOLDER", games as "--games N" }
 
 data BadInput { message: Text }
 
@@ -94,6 +95,7 @@ fn play(profiles: [cli.File], options: Play, limits: Limits) {
   planned = load_tournament(profiles, options.openings, limits)
   table = planned.run(
     options.out.path(),
+    options.games,
     line => io.write_stdout("{line}\n"),
   ) catch FolderInUse(_) {
     fail BadInput { message: "{options.out.text()} isn't empty" }

@@ -490,3 +490,26 @@ test "whatever fails, the standings only count games whose records were saved" {
     }
   })
 }
+
+test "a tournament stops after as many games as were asked for" {
+  with_tool(() => {
+    install("aru")
+    install("bek")
+    (limit, games, title) = each((1, 1, "Unfinished"), (2, 2, "Final"), (3, 2, "Final"))
+    result = run_command("play aru.json bek.json --out results --games {limit}")
+    expect (result.exit_code, result.stdout.count("Game ")) == (0, games)
+    expect (read_file("results/standings.txt") else "").lines().first()
+      == "{title} standings, after {games} of 2 games"
+  })
+}
+
+test "the number of games is a whole number from 1" {
+  with_tool(() => {
+    install("aru")
+    install("bek")
+    result =
+      run_command("play aru.json bek.json --out results --games {each("0", "-1", "1.5", "x")}")
+    expect result.exit_code == 2 and result.stderr.contains("--games")
+    expect read_file("results/standings.txt") is none
+  })
+}

@@ -15,15 +15,23 @@ pub data FolderInUse {}
 // A game's line in the list of games.
 data Finished { entry: Entry, summary: Text }
 
+pub type GameCount = Int where it >= 1
+
 // Calls `announce` with a line for each game as it ends, and returns the standings.
-pub fn Tournament.run<E>(self, folder: Path, announce: fn(Str) fails E) -> Text {
+pub fn Tournament.run<E>(
+  self,
+  folder: Path,
+  max_games: GameCount?,
+  announce: fn(Str) fails E,
+) -> Text {
   // The only file that's ever replaced is one that this run created.
   claim before io.save(path, _) { io.save_new(path, _) returned _ }
   claim never uses files except [files.read, io.make_folders, io.save_new, io.save, exec.start]
 
-  // The games are those of the schedule, in its order, and none is left out.
+  // The games are those of the schedule, in its order, up to the limit.
   spec due = schedule.pairings(@entrants.size, @openings.size)
-  claim if succeeds { referee.play.calls.size == due.size }
+  spec count = if max_games is some(limit) { min(limit, due.size) } else { due.size }
+  claim if succeeds { referee.play.calls.size == count }
   claim before referee.play(white, black, opening, limits) {
     due.get(referee.play.calls.size) is some(next)
       and identical(white, @entrants[next.white])
@@ -33,9 +41,7 @@ pub fn Tournament.run<E>(self, folder: Path, announce: fn(Str) fails E) -> Text 
   }
 
   // Each game is recorded under its own number, with the opening that was played.
-  claim if succeeds {
-    save_record.calls.size == due.size and save_record never failed
-  }
+  claim if succeeds { save_record.calls.size == count and save_record never failed }
 
   claim before save_record(_, number, opening, played) {
     number == referee.play.calls.size and last referee.play(_, _, opening, _) returned played
@@ -72,6 +78,7 @@ pub fn Tournament.run<E>(self, folder: Path, announce: fn(Str) fails E) -> Text 
         and game.entry.score == standings.score_of(ended.outcome)
     }
 
+    if index == max_games { break }
     opening = @openings[pairing.opening]
     played = referee.play(@entrants[pairing.white], @entrants[pairing.black], opening, @limits)
     games.push(Finished {
