@@ -8,15 +8,29 @@ import sockets
 import system
 import unicode
 import ./dialect
+import ./ledger { Program, Terms }
 import ./player { CannotStart, Entrant, Interrupted }
 import ./profile { Profile }
 import ./record
 import ./referee { Limits }
+import ./results { Refusal, Results }
 import ./schedule { Opening }
-import ./tournament { FolderInUse, GameCount, Tournament }
+import ./tournament { GameCount, Session }
 
-// Only a tournament writes files, so its claim about what it replaces covers the whole program.
-claim never uses files except [files.read, Tournament.run, exec.start]
+// No record is ever changed, moved or removed, and nor is any other file but these two.
+claim before io.Folder.save(_, name, _, _, _) {
+  name == "standings.txt" or name == "tournament.json"
+}
+
+claim never uses files except [
+  files.read,
+  io.Folder.open_or_create,
+  io.Folder.lock,
+  io.Folder.make_folders,
+  io.Folder.save_new,
+  io.Folder.save,
+  exec.start,
+]
 
 // Makes console togyzkumalak programs play each other.
 data Options {
@@ -73,9 +87,7 @@ fn load_openings(file: cli.File) -> List<Opening> {
   }
 }
 
-fn load_tournament(profiles: [cli.File], openings_file: cli.File?, limits: Limits) -> Tournament {
-  entrants = profiles.map(file => load_entrant(file))
-  openings: List<Opening> = if openings_file is some(file) { load_openings(file) } else { [[]] }
+fn check_entrants(entrants: [Entrant], openings: [Opening]) {
   var names = Set<Text>()
   for entrant in entrants {
     name = entrant.profile.name
@@ -87,21 +99,38 @@ fn load_tournament(profiles: [cli.File], openings_file: cli.File?, limits: Limit
       fail BadInput { message: "the profile of {name} doesn't say how to enter an opening" }
     }
   }
+}
 
-  Tournament { entrants, openings, limits }
+fn refuse(folder: cli.File, reason: Refusal) -> BadInput {
+  problem: Text = match reason {
+    :not_empty => "isn't empty"
+    :in_use => "is in use by another run"
+  }
+
+  BadInput { message: "{folder.text()} {problem}" }
+}
+
+fn run_session(session: Session, take saved: Results) {
+  session.run(edit saved, line => io.write_stdout("{line}\n"))
+  io.write_stdout("\n{saved.ledger.table()}")
+}
+
+fn program_of(file: cli.File, entrant: Entrant) -> Program {
+  folder = io.real_path(entrant.folder) catch e { fail BadInput { message: e.unquoted() } }
+  Program { name: entrant.profile.name, profile: file.text(), folder }
 }
 
 fn play(profiles: [cli.File], options: Play, limits: Limits) {
-  planned = load_tournament(profiles, options.openings, limits)
-  table = planned.run(
-    options.out.path(),
-    options.games,
-    line => io.write_stdout("{line}\n"),
-  ) catch FolderInUse(_) {
-    fail BadInput { message: "{options.out.text()} isn't empty" }
+  entrants = profiles.map(file => load_entrant(file))
+  openings: List<Opening> = if options.openings is some(file) { load_openings(file) } else { [[]] }
+  check_entrants(entrants, openings)
+  programs = List.filled_by(profiles.size, index => program_of(profiles[index], entrants[index]))
+  terms = Terms { programs, openings, time: limits.time, patience: limits.patience }
+  saved = results.create(options.out.path(), terms) catch Refusal(reason) {
+    fail refuse(options.out, reason)
   }
 
-  io.write_stdout("\n{table}")
+  run_session(Session { entrants, patience: limits.patience, max_games: options.games }, saved)
 }
 
 // These moves are legal, and try the labels of both sides.

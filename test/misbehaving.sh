@@ -79,5 +79,5 @@ for signal in TERM KILL; do
   [ "$(kill -l "$code")" = "$signal" ]
   await all_are_gone
   expect_text results/standings.txt 'Unfinished standings, after 1 of 2 games'
-  [ "$(echo results/*)" = 'results/game-001.txt results/standings.txt' ]
+  [ "$(echo results/*)" = 'results/game-001.txt results/standings.txt results/tournament.json' ]
 done

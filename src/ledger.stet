@@ -1,0 +1,69 @@
+// What a tournament was begun with, and how the games that it has played ended.
+import json { Json }
+import time
+import unicode
+import ./schedule { Opening, Pairing }
+import ./standings { Entry }
+import ./turn { Result }
+
+pub data Program {
+  name: Text,
+  profile: Text,  // the file, as it was given to `play`
+  folder: Text,   // the absolute path of the folder that it's in
+}
+
+pub data Terms {
+  programs: List<Program>,
+  openings: List<Opening>,
+  time: time.Seconds,
+  patience: time.Seconds,
+}
+
+pub fn Terms.pairings(self) -> List<Pairing> { schedule.pairings(@programs.size, @openings.size) }
+
+pub fn Terms.names(self) -> List<Text> { @programs.map(program => program.name) }
+
+// An attempt that was set aside has no score. The checksum is that of its record.
+pub data Attempt { score: Result?, summary: Text, checksum: u32 }
+
+// Games are first played in order, so a game has the same index here as in the schedule.
+pub type Ledger { pub readonly terms: Terms, pub readonly games: List<Attempt> }
+
+pub Ledger is Json
+
+pub fn Ledger.new(take terms: Terms) -> Ledger { Ledger { terms, games: [] } }
+
+pub fn Ledger.add(edit self, take attempt: Attempt) { @games.push(attempt) }
+
+pub fn Ledger.table(self) -> Text {
+  // The standings are made from every game so far, each with its scheduled programs.
+  claim before standings.write(_, entries) {
+    entries.size == @games.size and every index, entry in entries {
+      entry.pairing == @terms.pairings().get(index) and entry.score == @games[index].score
+    }
+  }
+
+  pairings = @terms.pairings()
+  standings.write(
+    @terms.names(),
+    List.filled_by(@games.size, index => Entry {
+      pairing: pairings[index],
+      score: @games[index].score,
+    }),
+  )
+}
+
+// The text of standings.txt.
+pub fn Ledger.report(self) -> Text {
+  (pairings, names) = (@terms.pairings(), @terms.names())
+  var rows: List<List<Text>> = [["Game", "White", "Black", "Opening", "Result"]]
+  for index, game in @games {
+    Pairing { white, black, opening } = pairings[index]
+    moves = schedule.describe(@terms.openings[opening])
+    rows.push(["{index + 1}", names[white], names[black], moves, game.summary])
+  }
+
+  title = if @games.size == pairings.size { "Final standings" } else { "Unfinished standings" }
+  list = unicode.format_table(rows, [:right, :left, :left, :left, :left])
+  "{title}, after {@games.size} of {pairings.size} games\n\n{@table()}\n{list}"
+}

@@ -1,0 +1,47 @@
+// A tournament's folder: its records, its standings and the ledger that lets it go on.
+import crc
+import file_trees
+import io
+import json
+import ./ledger { Attempt, Ledger, Terms }
+
+const ledger_file = "tournament.json"
+const standings_file = "standings.txt"
+
+// While this exists, no other run can use the folder.
+pub type Results { folder: io.Folder, lock: io.Lock, pub readonly ledger: Ledger }
+
+pub type Refusal = not_empty | in_use
+
+fn lock_folder(folder: io.Folder) -> io.Lock {
+  folder.lock(wait: 0s) catch io.Error { reason: :busy, .. } { fail Refusal.in_use }
+}
+
+pub fn create(path: Path, take terms: Terms) -> Results {
+  folder = io.Folder.open_or_create(path)
+  lock = lock_folder(folder)
+
+  // A run that was killed during its first save leaves just an unfinished file.
+  if not folder.list_names().all(name => file_trees.is_unfinished(name)) { fail Refusal.not_empty }
+  Results { folder, lock, ledger: Ledger(terms) }
+}
+
+// Brings the saved ledger and the standings up to date.
+pub fn Results.save(self) {
+  @folder.save(ledger_file, json.encode(@ledger))
+  @folder.save(standings_file, @ledger.report())
+}
+
+pub fn Results.add(edit self, take attempt: Attempt, text: Str) {
+  if attempt.score is none { @folder.make_folders("disputed") }
+  @folder.save_new(record_path(@ledger.games.size, attempt), text)
+  @ledger.add(attempt)
+  @save()
+}
+
+pub fn checksum(contents: [u8]) -> u32 { crc.crc32(0, contents) }
+
+fn record_path(game: Size, attempt: Attempt) -> Text {
+  place = if attempt.score is none { "disputed/" } else { "" }
+  "{place}game-{(game + 1).zero_pad(3)}.txt"
+}
