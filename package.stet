@@ -3,6 +3,7 @@ stet 55 sha384:26ddffcae810c9e652173bd82c143449b901fbec22662ef3d37be99e9c436ea6b
 // All that this program may access. If its code needs more, stet check says what to add.
 limits src/main.stet
   may read anything  // A program is started in its profile's folder, which counts as reading it.
-  may edit $--out
+  may edit $--out, $1
   may run anything
   only src/player may use exec.any_program
+  only src/main may use system.any_path  // to read the profiles that a saved tournament names

@@ -25,6 +25,7 @@ claim before io.Folder.save(_, name, _, _, _) {
 claim never uses files except [
   files.read,
   io.Folder.open_or_create,
+  io.Folder.open_to_edit,
   io.Folder.lock,
   io.Folder.make_folders,
   io.Folder.save_new,
@@ -34,16 +35,20 @@ claim never uses files except [
 
 // Makes console togyzkumalak programs play each other.
 data Options {
-  time: Positive = 5m,       // each program's time for a whole game
-  patience: Positive = 10s,  // how long to wait for a program that isn't on the clock
+  time: Positive?,      // each program's time for a whole game, in play and check (300s by default)
+  patience: Positive?,  // how long to wait for a program that's off the clock (10s, or as in play)
   command: Command,
 }
+
+const default_time = 5m
+const default_patience = 10s
 
 type Positive = Duration where it > 0s, "has to be above 0"
 
 type Command =
-  | play(profiles: Profiles, Play)  // play a tournament
-  | check(profile: cli.File)        // try a profile, by playing its program against itself
+  | play(profiles: Profiles, Play)    // play a tournament
+  | resume(folder: cli.File, Resume)  // play a tournament's unplayed games
+  | check(profile: cli.File)          // try a profile, by playing its program against itself
 
 type Profiles = List<cli.File> where it.size >= 2, "needs at least two programs"
 
@@ -53,31 +58,56 @@ data Play {
   games: GameCount?,    // stop after this many games
 }
 
+data Resume {
+  games: GameCount?,  // stop after this many games
+}
+
 Options is cli.Cli { command as "COMMAND" }
 Play is cli.Cli { out as "--out FOLDER", games as "--games N" }
+Resume is cli.Cli { games as "--games N" }
 
 data BadInput { message: Text }
 
-fn load_entrant(file: cli.File) -> Entrant {
-  source = json.decode_strict<Profile>(read_input(file)) catch json.Error(e) {
-    fail BadInput { message: "{file.text()}: {e}" }
+// Messages call the profile `name`, and its program runs in `folder`.
+fn read_entrant(name: Str, path: Path, folder: Path) -> Entrant {
+  source = json.decode_strict<Profile>(read_input(name, path)) catch json.Error(e) {
+    fail BadInput { message: "{name}: {e}" }
   }
 
   dialect.check(source) catch mistake {
-    fail BadInput { message: "{file.text()}: \"{mistake.field}\": {mistake.problem}" }
+    fail BadInput { message: "{name}: \"{mistake.field}\": {mistake.problem}" }
   }
 
-  entrant = Entrant { profile: source, folder: "{file.setting().parent_folder()}" }
+  entrant = Entrant { profile: source, folder }
   entrant.check_exists()
   entrant
 }
 
-fn read_input(file: cli.File) -> Text {
-  io.read_text(file.path()) catch e { fail BadInput { message: "{e.unquoted()}" } }
+fn load_entrant(file: cli.File) -> Entrant {
+  read_entrant(file.text(), file.path(), "{file.setting().parent_folder()}")
+}
+
+fn reload_entrant(program: Program) -> Entrant {
+  file_name = program.profile.cut_last('/').1 else program.profile
+  path = system.any_path("{program.folder}/{file_name}")
+  entrant = read_entrant(program.profile, path, system.any_path(program.folder))
+  name = entrant.profile.name
+  if name != program.name {
+    fail BadInput { message: "{program.profile}: {program.name} has been renamed to {name}" }
+  }
+
+  entrant
+}
+
+fn read_input(name: Str, path: Path) -> Text {
+  io.read_text(path) catch e {
+    named = io.Error { ..e, path: e.path.replace(path.display(), name) }
+    fail BadInput { message: named.unquoted() }
+  }
 }
 
 fn load_openings(file: cli.File) -> List<Opening> {
-  schedule.parse_openings(read_input(file)) catch schedule.Mistake(mistake) {
+  schedule.parse_openings(read_input(file.text(), file.path())) catch schedule.Mistake(mistake) {
     problem = match mistake {
       :bad_move(line, word) => "line {line}: \"{word}\" isn't a pit from 1 to 9"
       :no_openings => "it has no openings"
@@ -105,6 +135,8 @@ fn refuse(folder: cli.File, reason: Refusal) -> BadInput {
   problem: Text = match reason {
     :not_empty => "isn't empty"
     :in_use => "is in use by another run"
+    :no_tournament => "has no tournament to go on with"
+    :damaged(detail) => "is damaged: {detail}"
   }
 
   BadInput { message: "{folder.text()} {problem}" }
@@ -133,6 +165,31 @@ fn play(profiles: [cli.File], options: Play, limits: Limits) {
   run_session(Session { entrants, patience: limits.patience, max_games: options.games }, saved)
 }
 
+fn resume(folder: cli.File, options: Options, max_games: GameCount?) {
+  if options.time is not none {
+    fail BadInput { message: "--time can't be changed once a tournament has begun" }
+  }
+
+  saved = open_results(folder)
+  terms = saved.ledger.terms
+  entrants = terms.programs.map(program => reload_entrant(program))
+  check_entrants(entrants, terms.openings)
+  run_session(
+    Session { entrants, patience: options.patience else terms.patience, max_games },
+    saved,
+  )
+}
+
+fn open_results(folder: cli.File) -> Results {
+  results.open(folder.path()) catch e {
+    match e {
+      Refusal(reason) => fail refuse(folder, reason)
+      io.Error { reason: :canceled, .. } => fail Interrupted {}
+      io.Error(failure) => fail BadInput { message: "can't read the results: {failure.unquoted()}" }
+    }
+  }
+}
+
 // These moves are legal, and try the labels of both sides.
 const trial_opening: Opening = [1, 1, 2]
 
@@ -157,10 +214,18 @@ fn check(file: cli.File, limits: Limits) -> u8 {
 }
 
 fn run(options: Options) -> u8 {
-  limits = Limits { time: options.time, patience: options.patience }
+  limits = Limits {
+    time: options.time else default_time,
+    patience: options.patience else default_patience,
+  }
+
   match options.command {
     :play(profiles, chosen) => {
       play(profiles, chosen, limits)
+      0
+    }
+    :resume(folder, chosen) => {
+      resume(folder, options, chosen.games)
       0
     }
     :check(file) => check(file, limits)

@@ -1,6 +1,8 @@
 // These tests run the real main on a simulated machine.
 import exec { Exec, Script, ScriptStep }
-import server/scenarios { CommandResult, read_file, run_command, start_command, wait, write_file }
+import server/scenarios {
+  CommandResult, main_host, read_file, remove_file, run_command, start_command, wait, write_file,
+}
 import ./helpers { board, sample_json, shows }
 import ./position { PitNumber, Side }
 import ./stand_in { Plan, PlannedMove }
@@ -511,5 +513,137 @@ test "the number of games is a whole number from 1" {
       run_command("play aru.json bek.json --out results --games {each("0", "-1", "1.5", "x")}")
     expect result.exit_code == 2 and result.stderr.contains("--games")
     expect read_file("results/standings.txt") is none
+  })
+}
+
+// Every file below the folder, by its path from there.
+fn files_in(folder: Str) -> Map<Text, Text> {
+  main_host().edit_disk(disk => {
+    var found = Map<Text, Text>()
+    for path, contents in disk.files {
+      if path.strip_prefix("{folder}/") is some(name) { found[name] = contents.utf8_lossy() }
+    }
+
+    found
+  })
+}
+
+const play_three = "play aru.json bek.json dana.json"
+
+// Games 3 and 5 of their six are set aside.
+fn install_three() {
+  install("aru")
+  install("bek")
+  install("dana", as_black: "Draw")
+}
+
+// Runs a command that has to succeed, and returns what it prints above the table.
+fn games_played(command: Str) -> List<Text> {
+  result = run_command(command)
+  expect (result.exit_code, result.stderr) == (0, "")
+  result.stdout.cut_text("\n\nPlace").0.lines().map(line => Text(line))
+}
+
+test "a tournament that's played in pieces ends like one that's played at once" {
+  with_tool(() => {
+    install_three()
+    at_once = games_played("{play_three} --out whole")
+    (first, second) = each((1, 1), (2, 3), (3, 2))
+    expect games_played("{play_three} --out results --games {first}") == at_once[..first]
+    expect games_played("resume results --games {second}") == at_once[first..first + second]
+    expect games_played("resume results") == at_once[first + second..]
+    expect files_in("results") == files_in("whole")
+  })
+}
+
+test "with nothing to play, the table is printed and the standings are made right" {
+  with_tool(() => {
+    install_three()
+    table = run_command("{play_three} --out results").stdout.cut_text("\n\n").1 else ""
+    finished = files_in("results")
+    if each(true, false) {
+      remove_file("results/standings.txt")
+    } else {
+      write_file("results/standings.txt", "stale")
+    }
+
+    expect run_command("resume results") == CommandResult { stdout: "No games to play.\n\n{table}" }
+    expect files_in("results") == finished
+  })
+}
+
+test "a resumed tournament keeps its openings, whatever has become of their file" {
+  with_tool(() => {
+    write_file("list", "7 9")
+    prepare_game("aru", "bek", [7, 9])
+    prepare_game("bek", "aru", [7, 9])
+    _ = games_played("play aru.json bek.json --openings list --out results --games 1")
+    if each(true, false) { remove_file("list") } else { write_file("list", "3\n4") }
+    expect games_played("resume results") == ["Game 2 of 2: bek - aru: 1/2-1/2"]
+    expect read_file("results/game-002.txt")?.starts_with("Game 2\nOpening: 7 9\n") == true
+  })
+}
+
+test "a resumed tournament keeps its clocks, and new patience is for one run" {
+  with_tool(() => {
+    for name in ["aru", "bek", "dana"] { install_slow(name) }
+    not_ready = "set aside: a program wasn't ready to play from the agreed position"
+    expect games_played("{play_three} --out results --games 1 --time 5s --patience 500ms")
+      == ["Game 1 of 6: aru - bek: {not_ready}"]
+    expect games_played("resume results --games 1 --patience 1m")
+      == ["Game 2 of 6: bek - aru: 0-1 (bek ran out of time)"]
+    expect games_played("resume results --games 1") == ["Game 3 of 6: aru - dana: {not_ready}"]
+  })
+}
+
+// The command has to be refused, start no program and leave the folder as it was.
+fn expect_refused(command: Str, message: Str) {
+  (files, starts) = (files_in("results"), Exec.calls.size)
+  expect run_command(command) == refusal(message)
+  expect (files_in("results"), Exec.calls.size) == (files, starts)
+}
+
+test "a folder with no saved tournament is refused" {
+  with_tool(() => {
+    write_file("results/standings.txt", "Unfinished standings, after 1 of 2 games")
+    write_file("results/game-001.txt", "Game 1")
+    folder = each("missing", "results", "results/game-001.txt")
+    expect_refused("resume {folder}", "{folder} has no tournament to go on with")
+  })
+}
+
+test "a tournament can't go on with another time, another name or a bad profile" {
+  with_tool(() => {
+    write_file("list", "7 9")
+    prepare_game("aru", "bek", [7, 9])
+    _ = games_played("play aru.json bek.json --openings list --out results --games 1")
+    command = "resume results"
+    expect_refused("{command} --time 5m", "--time can't be changed once a tournament has begun")
+    for name in ["Bek", "aru"] {
+      write_file("bek.json", json_with_openings().replace("Sample", name).replace("sample", "aru"))
+      expect_refused(command, "bek.json: bek has been renamed to {name}")
+    }
+
+    install("bek")
+    expect_refused(command, "the profile of bek doesn't say how to enter an opening")
+    write_profile("bek", sample_json.replace(`{pit}`, ""))
+    expect_refused(command, `bek.json: "plays": needs {pit} once`)
+    remove_file("bek.json")
+    expect_refused(command, "bek.json: no such file or folder")
+  })
+}
+
+test "a folder is refused while another run is using it" {
+  with_tool(() => {
+    install_slow("aru")
+    install_slow("bek")
+    play = "play aru.json bek.json --out results"
+    for holder in ["{play} --games 1", "resume results"] {
+      running = start_command(holder)
+      wait(5s)
+      expect_refused(play, "results is in use by another run")
+      expect_refused("resume results", "results is in use by another run")
+      expect running.wait_for_exit(1m) == 0
+    }
   })
 }

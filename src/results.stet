@@ -11,7 +11,7 @@ const standings_file = "standings.txt"
 // While this exists, no other run can use the folder.
 pub type Results { folder: io.Folder, lock: io.Lock, pub readonly ledger: Ledger }
 
-pub type Refusal = not_empty | in_use
+pub type Refusal = not_empty | in_use | no_tournament | damaged(problem: Text)
 
 fn lock_folder(folder: io.Folder) -> io.Lock {
   folder.lock(wait: 0s) catch io.Error { reason: :busy, .. } { fail Refusal.in_use }
@@ -25,6 +25,24 @@ pub fn create(path: Path, take terms: Terms) -> Results {
   if not folder.list_names().all(name => file_trees.is_unfinished(name)) { fail Refusal.not_empty }
   Results { folder, lock, ledger: Ledger(terms) }
 }
+
+// This changes nothing in the folder.
+pub fn open(path: Path) -> Results {
+  folder = io.Folder.open_to_edit(path) catch io.Error { reason: :missing | :not_folder, .. } {
+    fail Refusal.no_tournament
+  }
+
+  lock = lock_folder(folder)
+  contents = read_if_there(folder, ledger_file) else fail Refusal.no_tournament
+  found = json.decode<Ledger>(contents) catch _ { fail altered(ledger_file) }
+  Results { folder, lock, ledger: found }
+}
+
+fn read_if_there(folder: io.Folder, path: Str) -> List<u8>? {
+  folder.read(path) catch io.Error { reason: :missing | :not_folder, .. } { return none }
+}
+
+fn altered(path: Str) -> Refusal { :damaged("{path} has been cut short or changed") }
 
 // Brings the saved ledger and the standings up to date.
 pub fn Results.save(self) {

@@ -12,7 +12,7 @@ pub type GameCount = Int where it >= 1
 // What holds for one run alone. The entrants are the tournament's programs, in the same order.
 pub data Session { entrants: List<Entrant>, patience: Duration, max_games: GameCount? }
 
-// Calls `announce` with a line for each game as it ends.
+// Calls `announce` with a line for each game as it ends, or with one that says there are none.
 pub fn Session.run<E>(self, edit saved: Results, announce: fn(Str) fails E) {
   // The games are those of the schedule, in its order, up to the limit.
   spec begun = (old saved).ledger
@@ -38,6 +38,7 @@ pub fn Session.run<E>(self, edit saved: Results, announce: fn(Str) fails E) {
   (pairings, limits) = (terms.pairings(), Limits { time: terms.time, patience: @patience })
   first = saved.ledger.games.size
   saved.save()
+  if first == pairings.size { announce("No games to play.") }
   for game in first..pairings.size {
     if game - first == @max_games { break }
     pairing = pairings[game]
