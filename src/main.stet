@@ -30,6 +30,7 @@ claim never uses files except [
   io.Folder.make_folders,
   io.Folder.save_new,
   io.Folder.save,
+  io.Folder.sync,
   exec.start,
 ]
 

@@ -647,3 +647,62 @@ test "a folder is refused while another run is using it" {
     }
   })
 }
+
+fn records_in(folder: Str) -> Map<Text, Text> {
+  files_in(folder).filter((path, _) => path.trim_prefix("disputed/").starts_with("game-"))
+}
+
+// What standings.txt has to list, going by the records alone.
+fn rows_from_records(records: Map<Text, Text>) -> List<Text> {
+  records
+    .map((_, text) => {
+      [title, opening, white, black, result, ..] = text.lines() else panic("a record is whole")
+      [title, white.cut(',').0, black.cut(',').0, opening, result]
+        .map(line => line.cut(' ').1 else "")
+        .join(" ")
+    })
+    .sorted()
+}
+
+fn listed_rows(folder: Str) -> List<Text> {
+  saved = read_file("{folder}/standings.txt") else ""
+  (saved.cut_text("Result\n").1 else "").lines().map(line => line.words().list().join(" "))
+}
+
+test "whatever stops a run, resume plays just the games that have no record" {
+  with_tool(() => {
+    install("aru")
+    install("dana", as_black: "Draw")
+    play = "play aru.json dana.json --out results"
+    is_resumed = each(false, true)
+    if is_resumed { _ = games_played("{play} --games 1") }
+    _ = simulate(() => run_command(if is_resumed { "resume results" } else { play }))
+    if read_file("results/tournament.json") is none {
+      expect Exec.calls.is_empty()
+      _ = games_played("{play} --games 1")
+    }
+
+    earlier = records_in("results")
+    expect games_played("resume results").count(line => line.starts_with("Game"))
+      == 2 - earlier.size
+    records = records_in("results")
+    expect records.size == 2 and earlier.all((path, text) => records.get(path) == text)
+    expect listed_rows("results") == rows_from_records(records)
+  })
+}
+
+test "runs that start at once play each game once" {
+  with_tool(() => {
+    install_three()
+    _ = games_played("{play_three} --out results --games 4")
+    simulate(only: [], () => {
+      for running in List.filled_by(3, _ => start_command("resume results")) {
+        code = running.wait_for_exit(10m)
+        expect code == 0 or (code == 2 and running.stderr().contains("in use"))
+      }
+    })
+
+    expect Exec.calls.size == 12
+    expect listed_rows("results") == rows_from_records(records_in("results"))
+  })
+}

@@ -2,11 +2,17 @@
 import crc
 import file_trees
 import io
-import json
+import json { Json }
 import ./ledger { Attempt, Ledger, Terms }
 
 const ledger_file = "tournament.json"
 const standings_file = "standings.txt"
+
+// An attempt is saved as pending before its record is. So saving the record is the one step that
+// makes it count, and a run can be stopped anywhere.
+data Saved { ledger: Ledger, pending: Attempt? = none }
+
+Saved is Json { is_saved = true }
 
 // While this exists, no other run can use the folder.
 pub type Results { folder: io.Folder, lock: io.Lock, pub readonly ledger: Ledger }
@@ -34,7 +40,16 @@ pub fn open(path: Path) -> Results {
 
   lock = lock_folder(folder)
   contents = read_if_there(folder, ledger_file) else fail Refusal.no_tournament
-  found = json.decode<Ledger>(contents) catch _ { fail altered(ledger_file) }
+  saved = decode(contents)
+  var found = saved.ledger
+  if saved.pending is some(attempt)
+      and read_if_there(folder, record_path(found.games.size, attempt)) is not none {
+    found.add(attempt)
+
+    // Its run may have been killed before the record's name was safe from a power cut.
+    folder.sync(if attempt.score is none { "disputed" } else { "" })
+  }
+
   Results { folder, lock, ledger: found }
 }
 
@@ -46,11 +61,12 @@ fn altered(path: Str) -> Refusal { :damaged("{path} has been cut short or change
 
 // Brings the saved ledger and the standings up to date.
 pub fn Results.save(self) {
-  @folder.save(ledger_file, json.encode(@ledger))
+  @folder.save(ledger_file, encode(Saved { ledger: @ledger }))
   @folder.save(standings_file, @ledger.report())
 }
 
 pub fn Results.add(edit self, take attempt: Attempt, text: Str) {
+  @folder.save(ledger_file, encode(Saved { ledger: @ledger, pending: attempt }))
   if attempt.score is none { @folder.make_folders("disputed") }
   @folder.save_new(record_path(@ledger.games.size, attempt), text)
   @ledger.add(attempt)
@@ -62,4 +78,10 @@ pub fn checksum(contents: [u8]) -> u32 { crc.crc32(0, contents) }
 fn record_path(game: Size, attempt: Attempt) -> Text {
   place = if attempt.score is none { "disputed/" } else { "" }
   "{place}game-{(game + 1).zero_pad(3)}.txt"
+}
+
+fn encode(saved: Saved) -> Text { json.encode(saved) }
+
+fn decode(contents: [u8]) -> Saved {
+  json.decode_saved<Saved>(contents) catch _ { fail altered(ledger_file) }
 }
