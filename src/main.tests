@@ -706,3 +706,31 @@ test "runs that start at once play each game once" {
     expect listed_rows("results") == rows_from_records(records_in("results"))
   })
 }
+
+test "a tournament whose files don't fit together is refused until they're put back" {
+  with_tool(() => {
+    install_three()
+    _ = games_played("{play_three} --out results --games 4")
+    (command, damaged) = ("resume results", "results is damaged")
+    for name in ["tournament.json", "game-001.txt", "disputed/game-003.txt", "game-004.txt"] {
+      whole = read_file("results/{name}") else ""
+      for changed in ["", whole[..whole.size - 1], whole.replace("aru", "bek")] {
+        write_file("results/{name}", changed)
+        expect_refused(command, "{damaged}: {name} has been cut short or changed")
+      }
+
+      remove_file("results/{name}")
+      if name != "tournament.json" { expect_refused(command, "{damaged}: {name} is missing") }
+      write_file("results/{name}", whole)
+    }
+
+    for name in ["game-003.txt", "game-005.txt", "game-001-2.txt", "disputed/game-001.txt"] {
+      write_file("results/{name}", "Game")
+      expect_refused(command, "{damaged}: {name} isn't one of its records")
+      remove_file("results/{name}")
+    }
+
+    write_file("results/disputed/game-003-notes.txt", "Ask Dana")
+    expect games_played("resume results").size == 2
+  })
+}

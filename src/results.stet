@@ -14,6 +14,11 @@ data Saved { ledger: Ledger, pending: Attempt? = none }
 
 Saved is Json { is_saved = true }
 
+// What tournament.json holds. Its contents are a Saved.
+data Sealed { checksum: u32, contents: json.RawJson }
+
+Sealed is Json { is_saved = true }
+
 // While this exists, no other run can use the folder.
 pub type Results { folder: io.Folder, lock: io.Lock, pub readonly ledger: Ledger }
 
@@ -50,6 +55,7 @@ pub fn open(path: Path) -> Results {
     folder.sync(if attempt.score is none { "disputed" } else { "" })
   }
 
+  check_records(folder, found)
   Results { folder, lock, ledger: found }
 }
 
@@ -80,8 +86,50 @@ fn record_path(game: Size, attempt: Attempt) -> Text {
   "{place}game-{(game + 1).zero_pad(3)}.txt"
 }
 
-fn encode(saved: Saved) -> Text { json.encode(saved) }
+// A teacher's own file, such as game-003-notes.txt, isn't.
+fn is_named_like_record(name: Str) -> Bool {
+  numbers = name.strip_prefix("game-")?.strip_suffix(".txt") else return false
+  numbers.split('-').all(number => number.parse_digits(10) is not none)
+}
 
-fn decode(contents: [u8]) -> Saved {
-  json.decode_saved<Saved>(contents) catch _ { fail altered(ledger_file) }
+// The folder has to hold the ledger's records as they were saved, and no others.
+fn check_records(folder: io.Folder, found: Ledger) {
+  var expected = Set<Text>()
+  for game, attempt in found.games {
+    path = record_path(game, attempt)
+    contents = read_if_there(folder, path) else fail Refusal.damaged("{path} is missing")
+    if checksum(contents) != attempt.checksum { fail altered(path) }
+    expected.add(path)
+  }
+
+  for (place, prefix) in [("", ""), ("disputed", "disputed/")] {
+    names = folder.list_names(place) catch io.Error { reason: :missing | :not_folder, .. } {
+      continue
+    }
+
+    for name in names {
+      if is_named_like_record(name) and not expected.has("{prefix}{name}") {
+        fail Refusal.damaged("{prefix}{name} isn't one of its records")
+      }
+    }
+  }
+}
+
+fn encode(saved: Saved) -> Text {
+  contents = json.encode_raw(saved)
+  json.encode(Sealed { checksum: checksum(contents.text()), contents })
+}
+
+fn decode(file: [u8]) -> Saved {
+  sealed = json.decode_saved<Sealed>(file) catch _ { fail altered(ledger_file) }
+  contents = sealed.contents.text()
+  if checksum(contents) != sealed.checksum { fail altered(ledger_file) }
+  saved = json.decode_saved<Saved>(contents) catch _ { fail altered(ledger_file) }
+  if not saved.fits_schedule() { fail altered(ledger_file) }
+  saved
+}
+
+fn Saved.fits_schedule(self) -> Bool {
+  pending = if @pending is none { 0 } else { 1 }
+  @ledger.games.size + pending <= @ledger.terms.pairings().size
 }
