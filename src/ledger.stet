@@ -26,20 +26,56 @@ pub fn Terms.names(self) -> List<Text> { @programs.map(program => program.name) 
 // An attempt that was set aside has no score. The checksum is that of its record.
 pub data Attempt { score: Result?, summary: Text, checksum: u32 }
 
+pub data PlayedGame { earlier: List<Attempt>, latest: Attempt }
+
 // Games are first played in order, so a game has the same index here as in the schedule.
-pub type Ledger { pub readonly terms: Terms, pub readonly games: List<Attempt> }
+pub type Ledger { pub readonly terms: Terms, pub readonly games: List<PlayedGame> }
 
 pub Ledger is Json
 
 pub fn Ledger.new(take terms: Terms) -> Ledger { Ledger { terms, games: [] } }
 
-pub fn Ledger.add(edit self, take attempt: Attempt) { @games.push(attempt) }
+pub fn Ledger.attempt_count(self, game: Size) -> Int {
+  if @games.get(game) is some(played) { played.earlier.size + 1 } else { 0 }
+}
+
+pub fn Ledger.may_play(self, game: Size) -> Bool {
+  if @games.get(game) is some(played) { played.latest.score is none } else { game == @games.size }
+}
+
+pub fn Ledger.add(edit self, game: Size, take attempt: Attempt) {
+  require @may_play(game)
+
+  if edit @games.get(game) is some(played) {
+    played.earlier.push(replace(edit played.latest, attempt))
+  } else {
+    @games.push(PlayedGame { earlier: [], latest: attempt })
+  }
+}
+
+pub type Choice = unplayed | set_aside(program: Size?)
+
+pub fn Ledger.choose(self, choice: Choice) -> List<Size> {
+  var chosen = List<Size>()
+  for game, pairing in @terms.pairings() {
+    is_chosen = match choice {
+      :unplayed => game >= @games.size
+      :set_aside(program) => game < @games.size
+        and @games[game].latest.score is none
+        and (program is none or program == pairing.white or program == pairing.black)
+    }
+
+    if is_chosen { chosen.push(game) }
+  }
+
+  chosen
+}
 
 pub fn Ledger.table(self) -> Text {
-  // The standings are made from every game so far, each with its scheduled programs.
+  // The standings are made from every game so far, by its scheduled programs and latest attempt.
   claim before standings.write(_, entries) {
     entries.size == @games.size and every index, entry in entries {
-      entry.pairing == @terms.pairings().get(index) and entry.score == @games[index].score
+      entry.pairing == @terms.pairings().get(index) and entry.score == @games[index].latest.score
     }
   }
 
@@ -48,7 +84,7 @@ pub fn Ledger.table(self) -> Text {
     @terms.names(),
     List.filled_by(@games.size, index => Entry {
       pairing: pairings[index],
-      score: @games[index].score,
+      score: @games[index].latest.score,
     }),
   )
 }
@@ -60,7 +96,14 @@ pub fn Ledger.report(self) -> Text {
   for index, game in @games {
     Pairing { white, black, opening } = pairings[index]
     moves = schedule.describe(@terms.openings[opening])
-    rows.push(["{index + 1}", names[white], names[black], moves, game.summary])
+    attempts = @attempt_count(index)
+    outcome: Text = if attempts > 1 {
+      "{game.latest.summary} (attempt {attempts})"
+    } else {
+      game.latest.summary
+    }
+
+    rows.push(["{index + 1}", names[white], names[black], moves, outcome])
   }
 
   title = if @games.size == pairings.size { "Final standings" } else { "Unfinished standings" }

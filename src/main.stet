@@ -8,7 +8,7 @@ import sockets
 import system
 import unicode
 import ./dialect
-import ./ledger { Program, Terms }
+import ./ledger { Choice, Program, Terms }
 import ./player { CannotStart, Entrant, Interrupted }
 import ./profile { Profile }
 import ./record
@@ -49,6 +49,7 @@ type Positive = Duration where it > 0s, "has to be above 0"
 type Command =
   | play(profiles: Profiles, Play)    // play a tournament
   | resume(folder: cli.File, Resume)  // play a tournament's unplayed games
+  | replay(folder: cli.File, Replay)  // play the games that are set aside once more
   | check(profile: cli.File)          // try a profile, by playing its program against itself
 
 type Profiles = List<cli.File> where it.size >= 2, "needs at least two programs"
@@ -63,9 +64,15 @@ data Resume {
   games: GameCount?,  // stop after this many games
 }
 
+data Replay {
+  program: Text?,     // take only this program's games
+  games: GameCount?,  // stop after this many games
+}
+
 Options is cli.Cli { command as "COMMAND" }
 Play is cli.Cli { out as "--out FOLDER", games as "--games N" }
 Resume is cli.Cli { games as "--games N" }
+Replay is cli.Cli { program as "--program NAME", games as "--games N" }
 
 data BadInput { message: Text }
 
@@ -163,22 +170,40 @@ fn play(profiles: [cli.File], options: Play, limits: Limits) {
     fail refuse(options.out, reason)
   }
 
-  run_session(Session { entrants, patience: limits.patience, max_games: options.games }, saved)
+  session = Session {
+    entrants,
+    patience: limits.patience,
+    choice: :unplayed,
+    max_games: options.games,
+  }
+
+  run_session(session, saved)
 }
 
-fn resume(folder: cli.File, options: Options, max_games: GameCount?) {
+fn go_on(
+  folder: cli.File,
+  options: Options,
+  max_games: GameCount?,
+  choose: fn(Terms) -> Choice fails BadInput,
+) {
   if options.time is not none {
     fail BadInput { message: "--time can't be changed once a tournament has begun" }
   }
 
   saved = open_results(folder)
   terms = saved.ledger.terms
+  choice = choose(terms)
   entrants = terms.programs.map(program => reload_entrant(program))
   check_entrants(entrants, terms.openings)
-  run_session(
-    Session { entrants, patience: options.patience else terms.patience, max_games },
-    saved,
-  )
+  patience = options.patience else terms.patience
+  run_session(Session { entrants, patience, choice, max_games }, saved)
+}
+
+fn find_program(terms: Terms, name: Str) -> Size {
+  names = terms.names()
+  names.find(name) else fail BadInput {
+    message: "the tournament has no program named {name}, only {names.join(", ")}",
+  }
 }
 
 fn open_results(folder: cli.File) -> Results {
@@ -226,7 +251,16 @@ fn run(options: Options) -> u8 {
       0
     }
     :resume(folder, chosen) => {
-      resume(folder, options, chosen.games)
+      go_on(folder, options, chosen.games, _ => :unplayed)
+      0
+    }
+    :replay(folder, Replay { program, games }) => {
+      go_on(
+        folder,
+        options,
+        games,
+        terms => :set_aside(program.map(name => find_program(terms, name))),
+      )
       0
     }
     :check(file) => check(file, limits)

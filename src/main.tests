@@ -608,7 +608,10 @@ test "a folder with no saved tournament is refused" {
     write_file("results/standings.txt", "Unfinished standings, after 1 of 2 games")
     write_file("results/game-001.txt", "Game 1")
     folder = each("missing", "results", "results/game-001.txt")
-    expect_refused("resume {folder}", "{folder} has no tournament to go on with")
+    expect_refused(
+      "{each("resume", "replay")} {folder}",
+      "{folder} has no tournament to go on with",
+    )
   })
 }
 
@@ -617,7 +620,7 @@ test "a tournament can't go on with another time, another name or a bad profile"
     write_file("list", "7 9")
     prepare_game("aru", "bek", [7, 9])
     _ = games_played("play aru.json bek.json --openings list --out results --games 1")
-    command = "resume results"
+    command = each("resume results", "replay results")
     expect_refused("{command} --time 5m", "--time can't be changed once a tournament has begun")
     for name in ["Bek", "aru"] {
       write_file("bek.json", json_with_openings().replace("Sample", name).replace("sample", "aru"))
@@ -638,11 +641,12 @@ test "a folder is refused while another run is using it" {
     install_slow("aru")
     install_slow("bek")
     play = "play aru.json bek.json --out results"
-    for holder in ["{play} --games 1", "resume results"] {
+    for holder in ["{play} --games 1 --patience 500ms", "replay results", "resume results"] {
       running = start_command(holder)
-      wait(5s)
+      wait(200ms)
       expect_refused(play, "results is in use by another run")
       expect_refused("resume results", "results is in use by another run")
+      expect_refused("replay results", "results is in use by another run")
       expect running.wait_for_exit(1m) == 0
     }
   })
@@ -711,7 +715,7 @@ test "a tournament whose files don't fit together is refused until they're put b
   with_tool(() => {
     install_three()
     _ = games_played("{play_three} --out results --games 4")
-    (command, damaged) = ("resume results", "results is damaged")
+    (command, damaged) = (each("resume results", "replay results"), "results is damaged")
     for name in ["tournament.json", "game-001.txt", "disputed/game-003.txt", "game-004.txt"] {
       whole = read_file("results/{name}") else ""
       for changed in ["", whole[..whole.size - 1], whole.replace("aru", "bek")] {
@@ -732,5 +736,87 @@ test "a tournament whose files don't fit together is refused until they're put b
 
     write_file("results/disputed/game-003-notes.txt", "Ask Dana")
     expect games_played("resume results").size == 2
+  })
+}
+
+test "replay plays the games that are set aside, and only their latest attempts count" {
+  with_tool(() => {
+    install_three()
+    _ = games_played("{play_three} --out results --games 4")
+    expect games_played("replay results --program bek") == ["No games to play."]
+    expect games_played("replay results --program dana") == [
+      "Game 3 of 6, attempt 2: aru - dana: set aside: the programs disagree about the end of the game",
+    ]
+
+    expect games_played("resume results --games 5").size == 2
+    earlier = records_in("results")
+    install("mended")
+    write_file("dana.json", sample_json.replace("Sample", "dana").replace("sample", "mended"))
+    expect games_played("replay results --games 1") == ["Game 3 of 6, attempt 3: aru - dana: 1-0"]
+    expect games_played("resume results") == ["No games to play."]
+    expect games_played("replay results --patience 5s")
+      == ["Game 5 of 6, attempt 2: bek - dana: 1-0"]
+    remove_file("results/standings.txt")
+    expect games_played("replay results") == ["No games to play."]
+    expect read_file("results/standings.txt") == """
+      Final standings, after 6 of 6 games
+
+      Place  Program  Points  Won  Drawn  Lost  Set aside
+          1  aru         2.0    2      0     2          0
+          1  bek         2.0    2      0     2          0
+          1  dana        2.0    2      0     2          0
+
+      Game  White  Black  Opening  Result
+         1  aru    bek    start    1-0
+         2  bek    aru    start    1-0
+         3  aru    dana   start    1-0 (attempt 3)
+         4  dana   aru    start    1-0
+         5  bek    dana   start    1-0 (attempt 2)
+         6  dana   bek    start    1-0
+
+      """
+
+    records = records_in("results")
+    expect records.size == 9 and earlier.all((path, text) => records.get(path) == text)
+    expect records.get("disputed/game-003-2.txt")?.starts_with("Game 3, attempt 2\n") == true
+    expect records.get("game-003-3.txt")?.starts_with("Game 3, attempt 3\n") == true
+  })
+}
+
+test "a game is replayed with its own opening and colors" {
+  with_tool(() => {
+    write_file("list", "7 9\n3")
+    prepare_game("aru", "bek", [7, 9])
+    prepare_game("bek", "aru", [7, 9])
+    prepare_game("aru", "bek", [3])
+    prepare_game("bek", "aru", [4])
+    _ = games_played("play aru.json bek.json --openings list --out results")
+    prepare_game("bek", "aru", [3])
+    expect games_played("replay results") == ["Game 4 of 4, attempt 2: bek - aru: 1/2-1/2"]
+    expect (read_file("results/game-004-2.txt") else "").lines().first_items(3)
+      == ["Game 4, attempt 2", "Opening: 3", "White: bek, 0.00 s used"]
+  })
+}
+
+test "a forfeit isn't replayed" {
+  with_tool(() => {
+    install_slow("aru")
+    install_slow("bek")
+    _ = games_played("play aru.json bek.json --out results --games 1 --time 5s --patience 500ms")
+    expect games_played("replay results --patience 1m")
+      == ["Game 1 of 2, attempt 2: aru - bek: 0-1 (aru ran out of time)"]
+    expect games_played("replay results") == ["No games to play."]
+  })
+}
+
+test "the program to replay has to be named exactly" {
+  with_tool(() => {
+    install_three()
+    _ = games_played("{play_three} --out results")
+    name = each("Dana", "dan", "dana.json")
+    expect_refused(
+      "replay results --program {name}",
+      "the tournament has no program named {name}, only aru, bek, dana",
+    )
   })
 }

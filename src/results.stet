@@ -10,7 +10,8 @@ const standings_file = "standings.txt"
 
 // An attempt is saved as pending before its record is. So saving the record is the one step that
 // makes it count, and a run can be stopped anywhere.
-data Saved { ledger: Ledger, pending: Attempt? = none }
+data Saved { ledger: Ledger, pending: Pending? = none }
+data Pending { game: Size, attempt: Attempt }
 
 Saved is Json { is_saved = true }
 
@@ -47,9 +48,9 @@ pub fn open(path: Path) -> Results {
   contents = read_if_there(folder, ledger_file) else fail Refusal.no_tournament
   saved = decode(contents)
   var found = saved.ledger
-  if saved.pending is some(attempt)
-      and read_if_there(folder, record_path(found.games.size, attempt)) is not none {
-    found.add(attempt)
+  if saved.pending is some(Pending { game, attempt })
+      and read_if_there(folder, next_record_path(found, game, attempt)) is not none {
+    found.add(game, attempt)
 
     // Its run may have been killed before the record's name was safe from a power cut.
     folder.sync(if attempt.score is none { "disputed" } else { "" })
@@ -71,19 +72,24 @@ pub fn Results.save(self) {
   @folder.save(standings_file, @ledger.report())
 }
 
-pub fn Results.add(edit self, take attempt: Attempt, text: Str) {
-  @folder.save(ledger_file, encode(Saved { ledger: @ledger, pending: attempt }))
+pub fn Results.add(edit self, game: Size, take attempt: Attempt, text: Str) {
+  @folder.save(ledger_file, encode(Saved { ledger: @ledger, pending: Pending { game, attempt } }))
   if attempt.score is none { @folder.make_folders("disputed") }
-  @folder.save_new(record_path(@ledger.games.size, attempt), text)
-  @ledger.add(attempt)
+  @folder.save_new(next_record_path(@ledger, game, attempt), text)
+  @ledger.add(game, attempt)
   @save()
 }
 
 pub fn checksum(contents: [u8]) -> u32 { crc.crc32(0, contents) }
 
-fn record_path(game: Size, attempt: Attempt) -> Text {
+fn record_path(game: Size, attempt_number: Int, attempt: Attempt) -> Text {
   place = if attempt.score is none { "disputed/" } else { "" }
-  "{place}game-{(game + 1).zero_pad(3)}.txt"
+  suffix: Text = if attempt_number > 1 { "-{attempt_number}" } else { "" }
+  "{place}game-{(game + 1).zero_pad(3)}{suffix}.txt"
+}
+
+fn next_record_path(so_far: Ledger, game: Size, attempt: Attempt) -> Text {
+  record_path(game, so_far.attempt_count(game) + 1, attempt)
 }
 
 // A teacher's own file, such as game-003-notes.txt, isn't.
@@ -95,11 +101,13 @@ fn is_named_like_record(name: Str) -> Bool {
 // The folder has to hold the ledger's records as they were saved, and no others.
 fn check_records(folder: io.Folder, found: Ledger) {
   var expected = Set<Text>()
-  for game, attempt in found.games {
-    path = record_path(game, attempt)
-    contents = read_if_there(folder, path) else fail Refusal.damaged("{path} is missing")
-    if checksum(contents) != attempt.checksum { fail altered(path) }
-    expected.add(path)
+  for game, played in found.games {
+    for index, attempt in played.earlier + [played.latest] {
+      path = record_path(game, index + 1, attempt)
+      contents = read_if_there(folder, path) else fail Refusal.damaged("{path} is missing")
+      if checksum(contents) != attempt.checksum { fail altered(path) }
+      expected.add(path)
+    }
   }
 
   for (place, prefix) in [("", ""), ("disputed", "disputed/")] {
@@ -130,6 +138,8 @@ fn decode(file: [u8]) -> Saved {
 }
 
 fn Saved.fits_schedule(self) -> Bool {
-  pending = if @pending is none { 0 } else { 1 }
-  @ledger.games.size + pending <= @ledger.terms.pairings().size
+  total = @ledger.terms.pairings().size
+  if @ledger.games.size > total { return false }
+  pending = @pending else return true
+  pending.game < total and @ledger.may_play(pending.game)
 }

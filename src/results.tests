@@ -26,8 +26,8 @@ test "a ledger that's cut or changed anywhere is damaged" {
 
 test "a ledger with more games than its schedule is damaged" {
   var saved = saved_with(5m, "Aru")
-  for _ in 0..3 {
-    saved.ledger.add(Attempt { score: :draw, summary: "1/2-1/2", checksum: 0 })
+  for game in 0..3 {
+    saved.ledger.add(game, Attempt { score: :draw, summary: "1/2-1/2", checksum: 0 })
   }
 
   expect decode(encode(saved)) fails Refusal.damaged(_)

@@ -1,5 +1,5 @@
 // Plays games of a tournament, and saves the results after each.
-import ./ledger { Attempt }
+import ./ledger { Attempt, Choice }
 import ./player { Entrant }
 import ./record
 import ./referee { Limits, Played }
@@ -10,50 +10,60 @@ import ./standings
 pub type GameCount = Int where it >= 1
 
 // What holds for one run alone. The entrants are the tournament's programs, in the same order.
-pub data Session { entrants: List<Entrant>, patience: Duration, max_games: GameCount? }
+pub data Session {
+  entrants: List<Entrant>,
+  patience: Duration,
+  choice: Choice,
+  max_games: GameCount?,
+}
 
 // Calls `announce` with a line for each game as it ends, or with one that says there are none.
 pub fn Session.run<E>(self, edit saved: Results, announce: fn(Str) fails E) {
-  // The games are those of the schedule, in its order, up to the limit.
+  // The games are the chosen ones, in order and up to the limit, each as it was scheduled.
   spec begun = (old saved).ledger
-  spec due = begun.terms.pairings()
-  spec left = max(due.size - begun.games.size, 0)
-  spec count = if @max_games is some(limit) { min(limit, left) } else { left }
+  spec due = begun.choose(@choice)
+  spec count = if @max_games is some(limit) { min(limit, due.size) } else { due.size }
   claim if succeeds { referee.play.calls.size == count }
   claim before referee.play(white, black, opening, limits) {
-    due.get(begun.games.size + referee.play.calls.size) is some(next)
+    due.get(referee.play.calls.size) is some(game)
+      and begun.terms.pairings().get(game) is some(next)
       and identical(white, @entrants[next.white])
       and identical(black, @entrants[next.black])
       and opening == begun.terms.openings[next.opening]
       and limits == Limits { time: begun.terms.time, patience: @patience }
   }
 
-  // Each game is recorded with the opening that was played.
+  // Each game is recorded under its own number, with the opening that was played.
   claim if succeeds { save_record.calls.size == count and save_record never failed }
-  claim before save_record(_, opening, played) {
-    last referee.play(_, _, opening, _) returned played
+  claim before save_record(_, game, opening, played) {
+    game == due.get(referee.play.calls.size - 1)
+      and last referee.play(_, _, opening, _) returned played
   }
 
   terms = saved.ledger.terms
   (pairings, limits) = (terms.pairings(), Limits { time: terms.time, patience: @patience })
-  first = saved.ledger.games.size
+  var games = saved.ledger.choose(@choice)
+  if @max_games is some(limit) { games.truncate(min(limit, games.size)) }
   saved.save()
-  if first == pairings.size { announce("No games to play.") }
-  for game in first..pairings.size {
-    if game - first == @max_games { break }
+  if games.is_empty() { announce("No games to play.") }
+  for game in games {
     pairing = pairings[game]
     opening = terms.openings[pairing.opening]
     played = referee.play(@entrants[pairing.white], @entrants[pairing.black], opening, limits)
 
     // A game that has ended is saved even if Ctrl-C has just been pressed.
-    as_cleanup(() => save_record(edit saved, opening, played))
-    names = "{played.white.name} - {played.black.name}"
-    announce("Game {game + 1} of {pairings.size}: {names}: {record.summary(played)}")
+    as_cleanup(() => save_record(edit saved, game, opening, played))
+    title = "Game {game + 1} of {pairings.size}{attempt_note(saved.ledger.attempt_count(game))}"
+    announce("{title}: {played.white.name} - {played.black.name}: {record.summary(played)}")
   }
 }
 
-fn save_record(edit saved: Results, opening: Opening, played: Played) {
-  title = "Game {saved.ledger.games.size + 1}"
+fn attempt_note(number: Int) -> Text {
+  if number > 1 { ", attempt {number}" } else { "" }
+}
+
+fn save_record(edit saved: Results, game: Size, opening: Opening, played: Played) {
+  title = "Game {game + 1}{attempt_note(saved.ledger.attempt_count(game) + 1)}"
   text = "{title}\nOpening: {schedule.describe(opening)}\n{record.write(played)}"
   attempt = Attempt {
     score: standings.score_of(played.outcome),
@@ -61,5 +71,5 @@ fn save_record(edit saved: Results, opening: Opening, played: Played) {
     checksum: results.checksum(text),
   }
 
-  saved.add(attempt, text)
+  saved.add(game, attempt, text)
 }
