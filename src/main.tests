@@ -537,6 +537,11 @@ fn install_three() {
   install("dana", as_black: "Draw")
 }
 
+fn mend_dana() {
+  install("mended")
+  write_file("dana.json", sample_json.replace("Sample", "dana").replace("sample", "mended"))
+}
+
 // Runs a command that has to succeed, and returns what it prints above the table.
 fn games_played(command: Str) -> List<Text> {
   result = run_command(command)
@@ -658,14 +663,18 @@ fn records_in(folder: Str) -> Map<Text, Text> {
 
 // What standings.txt has to list, going by the records alone.
 fn rows_from_records(records: Map<Text, Text>) -> List<Text> {
-  records
-    .map((_, text) => {
-      [title, opening, white, black, result, ..] = text.lines() else panic("a record is whole")
-      [title, white.cut(',').0, black.cut(',').0, opening, result]
-        .map(line => line.cut(' ').1 else "")
-        .join(" ")
-    })
-    .sorted()
+  var latest = Map<Text, (Int, Text)>()
+  for _, text in records {
+    fields = text.lines()[..5].map(line => Text(line.cut(' ').1 else ""))
+    [title, opening, white, black, result] = fields else panic("there are five")
+    (game, digits) = title.cut_text(", attempt ")
+    attempt = digits?.to_int() else 1
+    var row = "{game} {white.cut(',').0} {black.cut(',').0} {opening} {result}"
+    if attempt > 1 { row.add(" (attempt {attempt})") }
+    if attempt > (latest.get(game)?.0 else 0) { latest[game] = (attempt, row) }
+  }
+
+  latest.map((_, found) => found.1).sorted()
 }
 
 fn listed_rows(folder: Str) -> List<Text> {
@@ -750,8 +759,7 @@ test "replay plays the games that are set aside, and only their latest attempts 
 
     expect games_played("resume results --games 5").size == 2
     earlier = records_in("results")
-    install("mended")
-    write_file("dana.json", sample_json.replace("Sample", "dana").replace("sample", "mended"))
+    mend_dana()
     expect games_played("replay results --games 1") == ["Game 3 of 6, attempt 3: aru - dana: 1-0"]
     expect games_played("resume results") == ["No games to play."]
     expect games_played("replay results --patience 5s")
@@ -817,6 +825,156 @@ test "the program to replay has to be named exactly" {
     expect_refused(
       "replay results --program {name}",
       "the tournament has no program named {name}, only aru, bek, dana",
+    )
+  })
+}
+
+test "whatever stops a replay, its attempt counts exactly if it has a record" {
+  with_tool(() => {
+    install("aru")
+    install("dana", as_black: "Draw")
+    _ = games_played("play aru.json dana.json --out results")
+    if each(true, false) { mend_dana() }
+    earlier = records_in("results")
+    _ = simulate(() => run_command("replay results"))
+    records = records_in("results")
+    expect earlier.all((path, text) => records.get(path) == text)
+    expect games_played("resume results") == ["No games to play."]
+    expect listed_rows("results") == rows_from_records(records)
+
+    // What has been counted once is still there after a power cut.
+    main_host().power_loss()
+    expected: Text = if records.has("game-001-2.txt") {
+      "No games to play."
+    } else {
+      "Game 1 of 2, attempt {records.size}: "
+    }
+
+    expect games_played("replay results") is [line] and line.starts_with(expected)
+  })
+}
+
+type Entered = aru | bek | dana
+type FewGames = Int where 1 <= it <= 7
+type Lesson = resume(FewGames) | replay(FewGames, Entered?) | mend | spoil
+
+test "any series of runs agrees with a plain model" (first: FewGames, lessons: [Lesson; 6]) {
+  with_tool(() => {
+    install_three()
+    pairs = ["aru - bek", "bek - aru", "aru - dana", "dana - aru", "bek - dana", "dana - bek"]
+    var attempts = [0; 6], has_scored = [false; 6], is_mended = false
+    for step, lesson in [Lesson.resume(first)] + lessons.map(each => each) {
+      (command, limit, is_replay, only): (Text, Int, Bool, Text) = match lesson {
+        :resume(count) if step == 0 => ("{play_three} --out", count, false, "")
+        :resume(count) => ("resume", count, false, "")
+        :replay(count, none) => ("replay", count, true, "")
+        :replay(count, some(one)) => ("replay --program {one.name}", count, true, one.name)
+        :mend | :spoil => {
+          is_mended = lesson is :mend
+          if is_mended { mend_dana() } else { write_profile("dana", sample_json) }
+          continue
+        }
+      }
+
+      var expected = List<Text>()
+      for game, pair in pairs {
+        if has_scored[game] or (attempts[game] > 0) != is_replay { continue }
+        if expected.size == limit or not pair.contains(only) { continue }
+        attempts[game] += 1
+        has_scored[game] = is_mended or not pair.ends_with("dana")
+        attempt: Text = if is_replay { ", attempt {attempts[game]}" } else { "" }
+        summary = if has_scored[game] {
+          "1-0"
+        } else {
+          "set aside: the programs disagree about the end of the game"
+        }
+
+        expected.push("Game {game + 1} of 6{attempt}: {pair}: {summary}")
+      }
+
+      if expected.is_empty() { expected.push("No games to play.") }
+      earlier = records_in("results")
+      expect games_played("{command} results --games {limit}") == expected
+      records = records_in("results")
+      expect records.size == attempts.sum()
+        and earlier.all((path, text) => records.get(path) == text)
+      expect listed_rows("results") == rows_from_records(records)
+    }
+  })
+}
+
+// As Black, the program ends its next game with these lines.
+fn next_as_black(name: Str, lines: [Text]) { Exec.register_once(name, printing(["Move?"] + lines)) }
+
+fn expect_printed(command: Str, lines: [Text], rows: [Text]) {
+  heading = "Place  Program  Points  Won  Drawn  Lost  Set aside"
+  expect run_command(command)
+    == CommandResult { stdout: "{lines.join("\n")}\n\n{heading}\n{rows.join("\n")}\n" }
+}
+
+test "each run prints its own games and the whole tournament's table" {
+  with_tool(() => {
+    won: List<Text> = [right_count, "White wins"]
+    miscounted: List<Text> = ["0 0 0 0 0 0 0 0 0 (90) / 0 0 0 0 0 0 0 0 0 (72)", "White wins"]
+    drawn: List<Text> = ["0 0 0 0 0 0 0 0 0 (81) / 0 0 0 0 0 0 0 0 0 (81)", "Drawn"]
+    install_printing("A", ["I play 8"] + won, ["Move?"] + drawn)
+    install_printing("B", ["I play 7"] + drawn, ["Move?"] + miscounted)
+    install_printing("C", ["I resign"], ["Move?"] + miscounted)
+    write_profile("C", one_line_json.replace(`"prompt"`, `"resigns": ["I resign"], "prompt"`))
+    aside = "set aside: the programs show different positions"
+    after_four: List<Text> = [
+      "    1  A           1.5    1      1     0          2",
+      "    2  B           0.5    0      1     0          1",
+      "    3  C           0.0    0      0     1          1",
+    ]
+
+    expect_printed(
+      "play A.json B.json C.json --out results --games 4",
+      [
+        "Game 1 of 6: A - B: {aside}",
+        "Game 2 of 6: B - A: 1/2-1/2",
+        "Game 3 of 6: A - C: {aside}",
+        "Game 4 of 6: C - A: 0-1 (C resigned)",
+      ],
+      after_four,
+    )
+    expect_printed(
+      "replay results --program C",
+      ["Game 3 of 6, attempt 2: A - C: {aside}"],
+      after_four,
+    )
+    expect_printed(
+      "resume results --games 5",
+      ["Game 5 of 6: B - C: {aside}", "Game 6 of 6: C - B: 0-1 (C resigned)"],
+      [
+        "    1  A           1.5    1      1     0          2",
+        "    1  B           1.5    1      1     0          2",
+        "    3  C           0.0    0      0     2          2",
+      ],
+    )
+
+    for name in ["B", "C"] { next_as_black(name, won) }
+    after_mending: List<Text> = [
+      "    1  A           3.5    3      1     0          0",
+      "    2  B           1.5    1      1     1          1",
+      "    3  C           0.0    0      0     3          1",
+    ]
+
+    expect_printed(
+      "replay results --games 2",
+      ["Game 1 of 6, attempt 2: A - B: 1-0", "Game 3 of 6, attempt 3: A - C: 1-0"],
+      after_mending,
+    )
+    expect_printed("resume results", ["No games to play."], after_mending)
+    next_as_black("C", drawn)
+    expect_printed(
+      "replay results --patience 5s",
+      ["Game 5 of 6, attempt 2: B - C: 1/2-1/2"],
+      [
+        "    1  A           3.5    3      1     0          0",
+        "    2  B           2.0    1      2     1          0",
+        "    3  C           0.5    0      1     3          0",
+      ],
     )
   })
 }
