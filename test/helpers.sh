@@ -16,3 +16,13 @@ expect_exit() {
 expect_text() {
   grep -qF -- "$2" "$1" || { echo "expected '$2' in $1, but got: $(cat "$1")"; exit 1; }
 }
+
+# Waits up to ten seconds for a command to succeed.
+await() {
+  for _ in $(seq 100); do
+    if "$@"; then return; fi
+    sleep 0.1
+  done
+  echo "gave up waiting for: $*"
+  exit 1
+}

@@ -29,16 +29,6 @@ write_profile() {
 END
 }
 
-# Waits up to ten seconds for a command to succeed.
-await() {
-  for _ in $(seq 100); do
-    if "$@"; then return; fi
-    sleep 0.1
-  done
-  echo "gave up waiting for: $*"
-  exit 1
-}
-
 all_are_gone() {
   for pid in $(cat pids); do
     if [ -d "/proc/$pid" ]; then return 1; fi

@@ -3,7 +3,8 @@
 set -eu
 . "$(dirname "$0")/helpers.sh"
 
-expect_exit 0 "$PROGRAM" play "$examples/aru.json" "$examples/bek.json" "$examples/dana.json" \
+cp "$examples/dana.json" "$examples/dana.py" "$examples/rules.py" .
+expect_exit 0 "$PROGRAM" play "$examples/aru.json" "$examples/bek.json" dana.json \
   --openings "$examples/openings.txt" --out results
 cat out
 
@@ -44,3 +45,12 @@ for path in sys.argv[1:]:
 pairs = list(permutations(["Aru", "Bek", "Дана"], 2))
 assert sorted(games) == [(opening, *pair) for opening in ["7 9", "start"] for pair in pairs], games
 END
+
+# Once Dana is mended as README.md says, its four disputed games score.
+sed -i 's/board = Board()/board = rules.Board()/' dana.py
+cksum results/game-*.txt results/disputed/game-*.txt > before
+expect_exit 0 "$PROGRAM" replay results
+cat out
+[ "$(grep -c ' (attempt 2)$' results/standings.txt)" = 4 ]
+[ "$(grep -c 'set aside:' results/standings.txt)" = 0 ]
+cksum $(cut -d ' ' -f 3 before) | cmp - before
