@@ -45,6 +45,12 @@ pub fn Ledger.may_play(self, game: Size) -> Bool {
 
 pub fn Ledger.add(edit self, game: Size, take attempt: Attempt) {
   require @may_play(game)
+  claim has_one_more(old self, self, game) and @games[game].latest == attempt
+
+  // No score is ever lost or changed.
+  claim every index, played in old @games {
+    if played.latest.score is not none { @games.get(index) == played }
+  }
 
   if edit @games.get(game) is some(played) {
     played.earlier.push(replace(edit played.latest, attempt))
@@ -53,9 +59,28 @@ pub fn Ledger.add(edit self, game: Size, take attempt: Attempt) {
   }
 }
 
+// This game has had one more attempt, and nothing else has changed.
+pub spec fn has_one_more(was: Ledger, now: Ledger, game: Size) -> Bool {
+  now.terms == was.terms
+    and now.games.size == max(was.games.size, game + 1)
+    and now.attempt_count(game) == was.attempt_count(game) + 1
+    and every other in 0..was.games.size { other == game or now.games[other] == was.games[other] }
+}
+
 pub type Choice = unplayed | set_aside(program: Size?)
 
 pub fn Ledger.choose(self, choice: Choice) -> List<Size> {
+  claim every game: Size {
+    result.has(game)
+      == (@terms.pairings().get(game) is some(pairing)
+        and is_wanted(choice, pairing, @games.get(game)))
+  }
+
+  claim is_rising(result)
+  claim if choice is :unplayed {
+    every index, game in result { game == @games.size + index }
+  }
+
   var chosen = List<Size>()
   for game, pairing in @terms.pairings() {
     is_chosen = match choice {
@@ -69,6 +94,22 @@ pub fn Ledger.choose(self, choice: Choice) -> List<Size> {
   }
 
   chosen
+}
+
+spec fn is_wanted(choice: Choice, pairing: Pairing, played: PlayedGame?) -> Bool {
+  is_set_aside = played is some(game) and game.latest.score is none
+  match choice {
+    :unplayed => played is none
+    :set_aside(none) => is_set_aside
+    :set_aside(some(program)) =>
+      is_set_aside and (pairing.white == program or pairing.black == program)
+  }
+}
+
+spec fn is_rising(games: [Size]) -> Bool {
+  every later in 0..games.size {
+    every sooner in 0..later { games[sooner] < games[later] }
+  }
 }
 
 pub fn Ledger.table(self) -> Text {

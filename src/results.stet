@@ -73,6 +73,14 @@ pub fn Results.save(self) {
 }
 
 pub fn Results.add(edit self, game: Size, take attempt: Attempt, text: Str) {
+  require @ledger.may_play(game)
+  claim if succeeds {
+    ledger.has_one_more(old @ledger, @ledger, game) and @ledger.games[game].latest == attempt
+  }
+
+  // An attempt never counts before its record has been saved.
+  claim before Ledger.add(_, _, _) { io.Folder.save_new(_, _, text.bytes, _, _) returned _ }
+
   @folder.save(ledger_file, encode(Saved { ledger: @ledger, pending: Pending { game, attempt } }))
   if attempt.score is none { @folder.make_folders("disputed") }
   @folder.save_new(next_record_path(@ledger, game, attempt), text)

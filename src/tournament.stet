@@ -1,5 +1,5 @@
 // Plays games of a tournament, and saves the results after each.
-import ./ledger { Attempt, Choice }
+import ./ledger { Attempt, Choice, Ledger }
 import ./player { Entrant }
 import ./record
 import ./referee { Limits, Played }
@@ -40,16 +40,34 @@ pub fn Session.run<E>(self, edit saved: Results, announce: fn(Str) fails E) {
       and last referee.play(_, _, opening, _) returned played
   }
 
+  // A game that had scored is never played again, and no run plays a game twice.
+  claim before referee.play(_, _, _, _) {
+    due.get(referee.play.calls.size) is some(game)
+      and begun.games.get(game)?.latest.score is none
+      and not due[..referee.play.calls.size].has(game)
+  }
+
+  // Only those games are added to the ledger.
+  claim if succeeds { Ledger.add.calls.size == count }
+
   terms = saved.ledger.terms
   (pairings, limits) = (terms.pairings(), Limits { time: terms.time, patience: @patience })
   var games = saved.ledger.choose(@choice)
   if @max_games is some(limit) { games.truncate(min(limit, games.size)) }
   saved.save()
   if games.is_empty() { announce("No games to play.") }
-  for game in games {
+  for index, game in games {
+    invariant referee.play.calls.size == index
+    invariant if @choice is :unplayed { saved.ledger.games.size == begun.games.size + index }
+    invariant every later in index..games.size {
+      saved.ledger.games.get(games[later]) == begun.games.get(games[later])
+    }
+
     pairing = pairings[game]
     opening = terms.openings[pairing.opening]
     played = referee.play(@entrants[pairing.white], @entrants[pairing.black], opening, limits)
+
+    prove saved.ledger.may_play(game)
 
     // A game that has ended is saved even if Ctrl-C has just been pressed.
     as_cleanup(() => save_record(edit saved, game, opening, played))
@@ -63,6 +81,13 @@ fn attempt_note(number: Int) -> Text {
 }
 
 fn save_record(edit saved: Results, game: Size, opening: Opening, played: Played) {
+  // The game now counts by the outcome that the referee gave it, and no other game changes.
+  claim if succeeds { ledger.has_one_more((old saved).ledger, saved.ledger, game) }
+  claim if succeeds {
+    saved.ledger.games.get(game) is some(counted)
+      and counted.latest.score == standings.score_of(played.outcome)
+  }
+
   title = "Game {game + 1}{attempt_note(saved.ledger.attempt_count(game) + 1)}"
   text = "{title}\nOpening: {schedule.describe(opening)}\n{record.write(played)}"
   attempt = Attempt {
