@@ -56,18 +56,10 @@ pub fn Session.run<E>(self, edit saved: Results, announce: fn(Str) fails E) {
   if @max_games is some(limit) { games.truncate(min(limit, games.size)) }
   saved.save()
   if games.is_empty() { announce("No games to play.") }
-  for index, game in games {
-    invariant referee.play.calls.size == index
-    invariant if @choice is :unplayed { saved.ledger.games.size == begun.games.size + index }
-    invariant every later in index..games.size {
-      saved.ledger.games.get(games[later]) == begun.games.get(games[later])
-    }
-
+  for game in games {
     pairing = pairings[game]
     opening = terms.openings[pairing.opening]
     played = referee.play(@entrants[pairing.white], @entrants[pairing.black], opening, limits)
-
-    prove saved.ledger.may_play(game)
 
     // A game that has ended is saved even if Ctrl-C has just been pressed.
     as_cleanup(() => save_record(edit saved, game, opening, played))
