@@ -6,15 +6,68 @@ Makes console togyzkumalak programs play each other on Linux. It runs each on a 
     stet release -o out/referee
     out/referee check examples/aru.json
     out/referee play examples/aru.json examples/bek.json examples/dana.json --openings examples/openings.txt --out results
+    out/referee resume results
+    out/referee replay results
 
 Each program needs a profile, which says how to start it and how it draws its board: see [PROFILES.md](PROFILES.md), which also lists the kinds of program that can't be refereed. A profile can run any command, so read one before you use it. The three examples need Python 3, and Dana has a mistake in its rules for the referee to find.
 
 - `check` plays a program against itself and prints the record, to try a profile. If the profile has `openings`, and that game ends in a result or a resignation, it then plays one after an opening. It passes only if both sides announce the same result in each game.
 - `play` has every two programs play each opening from both sides. In the folder it saves `standings.txt` and a record of each game, such as `game-001.txt`. A disputed game's record goes in `disputed/`, with the first disputed position as each program showed it.
+- `resume` plays a tournament's unplayed games, in order.
+- `replay` plays each game that's set aside once more, from its beginning. With `--program NAME` it takes only that program's games. A forfeit has scored, so it isn't replayed.
+- `--games N` stops a `play`, `resume` or `replay` after N games.
 - `--openings` names a file with one opening on each line: the pits that are played, as in `7 9`, or `start` for none. Without it, games begin at the starting position. For more games, list an opening more than once.
-- `--time` is each program's time for a whole game (5m). `--patience` is how long to wait for a program that's off the clock or out of time (10s).
+- `--time` is each program's time for a whole game (5m). `--patience` is how long to wait for a program that's off the clock or out of time (10s). A tournament keeps both, though `--patience` may be given again for one run.
 
-It exits with 1 if a check fails, with 2 for bad input or a program that can't be started, and with 3 if it can't write the results.
+It exits with 1 if a check fails, with 2 for bad input, a tournament that can't go on or a program that can't be started, and with 3 if it can't write the results.
+
+## A whole round
+**Play.** This uses a copy of the examples, since Dana is going to be mended. Half the games are played in one lesson, and the rest in the next.
+
+    cp -r examples class
+    out/referee play class/aru.json class/bek.json class/dana.json --openings class/openings.txt --out class/results --games 6
+    out/referee resume class/results
+
+**Read a dispute.** Games 3, 4, 10 and 11 are set aside, and all are Dana's. `class/results/disputed/game-003.txt` says:
+
+    The dispute began at move 10, Black's pit 9: the programs show different positions.
+
+    Aru (White) showed this, with 162 stones, and asked for a move:
+      pit   9   8   7   6   5   4   3   2   1  store
+    Black   0  12   1  11  11  12  13   2   X     36
+    White   3   2   3  13  13  13   2   0   0     15
+      pit   1   2   3   4   5   6   7   8   9
+
+    Дана (Black) showed this, with 162 stones, and asked for a move:
+      pit   9   8   7   6   5   4   3   2   1  store
+    Black   0  12   1  11  11  12  13   2   X     39
+    White   X   2   3  13  13  13   2   0   0     15
+      pit   1   2   3   4   5   6   7   8   9
+
+**Mend.** Dana has made a tuzdyk of pit 1, though White's has the same number. Give it the rules that the others use:
+
+    sed -i 's/board = Board()/board = rules.Board()/' class/dana.py
+
+**Replay.** `out/referee replay class/results` prints:
+
+    Game 3 of 12, attempt 2: Aru - Дана: 0-1
+    Game 4 of 12, attempt 2: Дана - Aru: 1-0
+    Game 10 of 12, attempt 2: Дана - Aru: 1-0
+    Game 11 of 12, attempt 2: Bek - Дана: 0-1
+
+    Place  Program  Points  Won  Drawn  Lost  Set aside
+        1  Дана        7.0    7      0     1          0
+        2  Bek         5.0    5      0     3          0
+        3  Aru         0.0    0      0     8          0
+
+Only a game's latest attempt counts. Game 3's new record is `game-003-2.txt`, and its first stays in `disputed/`.
+
+## Going on later
+After Ctrl-C, a kill or a failed write, just run `resume` or `replay`. If `play` was stopped before it had saved anything, run that again.
+
+The folder's `tournament.json` holds the openings, the clocks, the results and where the profiles are. The folder may be renamed or moved, but the profiles are read afresh, so they have to stay where they are and give the same names. As a profile can run any command, only go on with a folder that you trust.
+
+Don't edit, move or remove a record, or edit `tournament.json`. The tournament is refused as damaged until that file is put back. A second run in the same folder is refused too, though on a network disk one from another machine may not be.
 
 ## What can go unnoticed
 At the end of a game:
@@ -34,14 +87,15 @@ At the end of a game:
 
 **Running a game.** Its accepted moves begin with its opening, and it's set aside unless all of the opening was accepted. Every turn that's read is judged as it was read. It's only tested that the right program gets the right keys and is listened to at each stage, and that the verdict and the later moves are handed to the tournament unchanged.
 
-**Running a tournament.**
-- The schedule has each listed opening exactly once from each side for every two programs, and no other games. A tournament that finishes has played just those games, each with its own programs and opening.
-- Each game's record is made from that game and the opening that was played, and the standings are made from the outcomes of all the games so far. The text of both is only tested.
+**Running a tournament.** These proofs are about one run, and begin with the options and the tournament that have been read. It's only tested that what one run saves is what the next reads, and that the right profiles are found again.
+- The schedule has each listed opening exactly once from each side for every two programs, and no other games.
+- A run that finishes has played just the unplayed games, or just those that are set aside (one program's, if it's named), in order and up to `--games`. Each has its scheduled programs, colors, opening and time. No run plays a game twice, or one that has scored.
+- Each attempt's record is made from that game and the opening that was played. The run counts it only once the record is saved, by the outcome that it was given, and changes no other game. The table is made from each played game's latest attempt. The text of both is only tested.
 - A program's points are 1 for each win, a half for each draw and nothing for a disputed game. Ranking them is only tested.
-- The referee replaces no file but one that it created in the same run. That says nothing about the programs that it runs.
+- The referee changes, moves and removes no record, and replaces only `standings.txt` and `tournament.json`. That says nothing about the programs that it runs.
 
 ## What's only tested
-Besides the above: stopping the programs, signals, and saving results when the disk fails or two runs start at once. Whole games with their clocks, the standings and the matching of patterns are compared with plain models, on generated inputs. The scripts in test/ play on real pseudo-terminals, with programs that scroll, draw in place, hang, crash and flood. They're all stand-ins, and none of the school's own programs has been tried.
+Besides the above: stopping the programs, signals, the refusals, runs that start at once, and going on after a kill, a power cut or a failed write. So is the rule that a tournament played in pieces ends like one played at once. Whole games with their clocks, series of runs, the standings and the matching of patterns are compared with plain models, on generated inputs. The scripts in test/ play on real pseudo-terminals, with programs that scroll, draw in place, hang, crash and flood. They're all stand-ins, and none of the school's own programs has been tried.
 
 ## What's checked at run time
-Profiles and openings are checked when they're read, and the results folder has to be empty when a tournament begins.
+Profiles and openings are checked when they're read, and the results folder has to be empty when a tournament begins. When it goes on, `tournament.json` and every record are checked against their checksums, which catch accidents but not forgery.
