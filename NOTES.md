@@ -9,8 +9,10 @@
 6. A program is charged only for its own time, and never wins by a move that wasn't accepted.
 7. Earlier results are never overwritten, and no program is left running.
 8. A game that has scored is never played again, and no record is ever changed, moved or removed.
-9. However a tournament is stopped, resumed and replayed, each played game counts exactly once, by its latest attempt, with its scheduled programs, colors, opening and time.
+9. However a tournament is stopped, resumed and replayed, each played game counts exactly once, by its latest attempt, with its scheduled programs, colors, opening and time, and with `--stop-at-82` just if `play` was given it.
 10. If the programs play alike each time, a tournament played in pieces ends with the same `standings.txt` as one played at once.
+11. With `--stop-at-82`, no record has a move after the one that ended its game.
+12. Without `--stop-at-82`, a store's 82 stones change nothing in how a game is judged or written.
 
 ## Other rules
 - A turn is timed from the last key typed to the program's last output. White's first turn also includes its start-up, unless there's an opening. As on any terminal, a program that prints faster than it can be read waits on its own clock.
@@ -41,3 +43,13 @@
 - `replay --games N` takes the first N games that are set aside, even if the last run took the same ones.
 - Ctrl-C abandons the game in progress, which isn't recorded. Ctrl-Z is ignored, since a program's clock would run on.
 - Games are played one at a time. Programs see a VT100 terminal, and their output is read as UTF-8 only.
+
+## With `--stop-at-82`
+These come before the other rules, but not before those that must always hold.
+- The move that leaves 82 stones has to be accepted like any other. If the opponent shows another position, or resigns, hangs or crashes before it shows any, the game is set aside.
+- That move is passed on if it was named and drawn in time, however and whenever the mover's turn then ends. One that's named or drawn late is judged as without the option.
+- If the mover asks for the next move, its last board counts. Otherwise its first or its last does, whichever is the opponent's first new one. So a final count of 82 doesn't stop a game if the opponent first shows the move with fewer.
+- The win isn't an announced result. So it stands if just one program ends the game at that move, even with another result or a wrong final count. If both do, the option changes nothing: they can still disagree, and the mover can still lose by announcing late.
+- If the opening leaves a store with 82, one more move is played.
+- In a game that's stopped, each program's time runs until it showed the last move. The record has no screens.
+- While both programs might still announce a result, each is waited for as usual, so one that hangs takes the rest of its clock and the patience. If the mover announced none, the game stops when the opponent has shown the move and its output pauses.
