@@ -2,7 +2,7 @@
 //
 // A program's move is only a proposal until its opponent has been given it, and has drawn the same
 // position.
-import ./position { PitNumber, Position, Side, all_stones }
+import ./position { PitNumber, Position, Side, Stones, all_stones }
 import ./turn { Result, Stop, Turn }
 
 pub data Move { pit: PitNumber, position: Position }
@@ -31,7 +31,11 @@ pub table Forfeit | words: Str {
   resignation     | "resigned"
 }
 
-pub type Outcome = agreed(Result) | forfeited(Side, Forfeit) | disputed(Dispute)
+pub type Outcome =
+  | agreed(Result)
+  | reached_82(winner: Side, store: Stones)
+  | forfeited(Side, Forfeit)
+  | disputed(Dispute)
 
 // Two programs can pass a few stones round for ever, in almost no time on their clocks.
 const max_repetitions = 5
@@ -41,6 +45,7 @@ const max_repetitions = 5
 data Proposal { pit: PitNumber, first: Position, last: Position, latest: Position, stop: Stop }
 
 pub type Game {
+  pub readonly stop_at_82: Bool,
   pub readonly moves: List<Move> = [],
   pub readonly outcome: Outcome? = none,
   proposal: Proposal? = none,
@@ -48,7 +53,7 @@ pub type Game {
   claim every move in @moves { move.position.stones() == 162 }
   claim if @proposal is some(made) { made.stop is :prompt | :ended(_) }
 
-pub fn Game.new() -> Game { Game {} }
+pub fn Game.new(stop_at_82: Bool = false) -> Game { Game { stop_at_82 } }
 
 // The last position that was accepted.
 pub fn Game.position(self) -> Position { @moves.last()?.position else position.start }
@@ -262,6 +267,12 @@ fn Game.judge_proposal(edit self, proposal: Proposal, boards: [Position], heard:
   side = @mover()
   has_played_on = boards.size > 1 and @names_new_move(proposal, heard)
   is_over = proposal.stop is :ended(_) and heard.stop is :ended(_) and not has_played_on
+  if @stop_at_82 and not is_over and proposal.confirmed_win(boards) is some((winner, shown)) {
+    @moves.push(Move { pit: proposal.pit, position: shown })
+    @outcome = :reached_82(winner, shown.row(winner).store)
+    return
+  }
+
   (ours, theirs) = boards_to_compare(proposal, boards, is_over)
   (proposed, answer) = (Account { position: ours, stop: proposal.stop }, account(theirs, heard))
   if objection(ours, theirs) is some(fault) {
@@ -290,6 +301,14 @@ fn Game.judge_proposal(edit self, proposal: Proposal, boards: [Position], heard:
   } else if @repetitions() >= max_repetitions {
     @outcome = dispute(:repetition, none, side, proposed, answer)
   }
+}
+
+// Who has 82 stones after this move, and in what position, if the opponent's new boards bear it
+// out.
+fn Proposal.confirmed_win(self, boards: [Position]) -> (Side, Position)? {
+  shown = try boards.first()
+  if (shown != @first and shown != @last) or shown.stones() != all_stones { return none }
+  (try shown.side_with_82(), shown)
 }
 
 // Such a program may be playing correctly, since its one board can have its reply on it too.

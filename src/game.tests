@@ -1,4 +1,4 @@
-import ./helpers { board, short_board }
+import ./helpers { board, short_board, stores }
 
 fn after(turns: [Turn]) -> Game {
   var game = Game()
@@ -289,4 +289,121 @@ test "an opening's move is checked like any other" {
   game.hear_opening(7, white, black)
   expect game.moves.is_empty()
   expect game.reason() == reason
+}
+
+fn stopping(turns: [Turn]) -> Game {
+  var game = Game(stop_at_82: true)
+  for heard in turns { game.hear(heard) }
+  game
+}
+
+// White's first turn.
+fn moving(boards: [Position], stop: Stop = :prompt) -> Turn {
+  Turn { boards: [board(0)] + boards, pit: 7, stop }
+}
+
+fn with_extra_stone(take shown: Position) -> Position {
+  shown.black.pits[0].stones += 1
+  shown
+}
+
+const failures: List<Stop> = [:resigned, :refused, :crashed, :exited, :silent]
+
+test "a store with 82 stones wins, whoever moved, and only if that was asked for" {
+  (white, black, outcome): (u32, u32, Outcome?) = each(
+    (82, 40, Outcome.reached_82(:white, 82)),
+    (41, 84, Outcome.reached_82(:black, 84)),
+    (80, 82, Outcome.reached_82(:black, 82)),
+    (81, 0, none),
+    (81, 81, none),
+  )
+
+  shown = stores(white, black)
+  turns = [moving([shown]), Turn { boards: [shown, board(2)], pit: 3 }]
+  expect (stopping(turns).outcome, stopping(turns).positions()) == (outcome, [shown])
+  expect after(turns).outcome is none
+}
+
+test "nothing that the opponent does after it shows 82 stones changes the win" {
+  (won, reply) = (stores(82, 40), each(stores(82, 44), with_extra_stone(stores(82, 44))))
+  answer = each(
+    Turn { boards: [won], stop: each(failures + [:prompt]) },
+    Turn { boards: [won, reply], pit: 3, stop: each(:prompt, :ended(each(Result.all))) },
+  )
+
+  game = stopping([
+    moving([won], each(:prompt, :ended(:white_wins))),
+    Turn { ..answer, is_late: each(false, true) },
+    Turn { boards: [reply, board(3)], pit: 1 },
+  ])
+
+  expect (game.outcome, game.positions()) == (:reached_82(:white, 82), [won])
+}
+
+test "one program's ending doesn't change a win at 82, even with a wrong result or count" {
+  (won, result) = (stores(82, 40), each(Result.all))
+  boards = [won, each(stores(122, 40), with_extra_stone(stores(122, 40)))]
+  game = stopping(
+    each(
+      [moving(boards, :ended(result)), Turn { boards: [won, stores(82, 44)], pit: 3 }],
+      [moving([won]), Turn { boards, stop: :ended(result) }],
+    )
+  )
+
+  expect (game.outcome, game.positions()) == (:reached_82(:white, 82), [won])
+}
+
+test "the move that reaches 82 may be drawn stone by stone" {
+  (sowing, won) = (stores(each(80, 82), 40), stores(84, 40))
+  game = stopping([
+    moving([sowing, won], each(:prompt, :ended(:white_wins))),
+    Turn { boards: [won, stores(84, 44)], pit: 3 },
+  ])
+
+  expect (game.outcome, game.positions()) == (:reached_82(:white, 84), [won])
+}
+
+fn expect_as_without_option(turns: [Turn]) {
+  (game, usual) = (stopping(turns), after(turns))
+  expect game.outcome is not none
+  expect (game.outcome, game.moves) == (usual.outcome, usual.moves)
+}
+
+test "a game that both programs end at 82 is judged as usual" {
+  (won, count) = (stores(82, 40), stores(122, 40))
+  endings: List<List<Position>> = [[won], [count], [won, count], [won, with_extra_stone(count)]]
+  expect_as_without_option([
+    moving(each(endings), :ended(each(Result.all))),
+    Turn { boards: each(endings), stop: :ended(each(Result.all)) },
+  ])
+}
+
+test "82 stones don't win unless both programs show them, with all 162, after a move in time" {
+  (won, wrong) = (stores(82, 40), with_extra_stone(stores(82, 40)))
+  expect_as_without_option(
+    each(
+      [moving([won]), Turn { boards: [stores(82, 41), won], pit: 3 }],
+      [moving([won]), Turn { boards: [won, board(0)] }],
+      [moving([won]), Turn { stop: each(failures) }],
+      [moving([won, stores(84, 40)]), Turn { boards: [won] }],
+      [moving([wrong]), Turn { boards: [wrong] }],
+      [Turn { ..moving([won]), is_late: true }, Turn { boards: [won] }],
+      [Turn { ..moving([won]), pit: none }, Turn { boards: [won] }],
+    )
+  )
+}
+
+test "a final count of 82 doesn't stop a game whose move leaves fewer" {
+  boards = [stores(81, 40), stores(122, 40)]
+  expect_as_without_option([moving(boards, :ended(:white_wins)), Turn { boards, stop: :exited }])
+}
+
+test "an opening that reaches 82 is followed by one more move" {
+  var game = Game(stop_at_82: true)
+  (opened, moved) = (stores(82, 40), stores(82, 42))
+  game.hear_opening(7, Turn { boards: [opened] }, Turn { boards: [opened] })
+  game.hear(Turn { boards: [opened, moved], pit: 3 })
+  expect game.outcome is none
+  game.hear(Turn { boards: [opened, moved, stores(84, 42)], pit: 1 })
+  expect (game.outcome, game.positions()) == (:reached_82(:white, 82), [opened, moved])
 }

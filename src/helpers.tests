@@ -18,6 +18,15 @@ pub fn short_board(number: u32) -> Position {
   result
 }
 
+// A position with these stores, and the rest of the stones in White's pit 1.
+pub fn stores(white: u32, black: u32) -> Position {
+  var result = Position {}
+  result.white.store = white
+  result.black.store = black
+  result.white.pits[0].stones = 162 - white - black
+  result
+}
+
 // A program that draws its own row on top, and labels its own pits with letters.
 pub const sample_json = `
   {

@@ -230,6 +230,7 @@ fn check(file: cli.File, limits: Limits) -> u8 {
     io.write_stdout("{title}\n{record.write(played)}")
     match played.outcome {
       :agreed(_) => {}
+      :reached_82(_, _) => panic("a check plays each game to its end")
       // A good profile's program may resign, but a wrong `resigns` pattern looks the same.
       :forfeited(_, :resignation) => exit_code = 1
       :forfeited(_, :time | :crash) | :disputed(_) => return 1

@@ -3,6 +3,7 @@ import unicode
 
 pub const pits_in_row = 9
 pub const all_stones = 162
+const winning_store = 82
 
 // White moves first.
 pub table Side | title: Str {
@@ -44,6 +45,12 @@ pub fn Position.stones(self) -> Int {
       + @black.store
 
   @white.stones() + @black.stones()
+}
+
+// The side that can't be caught, since its store has more than half of the stones.
+pub fn Position.side_with_82(self) -> Side? {
+  if @white.store >= winning_store { return :white }
+  if @black.store >= winning_store { :black } else { none }
 }
 
 fn Pit.text(self) -> Text {

@@ -10,6 +10,9 @@ import ./turn
 pub fn summary(played: Played) -> Text {
   match played.outcome {
     :agreed(result) => result.score
+    :reached_82(winner, store) => {
+      "{turn.win_for(winner).score} ({played.seat(winner).name} has {store} stones)"
+    }
     :forfeited(loser, forfeit) => {
       "{turn.win_for(loser.other()).score} ({played.seat(loser).name} {forfeit.words})"
     }
@@ -27,7 +30,7 @@ pub fn write(played: Played) -> Text {
     sections.push("The final position:\n{last.diagram()}")
   }
 
-  if played.outcome is not :agreed(_) {
+  if played.outcome is :forfeited(_, _) | :disputed(_) {
     sections += Side.all.map(side => screen_section(played, side))
   }
 

@@ -34,6 +34,12 @@ test "a forfeit says who lost, and why" {
   expect summary(ending_in(:forfeited(:white, :crash))) == "0-1 (Aru crashed)"
 }
 
+test "a win at 82 stones gives the winner's store, and is otherwise written like any other" {
+  expect summary(ending_in(:reached_82(:black, 82))) == "0-1 (Bek has 82 stones)"
+  expect write(ending_in(:reached_82(:white, 84)))
+    == write(ending_in(:agreed(:white_wins))).replace("1-0", "1-0 (Aru has 84 stones)")
+}
+
 test "a disputed game shows both accounts of the first disputed position" {
   dispute = Dispute {
     reason: :different_positions,

@@ -9,6 +9,7 @@ import ./turn { Turn }
 pub data Limits {
   time: Duration,      // on each program's clock
   patience: Duration,  // for a program that isn't on the clock, or whose time has run out
+  stop_at_82: Bool = false,
 }
 
 // How things stood for one program at the end.
@@ -97,7 +98,7 @@ fn await_ready(edit state: Game, edit seated: Player, side: Side, limits: Limits
 
 // White is started last, since its clock runs from then.
 fn set_up(white: Entrant, black: Entrant, limits: Limits) -> Table {
-  var state = Game(), second = start(black, :black, black.profile.as_black)
+  var state = Game(limits.stop_at_82), second = start(black, :black, black.profile.as_black)
   await_ready(edit state, edit second, :black, limits)
   Table { state, white: start(white, :white, white.profile.as_white), black: second, limits }
 }
@@ -122,7 +123,7 @@ fn set_up_opening(white: Entrant, black: Entrant, opening: [PitNumber], limits: 
   claim if succeeds { follows(opening, result.state.moves, result.state.outcome) }
   claim if succeeds { all_turns_judged() }
 
-  var state = Game()
+  var state = Game(limits.stop_at_82)
   first = start_two_player_game(edit state, white, :white, limits)
   second = start_two_player_game(edit state, black, :black, limits)
   var table = Table { state, white: first, black: second, limits }

@@ -10,14 +10,17 @@ pub data Entry { pairing: Pairing, score: Result? }
 
 pub fn score_of(outcome: Outcome) -> Result? {
   claim match outcome {
-    :agreed(:white_wins) | :forfeited(:black, _) => result is some(:white_wins)
-    :agreed(:black_wins) | :forfeited(:white, _) => result is some(:black_wins)
+    :agreed(:white_wins) | :reached_82(:white, _) | :forfeited(:black, _) =>
+      result is some(:white_wins)
+    :agreed(:black_wins) | :reached_82(:black, _) | :forfeited(:white, _) =>
+      result is some(:black_wins)
     :agreed(:draw) => result is some(:draw)
     :disputed(_) => result is none
   }
 
   match outcome {
     :agreed(announced) => announced
+    :reached_82(winner, _) => turn.win_for(winner)
     :forfeited(loser, _) => turn.win_for(loser.other())
     :disputed(_) => none
   }

@@ -39,9 +39,9 @@ fn model_counts(games: [(Pairing, Outcome)], program: Size) -> [Int; 4] {
   var counts = [0; 4]
   for (pairing, outcome) in games {
     (white_column, black_column) = match outcome {
-      :agreed(:white_wins) | :forfeited(:black, _) => (0, 2)
+      :agreed(:white_wins) | :reached_82(:white, _) | :forfeited(:black, _) => (0, 2)
       :agreed(:draw) => (1, 1)
-      :agreed(:black_wins) | :forfeited(:white, _) => (2, 0)
+      :agreed(:black_wins) | :reached_82(:black, _) | :forfeited(:white, _) => (2, 0)
       :disputed(_) => (3, 3)
     }
 
