@@ -17,6 +17,7 @@ pub data Terms {
   openings: List<Opening>,
   time: time.Seconds,
   patience: time.Seconds,
+  stop_at_82: Bool = false,
 }
 
 pub fn Terms.pairings(self) -> List<Pairing> { schedule.pairings(@programs.size, @openings.size) }

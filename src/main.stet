@@ -58,6 +58,7 @@ data Play {
   out: cli.File,        // a new or empty folder for the results
   openings: cli.File?,  // a file with one opening on each line
   games: GameCount?,    // stop after this many games
+  stop_at_82: Bool,     // end a game once a store has 82 stones
 }
 
 data Resume {
@@ -165,7 +166,14 @@ fn play(profiles: [cli.File], options: Play, limits: Limits) {
   openings: List<Opening> = if options.openings is some(file) { load_openings(file) } else { [[]] }
   check_entrants(entrants, openings)
   programs = List.filled_by(profiles.size, index => program_of(profiles[index], entrants[index]))
-  terms = Terms { programs, openings, time: limits.time, patience: limits.patience }
+  terms = Terms {
+    programs,
+    openings,
+    time: limits.time,
+    patience: limits.patience,
+    stop_at_82: options.stop_at_82,
+  }
+
   saved = results.create(options.out.path(), terms) catch Refusal(reason) {
     fail refuse(options.out, reason)
   }

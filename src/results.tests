@@ -32,3 +32,10 @@ test "a ledger with more games than its schedule is damaged" {
 
   expect decode(encode(saved)) fails Refusal.damaged(_)
 }
+
+test "a tournament that was saved before there was --stop-at-82 goes on without it" {
+  saved = decode(
+    `{"checksum":1695032500,"contents":{"ledger":{"terms":{"programs":[{"name":"Aru","profile":"aru.json","folder":"/school"},{"name":"Bek","profile":"bek.json","folder":"/school"}],"openings":[[]],"time":300,"patience":10},"games":[{"earlier":[],"latest":{"score":"black_wins","summary":"0-1","checksum":2155773816}}]}}}`
+  )
+  expect saved.ledger.games.size == 1 and not saved.ledger.terms.stop_at_82
+}

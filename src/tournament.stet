@@ -30,7 +30,9 @@ pub fn Session.run<E>(self, edit saved: Results, announce: fn(Str) fails E) {
       and identical(white, @entrants[next.white])
       and identical(black, @entrants[next.black])
       and opening == begun.terms.openings[next.opening]
-      and limits == Limits { time: begun.terms.time, patience: @patience }
+      and limits.time == begun.terms.time
+      and limits.patience == @patience
+      and limits.stop_at_82 == begun.terms.stop_at_82
   }
 
   // Each game is recorded under its own number, with the opening that was played.
@@ -51,7 +53,8 @@ pub fn Session.run<E>(self, edit saved: Results, announce: fn(Str) fails E) {
   claim if succeeds { Ledger.add.calls.size == count }
 
   terms = saved.ledger.terms
-  (pairings, limits) = (terms.pairings(), Limits { time: terms.time, patience: @patience })
+  pairings = terms.pairings()
+  limits = Limits { time: terms.time, patience: @patience, stop_at_82: terms.stop_at_82 }
   var games = saved.ledger.choose(@choice)
   if @max_games is some(limit) { games.truncate(min(limit, games.size)) }
   saved.save()
