@@ -42,7 +42,14 @@ const max_repetitions = 5
 
 // A move that one program has shown. At the end of a game, a second board may follow the first,
 // with the remaining stones moved to the stores. `latest` is `last`, or a board that trails it.
-data Proposal { pit: PitNumber, first: Position, last: Position, latest: Position, stop: Stop }
+data Proposal {
+  pit: PitNumber,
+  first: Position,
+  last: Position,
+  latest: Position,
+  stop: Stop,
+  decisive: List<Position>,  // those of `first` and `last` that would stop the game at 82 stones
+}
 
 pub type Game {
   pub readonly stop_at_82: Bool,
@@ -51,7 +58,9 @@ pub type Game {
   proposal: Proposal? = none,
 }
   claim every move in @moves { move.position.stones() == 162 }
-  claim if @proposal is some(made) { made.stop is :prompt | :ended(_) }
+  claim if @proposal is some(made) {
+    made.stop is :prompt | :ended(_) or not made.decisive.is_empty()
+  }
 
 pub fn Game.new(stop_at_82: Bool = false) -> Game { Game { stop_at_82 } }
 
@@ -267,7 +276,7 @@ fn Game.judge_proposal(edit self, proposal: Proposal, boards: [Position], heard:
   side = @mover()
   has_played_on = boards.size > 1 and @names_new_move(proposal, heard)
   is_over = proposal.stop is :ended(_) and heard.stop is :ended(_) and not has_played_on
-  if @stop_at_82 and not is_over and proposal.confirmed_win(boards) is some((winner, shown)) {
+  if not is_over and proposal.confirmed_win(boards) is some((winner, shown)) {
     @moves.push(Move { pit: proposal.pit, position: shown })
     @outcome = :reached_82(winner, shown.row(winner).store)
     return
@@ -275,6 +284,14 @@ fn Game.judge_proposal(edit self, proposal: Proposal, boards: [Position], heard:
 
   (ours, theirs) = boards_to_compare(proposal, boards, is_over)
   (proposed, answer) = (Account { position: ours, stop: proposal.stop }, account(theirs, heard))
+
+  // Only a win at 82 stones excuses a turn that wasn't finished.
+  if proposal.stop is not :prompt | :ended(_) and objection(ours, theirs) is none {
+    said = Account { ..proposed, position: proposal.last }
+    @outcome = dispute(:no_move, none, side, said, Account {})
+    return
+  }
+
   if objection(ours, theirs) is some(fault) {
     reason = if draws_only_reply(proposal, boards, heard) { Reason.one_board } else { fault }
     @outcome = dispute(reason, proposal.pit, side, proposed, answer)
@@ -303,11 +320,10 @@ fn Game.judge_proposal(edit self, proposal: Proposal, boards: [Position], heard:
   }
 }
 
-// Who has 82 stones after this move, and in what position, if the opponent's new boards bear it
-// out.
+// Who has 82 stones after this move, and the position, if the opponent shows that first.
 fn Proposal.confirmed_win(self, boards: [Position]) -> (Side, Position)? {
   shown = try boards.first()
-  if (shown != @first and shown != @last) or shown.stones() != all_stones { return none }
+  if not @decisive.has(shown) or shown.stones() != all_stones { return none }
   (try shown.side_with_82(), shown)
 }
 
@@ -363,17 +379,21 @@ fn objection(one: Position?, other: Position?) -> Reason? {
 
 // `boards` are those that came after the last accepted position.
 fn Game.judge_own_move(edit self, boards: [Position], heard: Turn) {
-  if heard.stop is :prompt | :ended(_) and heard.pit is some(pit) and not boards.is_empty() {
+  if heard.pit is some(pit) and not boards.is_empty() {
     last = boards[boards.size - 1]
-    first = if heard.stop is :ended(_) { boards[0] } else { last }
-    if heard.is_late {
-      @outcome = :forfeited(@mover(), :time)
-    } else {
+    first = if heard.stop is :prompt { last } else { boards[0] }
+    is_finished = heard.stop is :prompt | :ended(_)
+    decisive = [first, last].filter(board => @stop_at_82 and heard.shows_82_in_time(board))
+    if (is_finished and not heard.is_late) or not decisive.is_empty() {
       latest = heard.trailing_board else last
-      @proposal = Proposal { pit, first, last, latest, stop: heard.stop }
+      @proposal = Proposal { pit, first, last, latest, stop: heard.stop, decisive }
+      return
     }
 
-    return
+    if is_finished {
+      @outcome = :forfeited(@mover(), :time)
+      return
+    }
   }
 
   // In any other state, a mistake in the program's profile could look the same as its failure.

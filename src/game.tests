@@ -407,3 +407,31 @@ test "an opening that reaches 82 is followed by one more move" {
   game.hear(Turn { boards: [opened, moved, stores(84, 42)], pit: 1 })
   expect (game.outcome, game.positions()) == (:reached_82(:white, 82), [opened, moved])
 }
+
+test "nothing that the mover does after it shows 82 stones changes the win" {
+  (won, winner) = each((stores(82, 40), Side.white), (stores(40, 82), Side.black))
+  boards: List<Position> = each([won], [board(5), won], [won, board(5)])
+  game = stopping([
+    moving(boards, each(failures)),
+    Turn { boards: [won], stop: each(failures + [:prompt, :ended(:draw)]) },
+  ])
+
+  expect (game.outcome, game.positions()) == (:reached_82(winner, 82), [won])
+}
+
+test "a mover that fails after 82 stones is disputed if its opponent shows something else" {
+  (ours, theirs, stop) = (stores(82, 40), stores(80, 40), each(failures))
+  game = stopping([moving([ours], stop), Turn { boards: [theirs, board(2)], pit: 3 }])
+  expect game.moves.is_empty()
+  expect game.outcome == :disputed(Dispute {
+    reason: :different_positions,
+    pit: 7,
+    white: Account { position: ours, stop },
+    black: Account { position: theirs, stop: :prompt },
+  })
+}
+
+test "a mover that fails short of 82 stones is judged as usual, whatever its final count" {
+  boards: List<Position> = each([stores(81, 40)], [stores(81, 40), stores(122, 40)])
+  expect_as_without_option([moving(boards, each(failures)), Turn { boards, pit: 3 }])
+}

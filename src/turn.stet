@@ -39,6 +39,10 @@ pub data Turn {
 
 pub fn Turn.last_board(self) -> Position? { @trailing_board else @boards.last() }
 
+pub fn Turn.shows_82_in_time(self, board: Position) -> Bool {
+  board.side_with_82() is not none and not @is_late
+}
+
 // The boards that came after the last drawing of the position that's already agreed.
 pub fn Turn.boards_after(self, agreed: Position) -> List<Position> {
   claim every board in result { @boards.has(board) and board != agreed }
