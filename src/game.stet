@@ -82,6 +82,31 @@ pub fn Game.awaited(self) -> (Side, PitNumber?) {
   if @proposal is some(proposal) { (@mover().other(), proposal.pit) } else { (@mover(), none) }
 }
 
+// Spots the move that stops a game at 82 stones, in a turn that's still being read.
+pub type Watch { agreed: Position, typed: Proposal? }
+
+// It's `settled` once both programs have shown it, unless they may yet both announce a result.
+pub type Sighting = unseen | shown | settled
+
+// For the awaited side's turn.
+pub fn Game.watch(self) -> Watch? {
+  if @stop_at_82 { Watch { agreed: @position(), typed: @proposal } } else { none }
+}
+
+pub fn Watch.look(self, so_far: Turn) -> Sighting {
+  var boards = so_far.boards_after(@agreed)
+  if @typed is some(typed) and not boards.is_empty() {
+    if typed.confirmed_win(boards) is not none {
+      return if typed.stop is :ended(_) { :shown } else { :settled }
+    }
+
+    _ = boards.remove(0)
+  }
+
+  has_82 = boards.any(board => board.side_with_82() is not none)
+  if has_82 and so_far.pit is not none { :shown } else { :unseen }
+}
+
 // Takes the turn of a program that only has to wait for a move.
 pub fn Game.hear_ready(edit self, side: Side, heard: Turn) {
   claim @moves == old @moves and @proposal == old @proposal

@@ -3,6 +3,7 @@ import exec { Exec }
 import net { Net }
 import tasks
 import ./dialect { Dialect }
+import ./game { Sighting, Watch }
 import ./position { PitNumber, Side }
 import ./profile { Profile, Setup }
 import ./reader { Reader }
@@ -129,23 +130,32 @@ fn Player.listen(edit self, limit: Duration) -> Heard {
 // Reads to the end of the turn, and returns it with the time to charge for it. That runs from each
 // key that's typed to the program's last output, so the pauses that the referee waits for are free.
 // A program that goes over `allowed` is late, but is listened to for `grace` longer.
-pub fn Player.finish_turn(edit self, allowed: Duration, grace: Duration) -> (Turn, Duration) {
+pub fn Player.finish_turn(
+  edit self,
+  allowed: Duration,
+  grace: Duration,
+  watch: Watch? = none,
+) -> (Turn, Duration) {
   var used = 0s, counted_to = @typed_at, has_paused = true, otherwise = Stop.silent
+  var sighting = Sighting.unseen, time_after_82 = 0s
   while @reader.stop() is none and used <= allowed + grace {
     left = allowed + grace - used - (Clock.monotonic() - counted_to)
     heard = @listen(if has_paused { left } else { @pause })
     now = Clock.monotonic()
     if heard is :output or has_paused {
       used += now - counted_to
+      if sighting is not :unseen { time_after_82 += now - counted_to }
       counted_to = now
     }
+
+    if heard is :output and watch is some(watching) { sighting = watching.look(@reader.peek()) }
 
     if heard is :closed {
       otherwise = @how_it_quit()
       break
     }
 
-    if heard is :quiet and has_paused {
+    if heard is :quiet and (has_paused or sighting is :settled) {
       @reader.close()
       break
     }
@@ -159,7 +169,7 @@ pub fn Player.finish_turn(edit self, allowed: Duration, grace: Duration) -> (Tur
   }
 
   @wait_for_final_board()
-  (Turn { ..@reader.end_turn(otherwise), is_late: used > allowed }, used)
+  (Turn { ..@reader.end_turn(otherwise), is_late: used > allowed, time_after_82 }, used)
 }
 
 fn Player.wait_for_final_board(edit self) {

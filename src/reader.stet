@@ -80,6 +80,13 @@ pub fn Reader.end_turn(edit self, otherwise: Stop) -> Turn {
   Turn { ..@progress.turn, stop: @progress.stop else otherwise, repeats_moves: @repeats_moves }
 }
 
+// The turn as it would be if there were no more output.
+pub fn Reader.peek(self) -> Turn {
+  var ahead = copy self
+  ahead.close()
+  ahead.end_turn(:silent)
+}
+
 fn Reader.answer(edit self, take keys: Text) -> Text? {
   if @progress.answers_given >= max_answers {
     @stop_at(:refused)

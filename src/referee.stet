@@ -171,15 +171,22 @@ fn Table.play_out(edit self) -> [Duration; 2] {
   claim if old @state.outcome is not none { @state == old @state }
   claim if succeeds { all_turns_judged() }
 
-  var used = [0s; 2]
+  var used = [0s; 2], after_82 = [0s; 2]
   limits = @limits
   while @state.outcome is none {
     (side, relayed) = @state.awaited()
+    watch = @state.watch()
     edit seated = @player(side)
     if relayed is some(pit) { seated.type_move(side.other(), pit) }
-    (heard, took) = seated.finish_turn(limits.time - used[Int(side)], limits.patience)
+    (heard, took) = seated.finish_turn(limits.time - used[Int(side)], limits.patience, watch)
     used[Int(side)] += took
+    after_82[Int(side)] = heard.time_after_82
     @state.hear(heard)
+  }
+
+  // Nobody is charged for what came after the end of the game.
+  if @state.outcome is some(:reached_82(_, _)) {
+    for index, extra in after_82 { used[index] -= extra }
   }
 
   used

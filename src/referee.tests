@@ -1,7 +1,7 @@
 import exec { Exec, FakeExec, FakeStreams, Script, ScriptStep, Scripts }
 import sim
 import ./game { Account, Dispute, Move }
-import ./helpers { board, drawing, sample, short_board, shows }
+import ./helpers { board, drawing, sample, short_board, shows, stores }
 import ./stand_in { Plan, PlannedMove }
 
 with Exec, Scripts = FakeExec.new(), Net = FakeStreams.new()
@@ -319,4 +319,71 @@ test "a whole game agrees with a plain model" (
 test "either side may run out of time, whichever moves first after the opening" {
   moves = List.filled(8, PlannedMove { pit: 4, thinks: 5s })
   expect_as_model(Plan { moves, opening_size: each(0..4) }, none)
+}
+
+const to_82 = Limits { ..limits, stop_at_82: true }
+
+fn shows_82(computer: Side) -> ScriptStep { :stdout(drawing(stores(82, 40), computer)) }
+
+// White reaches 82 stones with its first move, after two seconds.
+fn reaching_82(then: [ScriptStep]) -> Entrant {
+  entrant("white", [shows(0, :white), :sleep(2s), :stdout("I play a\r\n"), shows_82(:white)] + then)
+}
+
+// Black takes a second to show that move.
+fn seeing_82(then: [ScriptStep]) -> Entrant {
+  entrant(
+    "black",
+    [ScriptStep.stdout("Move? "), :read_until("\r"), :sleep(1s), shows_82(:black)] + then,
+  )
+}
+
+test "nobody is charged for the time after a game has stopped at 82 stones" {
+  mover = reaching_82([:sleep(3s), :stdout(each("Move? ", "I win\r\n", "I resign\r\n"))])
+  opponent = seeing_82([
+    :sleep(each(4s, 12s, 1h)),
+    :stdout("I play b\r\n"),
+    shows(2, :black),
+    :stdout("Move? "),
+  ])
+  played = play(mover, opponent, [], to_82)
+  expect (played.outcome, played.moves.size) == (:reached_82(:white, 82), 1)
+  expect (played.white.used, played.black.used) == (2s, 1s)
+  expect Exec.stdin_of(1) == ""
+}
+
+test "the opponent's reply isn't waited for if the mover hasn't ended the game" {
+  began = Clock.monotonic()
+  played = play(reaching_82([:stdout("Move? ")]), seeing_82([]), [], to_82)
+  expect played.outcome == :reached_82(:white, 82)
+  expect Clock.monotonic() - began < 4s
+}
+
+test "programs that are slow to announce their results at 82 are heard out, on their clocks" {
+  mover = reaching_82([:sleep(7s), :stdout("I win\r\n")])
+  opponent = seeing_82([:sleep(each(7s, 12s)), :stdout(each("You win\r\n", "Draw\r\n"))])
+  expect play(mover, opponent, [], to_82) == play(mover, opponent, [], limits)
+}
+
+test "an opponent that shows 82 stones in another position is heard out" {
+  mover = reaching_82([:stdout(drawing(stores(84, 40), :white)), :stdout("Move? ")])
+  opponent = seeing_82([:sleep(1s), :stdout("I play b\r\nMove? ")])
+  expect play(mover, opponent, [], to_82) == play(mover, opponent, [], limits)
+}
+
+test "a game with an opening stops at 82 stones too" {
+  waiter = after_opening("white", 1, [
+    :read_until("wait\r"),
+    :stdout("\r\nMove? "),
+    :read_until("8\r"),
+    shows_82(:white),
+  ])
+  mover = after_opening("black", 1, [
+    :read_until("go\r"),
+    :stdout("I play b\r\n"),
+    shows_82(:black),
+    :stdout("Move? "),
+  ])
+  played = play(waiter, mover, [1], to_82)
+  expect (played.outcome, played.moves.size) == (:reached_82(:white, 82), 2)
 }

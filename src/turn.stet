@@ -35,6 +35,7 @@ pub data Turn {
   repeats_moves: Bool = false,  // whether this program also names moves that were made earlier
   // Only one board after an ending is in `boards`, to be compared. This is the last of any others.
   trailing_board: Position? = none,
+  time_after_82: Duration = 0s,  // how long it went on after showing a move that stops the game
 }
 
 pub fn Turn.last_board(self) -> Position? { @trailing_board else @boards.last() }
