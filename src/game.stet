@@ -48,6 +48,7 @@ data Proposal {
   last: Position,
   latest: Position,
   stop: Stop,
+  is_late: Bool,
   decisive: List<Position>,  // those of `first` and `last` that would stop the game at 82 stones
 }
 
@@ -59,7 +60,7 @@ pub type Game {
 }
   claim every move in @moves { move.position.stones() == 162 }
   claim if @proposal is some(made) {
-    made.stop is :prompt | :ended(_) or not made.decisive.is_empty()
+    (made.stop is :prompt | :ended(_) and not made.is_late) or not made.decisive.is_empty()
   }
 
 pub fn Game.new(stop_at_82: Bool = false) -> Game { Game { stop_at_82 } }
@@ -310,10 +311,15 @@ fn Game.judge_proposal(edit self, proposal: Proposal, boards: [Position], heard:
   (ours, theirs) = boards_to_compare(proposal, boards, is_over)
   (proposed, answer) = (Account { position: ours, stop: proposal.stop }, account(theirs, heard))
 
-  // Only a win at 82 stones excuses a turn that wasn't finished.
-  if proposal.stop is not :prompt | :ended(_) and objection(ours, theirs) is none {
-    said = Account { ..proposed, position: proposal.last }
-    @outcome = dispute(:no_move, none, side, said, Account {})
+  // Only a win at 82 stones excuses a turn that wasn't finished in time.
+  is_finished = proposal.stop is :prompt | :ended(_)
+  if (proposal.is_late or not is_finished) and (is_over or objection(ours, theirs) is none) {
+    @outcome = if is_finished {
+      :forfeited(side, :time)
+    } else {
+      dispute(:no_move, none, side, Account { ..proposed, position: proposal.last }, Account {})
+    }
+
     return
   }
 
@@ -411,7 +417,16 @@ fn Game.judge_own_move(edit self, boards: [Position], heard: Turn) {
     decisive = [first, last].filter(board => @stop_at_82 and heard.shows_82_in_time(board))
     if (is_finished and not heard.is_late) or not decisive.is_empty() {
       latest = heard.trailing_board else last
-      @proposal = Proposal { pit, first, last, latest, stop: heard.stop, decisive }
+      @proposal = Proposal {
+        pit,
+        first,
+        last,
+        latest,
+        stop: heard.stop,
+        is_late: heard.is_late,
+        decisive,
+      }
+
       return
     }
 

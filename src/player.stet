@@ -4,7 +4,7 @@ import net { Net }
 import tasks
 import ./dialect { Dialect }
 import ./game { Sighting, Watch }
-import ./position { PitNumber, Side }
+import ./position { PitNumber, Position, Side }
 import ./profile { Profile, Setup }
 import ./reader { Reader }
 import ./screen { Screen }
@@ -137,7 +137,7 @@ pub fn Player.finish_turn(
   watch: Watch? = none,
 ) -> (Turn, Duration) {
   var used = 0s, counted_to = @typed_at, has_paused = true, otherwise = Stop.silent
-  var sighting = Sighting.unseen, time_after_82 = 0s
+  var sighting = Sighting.unseen, time_after_82 = 0s, timely = Turn {}
   while @reader.stop() is none and used <= allowed + grace {
     left = allowed + grace - used - (Clock.monotonic() - counted_to)
     heard = @listen(if has_paused { left } else { @pause })
@@ -148,7 +148,11 @@ pub fn Player.finish_turn(
       counted_to = now
     }
 
-    if heard is :output and watch is some(watching) { sighting = watching.look(@reader.peek()) }
+    if heard is :output and watch is some(watching) {
+      so_far = @reader.peek()
+      sighting = watching.look(so_far)
+      if used <= allowed { timely = so_far }
+    }
 
     if heard is :closed {
       otherwise = @how_it_quit()
@@ -169,7 +173,9 @@ pub fn Player.finish_turn(
   }
 
   @wait_for_final_board()
-  (Turn { ..@reader.end_turn(otherwise), is_late: used > allowed, time_after_82 }, used)
+  whole = @reader.end_turn(otherwise)
+  timely_boards: List<Position> = if timely.pit == whole.pit { timely.boards } else { [] }
+  (Turn { ..whole, is_late: used > allowed, timely_boards, time_after_82 }, used)
 }
 
 fn Player.wait_for_final_board(edit self) {

@@ -387,3 +387,45 @@ test "a game with an opening stops at 82 stones too" {
   played = play(waiter, mover, [1], to_82)
   expect (played.outcome, played.moves.size) == (:reached_82(:white, 82), 2)
 }
+
+test "a mover that shows 82 stones in time wins, though it then hangs or finishes late" {
+  chatter: List<ScriptStep> = [:stdout("Thinking\r\n"), :sleep(1s)]
+  then: List<ScriptStep> = each([], List.filled(20, chatter).flat_map(steps => steps), [
+    :sleep(3s),
+    :stdout(each("Move? ", "I win\r\n", "I resign\r\n")),
+  ])
+
+  played = play(reaching_82(then), seeing_82([]), [], Limits { ..to_82, time: 2s })
+  expect played.outcome == :reached_82(:white, 82)
+  expect (played.white.used, played.black.used) == (2s, 1s)
+}
+
+test "82 stones are seen in time on a board that's drawn in place, or whose line never ends" {
+  output = "I play a\r\n{drawing(stores(82, 40), :white)}"
+  var mover = entrant("white", [:sleep(2s), :stdout(each(output, Text(output.trim_end())))])
+  if each(true, false) { mover.profile.drawn = ["Thinking"] }
+  played = play(mover, seeing_82([]), [], to_82)
+  expect (played.outcome, played.white.used) == (:reached_82(:white, 82), 2s)
+}
+
+test "a move to 82 stones that's named or drawn late is judged as usual" {
+  (named, drawn) = (ScriptStep.stdout("I play a\r\n"), shows_82(:white))
+  (early, late): (List<ScriptStep>, List<ScriptStep>) = each(
+    ([], [named, drawn]),
+    ([named], [drawn]),
+    ([drawn], [named]),
+    ([:stdout("I play b\r\n"), drawn], [named]),
+    ([named, :stdout(drawing(stores(81, 40), :white))], [drawn]),
+  )
+
+  finish = ScriptStep.stdout(each("Move? ", "I win\r\n", "Thinking"))
+  mover = entrant("white", [shows(0, :white)] + early + [:sleep(10001ms)] + late + [finish])
+  played = play(mover, seeing_82([]), [], to_82)
+  expect played.moves.is_empty() and played == play(mover, seeing_82([]), [], limits)
+}
+
+test "if both programs end the game at 82, a mover that announces late loses as usual" {
+  mover = reaching_82([:sleep(9s), :stdout("I win\r\n")])
+  played = play(mover, seeing_82([:stdout("You win\r\n")]), [], each(to_82, limits))
+  expect (played.outcome, played.moves.size) == (:forfeited(:white, :time), 0)
+}

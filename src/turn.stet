@@ -35,13 +35,16 @@ pub data Turn {
   repeats_moves: Bool = false,  // whether this program also names moves that were made earlier
   // Only one board after an ending is in `boards`, to be compared. This is the last of any others.
   trailing_board: Position? = none,
+
+  // These are only filled in if the game stops at 82 stones.
+  timely_boards: List<Position> = [],  // those drawn before time ran out, if `pit` was named too
   time_after_82: Duration = 0s,  // how long it went on after showing a move that stops the game
 }
 
 pub fn Turn.last_board(self) -> Position? { @trailing_board else @boards.last() }
 
 pub fn Turn.shows_82_in_time(self, board: Position) -> Bool {
-  board.side_with_82() is not none and not @is_late
+  board.side_with_82() is not none and (not @is_late or @timely_boards.has(board))
 }
 
 // The boards that came after the last drawing of the position that's already agreed.
