@@ -59,8 +59,11 @@ pub type Game {
   proposal: Proposal? = none,
 }
   claim every move in @moves { move.position.stones() == 162 }
-  claim if @proposal is some(made) {
-    (made.stop is :prompt | :ended(_) and not made.is_late) or not made.decisive.is_empty()
+  claim if @proposal is some(made) { made.is_allowed(@stop_at_82) }
+
+  // Nobody wins by 82 stones without the option, or without having them in the final position.
+  claim if @outcome is some(:reached_82(winner, store)) {
+    @stop_at_82 and ends_with_store(@moves, winner, store)
   }
 
 pub fn Game.new(stop_at_82: Bool = false) -> Game { Game { stop_at_82 } }
@@ -182,6 +185,7 @@ pub fn Game.hear(edit self, heard: Turn) {
   spec speaker = before.awaited().0
   spec shown = heard.boards_after(before.position())
   spec is_over = before.both_end_here(shown, heard)
+  spec is_stopped = before.both_show_82(shown) and not is_over
 
   // Nothing that's said after the end of a game, or after a dispute, changes it.
   claim if before.outcome is not none { self == before }
@@ -193,7 +197,9 @@ pub fn Game.hear(edit self, heard: Turn) {
       and heard.stop == made.stop
       and heard.boards.has(made.first)
       and heard.boards.has(made.last)
-      and not heard.is_late
+      and heard.is_late == made.is_late
+      and made.decisive.has(made.first) == @may_stop_at(made.first, heard)
+      and made.decisive.has(made.last) == @may_stop_at(made.last, heard)
   }
 
   claim @moves == before.moves
@@ -202,9 +208,19 @@ pub fn Game.hear(edit self, heard: Turn) {
       and (@position() == made.first or @position() == made.last)
       and heard.boards.has(@position()))
 
-  // A proposal that isn't accepted is disputed, so nobody wins or loses by it.
+  // A proposal that isn't accepted is disputed, so nobody wins or loses by it. But one that was
+  // finished late, and only passed on for its 82 stones, may still lose on time.
   claim if before.outcome is none and before.proposal is not none and @moves == before.moves {
-    @outcome is some(:disputed(_))
+    @outcome is some(:disputed(_)) or @has_lost_by_late_82(before.proposal)
+  }
+
+  // A game is stopped exactly if both programs show 82 stones, and don't both end it there.
+  claim if before.outcome is none { (@outcome is some(:reached_82(_, _))) == is_stopped }
+
+  // With the option, no game goes on from a move that leaves 82 stones, and their owner can't lose
+  // it or have it set aside unless both programs end it there.
+  claim if @stop_at_82 and @moves != before.moves and has_82(@position()) {
+    @outcome is some(:reached_82(_, _)) or (is_over and @outcome is not none)
   }
 
   // The move of a game that goes on is accepted when the opponent's first new board is the same.
@@ -240,13 +256,26 @@ pub fn Game.hear(edit self, heard: Turn) {
   }
 
   claim if before.outcome is none and @outcome is some(:forfeited(loser, _)) {
-    loser == speaker and (heard.is_late or heard.stop is :silent | :crashed | :resigned)
+    (loser == speaker and (heard.is_late or heard.stop is :silent | :crashed | :resigned))
+      or @has_lost_by_late_82(before.proposal)
   }
 
   // Any move that both programs show is accepted, unless they give the same result and either's
   // last board is miscounted. Otherwise both of their accounts are kept, with the right reason.
+  // The first two cases only come up with `stop_at_82`.
   claim if before.outcome is none and before.proposal is some(made) {
-    if common_position(made, shown, is_over) is some(common) and common.stones() == 162 {
+    if is_stopped {
+      @moves.size > before.moves.size and @position() == shown.first()
+    } else if not made.is_finished_in_time()
+        and (is_over or (shown.first() == made.first and made.first.stones() == 162)) {
+      said = Account { position: made.last, stop: made.stop }
+      @moves == before.moves
+        and if made.stop is :prompt | :ended(_) {
+          @has_lost_by_late_82(made)
+        } else {
+          has_accounts(@outcome, @mover(), said, Account {})
+        }
+    } else if common_position(made, shown, is_over) is some(common) and common.stones() == 162 {
       are_counted = made.latest.stones() == 162 and heard.last_board()?.stones() == 162
       if is_over and heard.stop == made.stop and not are_counted {
         answer = Account { position: heard.last_board(), stop: heard.stop }
@@ -265,7 +294,7 @@ pub fn Game.hear(edit self, heard: Turn) {
   }
 
   // After an accepted move, an ending that both announce stands. With no ending, play goes on.
-  claim if before.proposal is some(made) and @moves != before.moves {
+  claim if before.proposal is some(made) and @moves != before.moves and not is_stopped {
     if is_over and made.stop is :ended(said) and heard.stop == made.stop {
       @outcome == :agreed(said)
     } else if made.stop is :ended(_) or times_seen(@moves) >= 5 {
@@ -299,6 +328,8 @@ pub fn Game.hear(edit self, heard: Turn) {
 }
 
 fn Game.judge_proposal(edit self, proposal: Proposal, boards: [Position], heard: Turn) {
+  proved require @outcome is none and proposal.is_allowed(@stop_at_82)
+
   side = @mover()
   has_played_on = boards.size > 1 and @names_new_move(proposal, heard)
   is_over = proposal.stop is :ended(_) and heard.stop is :ended(_) and not has_played_on
@@ -472,6 +503,44 @@ fn dispute(reason: Reason, pit: PitNumber?, side: Side, own: Account, other: Acc
 // The rest of this file says what NOTES.md's rules mean, for the claims. It mustn't call the code
 // that it checks.
 
+pub spec fn has_82(board: Position) -> Bool { board.white.store >= 82 or board.black.store >= 82 }
+
+// Whether the last move left `side` with this store, and that's more than all the other stones.
+pub spec fn ends_with_store(moves: [Move], side: Side, store: Int) -> Bool {
+  board = moves.last()?.position else return false
+  own = if side is :white { board.white } else { board.black }
+  own.store == store and store > 162 - store
+}
+
+spec fn Proposal.is_finished_in_time(self) -> Bool { @stop is :prompt | :ended(_) and not @is_late }
+
+// Without the option, no board is decisive, so every proposal was finished in time.
+spec fn Proposal.is_allowed(self, stop_at_82: Bool) -> Bool {
+  (@is_finished_in_time() or @decisive.has(@first) or @decisive.has(@last))
+    and (@stop is not :prompt or @first == @last)
+    and (every board in @decisive {
+      stop_at_82 and has_82(board) and (board == @first or board == @last)
+    })
+    and every board in [@first, @last] {
+      if stop_at_82 and has_82(board) and not @is_late { @decisive.has(board) }
+    }
+}
+
+// Whether the game may stop at a board that the mover drew in this turn.
+spec fn Game.may_stop_at(self, board: Position, heard: Turn) -> Bool {
+  @stop_at_82 and has_82(board) and (not heard.is_late or heard.timely_boards.has(board))
+}
+
+// Whether the first of the opponent's new boards is one that the game may stop at, and adds up.
+spec fn Game.both_show_82(self, boards: [Position]) -> Bool {
+  (some(made), some(first)) = (@proposal, boards.first()) else return false
+  made.decisive.has(first) and first.stones() == 162
+}
+
+spec fn Game.has_lost_by_late_82(self, made: Proposal?) -> Bool {
+  @stop_at_82 and made?.is_late == true and @outcome == :forfeited(@mover(), :time)
+}
+
 // Whether the game was set aside, with `own` as the account of `side` and `other` as its
 // opponent's.
 spec fn has_accounts(outcome: Outcome?, side: Side, own: Account, other: Account) -> Bool {
@@ -556,7 +625,12 @@ spec fn Game.has_judged_move(self, newer: [Position], heard: Turn) -> Bool {
 
   // Both programs have shown every accepted position, except perhaps the starting one.
   is_thinking = newer.is_empty() and (@moves.size > 0 or heard.boards.has(position.start))
-  if has_moved and not heard.is_late {
+  may_stop = heard.pit is not none
+    and not newer.is_empty()
+    and (@may_stop_at(newer[newer.size - 1], heard)
+      or (heard.stop is not :prompt and @may_stop_at(newer[0], heard)))
+
+  if (has_moved and not heard.is_late) or may_stop {
     @outcome is none
       and @proposal is some(made)
       and made.last == newer.last()

@@ -37,6 +37,18 @@ pub fn play(white: Entrant, black: Entrant, opening: [PitNumber], limits: Limits
   // A game begins with its opening, and is set aside unless all of that was accepted.
   claim if succeeds { follows(opening, result.moves, result.outcome) }
 
+  // With the option, no move follows the first one after the opening that leaves 82 stones.
+  claim if succeeds and limits.stop_at_82 {
+    is_short_of_82(result.moves, opening.size, result.moves.size - 1)
+  }
+
+  // Only then is a game won by them, after its opening, and by the side that has them at the end.
+  claim if succeeds and result.outcome is :reached_82(winner, store) {
+    limits.stop_at_82
+      and result.moves.size > opening.size
+      and game.ends_with_store(result.moves, winner, store)
+  }
+
   // No turn that a program takes goes unjudged, and none is made up.
   claim if succeeds { all_turns_judged() }
   claim before Game.hear(_, heard) { was_just_heard(heard) }
@@ -65,6 +77,12 @@ pub fn play(white: Entrant, black: Entrant, opening: [PitNumber], limits: Limits
 spec fn follows(opening: [PitNumber], moves: [game.Move], outcome: Outcome?) -> Bool {
   (moves.size >= opening.size or outcome is some(:disputed(_)))
     and every index in 0..min(opening.size, moves.size) { moves[index].pit == opening[index] }
+}
+
+spec fn is_short_of_82(moves: [game.Move], from: Size, to: Int) -> Bool {
+  every index, move in moves {
+    if from <= index < to { not game.has_82(move.position) }
+  }
 }
 
 spec fn all_turns_judged() -> Bool {
@@ -121,6 +139,12 @@ fn start_two_player_game(edit state: Game, entrant: Entrant, side: Side, limits:
 
 fn set_up_opening(white: Entrant, black: Entrant, opening: [PitNumber], limits: Limits) -> Table {
   claim if succeeds { follows(opening, result.state.moves, result.state.outcome) }
+  claim if succeeds {
+    result.state.stop_at_82 == limits.stop_at_82
+      and result.state.moves.size <= opening.size
+      and result.state.outcome is none | some(:disputed(_))
+  }
+
   claim if succeeds { all_turns_judged() }
 
   var state = Game(limits.stop_at_82)
@@ -170,10 +194,23 @@ fn Table.play_out(edit self) -> [Duration; 2] {
   claim (old @state.moves).is_prefix_of(@state.moves)
   claim if old @state.outcome is not none { @state == old @state }
   claim if succeeds { all_turns_judged() }
+  claim @state.stop_at_82 == old @state.stop_at_82
+  claim if @state.stop_at_82 {
+    is_short_of_82(@state.moves, old @state.moves.size, @state.moves.size - 1)
+  }
+
+  claim if old @state.outcome is none and @state.outcome is some(:reached_82(_, _)) {
+    @state.moves.size > old @state.moves.size
+  }
 
   var used = [0s; 2], after_82 = [0s; 2]
   limits = @limits
   while @state.outcome is none {
+    invariant if @state.stop_at_82 {
+      played_from = @state.moves.size - if @state.outcome is none { 0 } else { 1 }
+      is_short_of_82(@state.moves, old @state.moves.size, played_from)
+    }
+
     (side, relayed) = @state.awaited()
     watch = @state.watch()
     edit seated = @player(side)
