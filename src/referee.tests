@@ -255,7 +255,7 @@ type Index = Int where 0 <= it < 8
 type TimedMoves = List<(PitNumber, Seconds)> where 1 <= it.size <= 8
 
 // `mistake` is a side, and the index of a move whose position it gets wrong.
-fn play_plan(plan: Plan, mistake: (Side, Index)?) -> Played {
+fn play_plan(plan: Plan, mistake: (Side, Index)?, stop_at_82: Bool) -> Played {
   entrants = Side.all.map(side => {
     name = side.name
     Exec.register(name, plan.script(name, side, if mistake?.0 == side { mistake?.1 } else { none }))
@@ -264,13 +264,14 @@ fn play_plan(plan: Plan, mistake: (Side, Index)?) -> Played {
   })
 
   sim.set_max_delay(0ms)
-  play(entrants[0], entrants[1], plan.moves[..plan.opening_size].map(move => move.pit), limits)
+  opening = plan.moves[..plan.opening_size].map(move => move.pit)
+  play(entrants[0], entrants[1], opening, Limits { ..limits, stop_at_82 })
 }
 
-type Verdict = drawn | late(Side) | set_aside
+type Verdict = drawn | late(Side) | set_aside | stopped(store: u32)
 data Expected { moves: List<Move> = [], verdict: Verdict = :drawn, used: [Duration; 2] = [0s; 2] }
 
-fn model(plan: Plan, wrong_at: Int?) -> Expected {
+fn model(plan: Plan, wrong_at: Int?, stop_at_82: Bool) -> Expected {
   var expected = Expected {}
   if plan.opening_size == 0 { expected.used[0] = stand_in.setup_time }
   for index, move in plan.moves {
@@ -288,18 +289,24 @@ fn model(plan: Plan, wrong_at: Int?) -> Expected {
       return Expected { ..expected, verdict: :set_aside }
     }
 
-    expected.moves.push(Move { pit: move.pit, position: board(u32(index + 1)) })
+    shown = plan.position_after(index)
+    expected.moves.push(Move { pit: move.pit, position: shown })
+    both_end_here = index == plan.moves.size - 1
+    if stop_at_82 and index >= plan.opening_size and shown.white.store >= 82 and not both_end_here {
+      return Expected { ..expected, verdict: :stopped(shown.white.store) }
+    }
   }
 
   expected
 }
 
-fn expect_as_model(plan: Plan, mistake: (Side, Index)?) {
-  (played, expected) = (play_plan(plan, mistake), model(plan, mistake?.1))
+fn expect_as_model(plan: Plan, mistake: (Side, Index)?, stop_at_82: Bool = false) {
+  (played, expected) = (play_plan(plan, mistake, stop_at_82), model(plan, mistake?.1, stop_at_82))
   expect played.moves == expected.moves
   expect [played.white.used, played.black.used] == expected.used
   expect match expected.verdict {
     :drawn => played.outcome == :agreed(:draw)
+    :stopped(store) => played.outcome == :reached_82(:white, store)
     :late(side) => played.outcome == :forfeited(side, :time)
     :set_aside => played.outcome is :disputed(Dispute { reason: :different_positions, .. })
   }
@@ -314,6 +321,18 @@ test "a whole game agrees with a plain model" (
 ) {
   moves = timed.map(((pit, seconds)) => PlannedMove { pit, thinks: 1s * seconds })
   expect_as_model(Plan { moves, opening_size: opening_size % moves.size }, mistake)
+}
+
+test "a game that may reach 82 stones agrees with that model, with the option or without" (
+  timed: TimedMoves,
+  opening_size: Index,
+  mistake: (Side, Index)?,
+  reaches_82_at: Index,
+  stop_at_82: Bool,
+) {
+  moves = timed.map(((pit, seconds)) => PlannedMove { pit, thinks: 1s * seconds })
+  plan = Plan { moves, opening_size: opening_size % moves.size, reaches_82_at }
+  expect_as_model(plan, mistake, stop_at_82)
 }
 
 test "either side may run out of time, whichever moves first after the opening" {

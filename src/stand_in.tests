@@ -1,12 +1,18 @@
 // Scripts for the sample program, which take it through a game that's planned in advance.
 import exec { Script, ScriptStep }
-import ./helpers { shows }
-import ./position { PitNumber, Side }
+import ./helpers { board, drawing, stores }
+import ./position { PitNumber, Position, Side }
 
 pub data PlannedMove { pit: PitNumber, thinks: Duration = 0s }
 
-// Move n leads to `board(n)`, and the last ends in a draw. The first `opening_size` are typed.
-pub data Plan { moves: List<PlannedMove>, opening_size: Int }
+// The last move ends in a draw. The first `opening_size` are typed.
+pub data Plan { moves: List<PlannedMove>, opening_size: Int, reaches_82_at: Int? = none }
+
+// Move n leads to `board(n)`, until White has 82 stones.
+pub fn Plan.position_after(self, index: Size) -> Position {
+  if @reaches_82_at is some(first) and index >= first { return stores(u32(82 + index - first), 40) }
+  board(u32(index + 1))
+}
 
 // A program takes this long to start, and again to take the side that waits.
 pub const setup_time = 1s
@@ -35,7 +41,8 @@ pub fn Plan.script(self, name: Str, side: Side, wrong_at: Int? = none) -> Script
       steps += [:sleep(move.thinks), :stdout("I play {label}\r\n")]
     }
 
-    steps.push(shows(if index == wrong_at { 9 } else { u32(index + 1) }, computer))
+    shown = if index == wrong_at { board(9) } else { @position_after(index) }
+    steps.push(:stdout(drawing(shown, computer)))
   }
 
   Script { steps: steps + [:stdout("Draw\r\n"), :read_to_end] }
