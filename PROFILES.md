@@ -53,7 +53,7 @@ This reason means that a program was given a move, named its reply and asked for
 - **The record.** If the one board is from before the reply, the programs do disagree about the typed move. If the program hadn't replied at all, `plays` matches too much.
 
 ## Programs that draw in place
-If a program changes a few numbers on a board that stays on the screen, its board can't be read at just any moment. List in `drawn` the patterns of something that it writes once the human's move is on the screen, such as `Thinking...`. The board is read then, at each prompt and ending, and again half a second after an ending. The program's own move is read from the lowest line of the screen that names one.
+If a program changes a few numbers on a board that stays on the screen, its board can't be read at just any moment. List in `drawn` the patterns of something that it writes once the human's move is on the screen, such as `Thinking...`. The board is read then, at each prompt and ending, and again half a second after an ending. With `--stop-at-82`, the screen is also watched for the move that ends the game. The program's own move is read from the lowest line of the screen that names one.
 
 ## Openings
 An opening is typed into a mode in which the human plays both sides. There, `c` and `computer` mean Black.
@@ -91,6 +91,8 @@ These are the known kinds of program that play correctly, and yet have games set
 - draws the last move more than half a second after the result.
 - starts a new game and moves at once, without drawing the starting position. That move is taken for part of the old game.
 - draws in place, writes the result above its board, and clears the screen within half a second. The board isn't there yet when the result is read, and it's gone when the screen is read again.
+
+With `--stop-at-82`, a game that only one program ends at 82 stones, or neither, just needs both to draw the position after that move. `check` still needs a result.
 
 **On the terminal,** a program that:
 - writes in an encoding other than UTF-8, such as Windows-1251, where a pattern needs a letter that isn't ASCII.

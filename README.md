@@ -18,8 +18,14 @@ Each program needs a profile, which says how to start it and how it draws its bo
 - `--games N` stops a `play`, `resume` or `replay` after N games.
 - `--openings` names a file with one opening on each line: the pits that are played, as in `7 9`, or `start` for none. Without it, games begin at the starting position. For more games, list an opening more than once.
 - `--time` is each program's time for a whole game (5m). `--patience` is how long to wait for a program that's off the clock or out of time (10s). A tournament keeps both, though `--patience` may be given again for one run.
+- `--stop-at-82` ends a game once a store has 82 stones (see below). Only `play` takes it, and the tournament keeps it.
 
 It exits with 1 if a check fails, with 2 for bad input, a tournament that can't go on or a program that can't be started, and with 3 if it can't write the results.
+
+## Stopping at 82 stones
+A side with 82 stones in its store can't be caught. Some programs stop there, and others play on until a row is empty. Give `play` the option `--stop-at-82` if any of yours plays on. Without it, most games between the two kinds are set aside because "the programs disagree about the end of the game", and two that play on use up the lesson. Leave it out if you want to look for mistakes in how they play the rest of a game.
+
+The game then ends at the first move after the opening that leaves a store with 82 or more, whoever made it, and the result reads `1-0 (Aru has 84 stones)`. The move has to be made in time, and both programs have to show the same position after it, with 162 stones. Neither has to announce the win, and either may then reply, resign, hang or crash, though a hang can take the rest of that program's clock to notice. If both end the game at that move, or it ends sooner, it's judged as usual.
 
 ## A whole round
 **Play.** This uses a copy of the examples, since Dana is going to be mended. Half the games are played in one lesson, and the rest in the next.
@@ -79,23 +85,24 @@ At the end of a game:
 **Judging a game.** These proofs begin with a turn that has been read: its boards and which came last, its move, how it ended and whether it was late. Reading that from a screen, which includes turning the board round, and timing it are only tested.
 - A move is accepted only if both programs showed the same position, and that position has 162 stones.
 - If a program names a move, shows it and asks for the next in time, the move is passed on, unless the same turn has already ended the game or disputed it. It's then always accepted if the mover's last board and the opponent's first new one agree in that way. At the end of a game, the boards that count are the move and the final count, and the same result from both also needs 162 stones on each one's last board. In an opening, they're each program's last, and both have to ask for the next move.
-- If a move that was passed on isn't accepted, the game is disputed, with each program's board and how its turn ended. The reason that's given is proved too, but for any other dispute, including one in an opening, it's only tested. Nothing changes a game once it's disputed or over.
+- If such a move isn't accepted, the game is disputed, with each program's board and how its turn ended. The reason that's given is proved too, but for any other dispute, including one in an opening, it's only tested. Nothing changes a game once it's disputed or over.
 - A program that has to wait passes as ready exactly if it asks for a move, and its last board, if it draws any, is the agreed position.
-- A result stands if both programs announce it after an accepted move, and the opponent hasn't made another move first. It never stands unless the last board that each drew has 162 stones. The only other result is a forfeit.
-- Unless the same turn has already ended the game or disputed it, a program forfeits exactly if it finishes its move late, or if it hangs, crashes or resigns after showing the position that it has to move from, and nothing newer. Any other failure to move sets the game aside.
+- A result stands if both programs announce it after an accepted move, and the opponent hasn't made another move first. It never stands unless the last board that each drew has 162 stones. The only other results are a forfeit and a win at 82 stones.
+- Unless the same turn has already ended the game or disputed it, a program forfeits exactly if it finishes its move late, or if it hangs, crashes or resigns after showing the position that it has to move from, and nothing newer. Any other failure to move sets the game aside. The next rule is the one exception.
+- With `--stop-at-82`, a move that shows 82 stones in time is passed on however its turn ends. The game is won at 82 exactly if the opponent's first new board is that one, it has 162 stones, and they don't both end the game there. Otherwise, if the mover's turn was late or unfinished, the move isn't accepted, and the game is set aside or lost on time.
 - A game that would go on is set aside when a position comes up for the fifth time with the same side to move, and not for an earlier repetition.
 
-**Running a game.** Its accepted moves begin with its opening, and it's set aside unless all of the opening was accepted. Every turn that's read is judged as it was read. It's only tested that the right program gets the right keys and is listened to at each stage, and that the verdict and the later moves are handed to the tournament unchanged.
+**Running a game.** Its accepted moves begin with its opening, and it's set aside unless all of the opening was accepted. With `--stop-at-82`, no move follows the first one after the opening that leaves a store with 82. A game is only won at 82 with that option, after its opening, and by the side whose store has the stated number after the last move. Every turn that's read is judged as it was read. It's only tested that the right program gets the right keys and is listened to at each stage, and that the verdict and the later moves are handed to the tournament unchanged.
 
 **Running a tournament.** These proofs are about one run, and begin with the options and the tournament that have been read. It's only tested that what one run saves is what the next reads, and that the right profiles are found again.
 - The schedule has each listed opening exactly once from each side for every two programs, and no other games.
-- A run that finishes has played just the unplayed games, or just those that are set aside (one program's, if it's named), in order and up to `--games`. Each has its scheduled programs, colors, opening and time. No run plays a game twice, or one that has scored.
+- A run that finishes has played just the unplayed games, or just those that are set aside (one program's, if it's named), in order and up to `--games`. Each has its scheduled programs, colors, opening and time, and the tournament's `--stop-at-82`. No run plays a game twice, or one that has scored.
 - Each attempt's record is made from that game and the opening that was played. The run counts it only once the record is saved, by the outcome that it was given, and changes no other game. The table is made from each played game's latest attempt. The text of both is only tested.
 - A program's points are 1 for each win, a half for each draw and nothing for a disputed game. Ranking them is only tested.
 - The referee changes, moves and removes no record, and replaces only `standings.txt` and `tournament.json`. That says nothing about the programs that it runs.
 
 ## What's only tested
-Besides the above: stopping the programs, signals, the refusals, runs that start at once, and going on after a kill, a power cut or a failed write. So is the rule that a tournament played in pieces ends like one played at once. Whole games with their clocks, series of runs, the standings and the matching of patterns are compared with plain models, on generated inputs. The scripts in test/ play on real pseudo-terminals, with programs that scroll, draw in place, hang, crash and flood. They're all stand-ins, and none of the school's own programs has been tried.
+Besides the above: stopping the clocks at 82 stones, stopping the programs, signals, the refusals, runs that start at once, and going on after a kill, a power cut or a failed write. So is the rule that a tournament played in pieces ends like one played at once. Whole games with their clocks, series of runs, the standings and the matching of patterns are compared with plain models, on generated inputs. The scripts in test/ play on real pseudo-terminals, with programs that scroll, draw in place, hang, crash and flood. They're all stand-ins, and none of the school's own programs has been tried.
 
 ## What's checked at run time
 Profiles and openings are checked when they're read, and the results folder has to be empty when a tournament begins. When it goes on, `tournament.json` and every record are checked against their checksums, which catch accidents but not forgery.

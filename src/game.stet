@@ -1,4 +1,5 @@
-// Decides which moves of a game are accepted, and how it ends. It knows none of the rules of play.
+// Decides which moves of a game are accepted, and how it ends. It knows none of the rules of play,
+// except that 82 stones win if it's told to stop there.
 //
 // A program's move is only a proposal until its opponent has been given it, and has drawn the same
 // position.
