@@ -82,19 +82,29 @@ At the end of a game:
 - A wrong final count that isn't read as the last board: one that comes more than half a second after the result, or is followed by a new game's move without the starting position. A board that's drawn in place is read only at the moments that PROFILES.md gives.
 
 ## What's proved
-**Judging a game.** These proofs begin with a turn that has been read: its boards and which came last, its move, how it ended and whether it was late. Reading that from a screen, which includes turning the board round, and timing it are only tested.
-- A move is accepted only if both programs showed the same position, and that position has 162 stones.
-- If a program names a move, shows it and asks for the next in time, the move is passed on, unless the same turn has already ended the game or disputed it. It's then always accepted if the mover's last board and the opponent's first new one agree in that way. At the end of a game, the boards that count are the move and the final count, and the same result from both also needs 162 stones on each one's last board. In an opening, they're each program's last, and both have to ask for the next move.
-- If such a move isn't accepted, the game is disputed, with each program's board and how its turn ended. The reason that's given is proved too, but for any other dispute, including one in an opening, it's only tested. Nothing changes a game once it's disputed or over.
-- A program that has to wait passes as ready exactly if it asks for a move, and its last board, if it draws any, is the agreed position.
-- A result stands if both programs announce it after an accepted move, and the opponent hasn't made another move first. It never stands unless the last board that each drew has 162 stones. The only other results are a forfeit and a win at 82 stones.
-- Unless the same turn has already ended the game or disputed it, a program forfeits exactly if it finishes its move late, or if it hangs, crashes or resigns after showing the position that it has to move from, and nothing newer. Any other failure to move sets the game aside. The next rule is the one exception.
-- With `--stop-at-82`, a move that shows 82 stones in time is passed on however its turn ends. The game is won at 82 exactly if the opponent's first new board is that one, it has 162 stones, and they don't both end the game there. Otherwise, if the mover's turn was late or unfinished, the move isn't accepted, and the game is set aside or lost on time.
+**Judging a game.** These rules are proved for the boards, moves and endings that the referee has read. Reading them from a screen, turning the board round and timing a turn are only tested. A board that's missed or misread can still give a wrong result, and [REVIEWS.md](REVIEWS.md) has cases.
+
+Moves:
+- A program that has to wait for its first move is ready exactly if it asks for one, and its last board, if it draws any, is the agreed position.
+- A move is accepted only if both programs showed the same position, with 162 stones.
+- If a program names a move, draws it and asks for the next in time, the move is accepted whenever its last board and the opponent's first new one agree in that way. An opening's move is accepted whenever their last boards agree on a new position, and both ask for the next move.
+- If such a move isn't accepted, the game is set aside, with each program's board and how its turn ended. After the opening, the reason that's given for this is proved too. The reasons for other disputes are only tested.
+
+Endings:
+- A result stands if both programs announce it after an accepted move, and the opponent hasn't made another move first. It never stands unless each one's last board has 162 stones. The only other results are a forfeit and a win at 82 stones.
+- If both draw the last move and then a final count, they have to agree on each. But only the first new board after a result is compared, so two different counts that come later can both pass.
+- A program that has to move forfeits exactly if it finishes its move late, or if it hangs, crashes or resigns after showing the position that it has to move from, and nothing newer. Any other failure to move sets the game aside. The next rule is the one exception.
+- With `--stop-at-82`, a move wins at 82 exactly if it's named and drawn in time, both programs show the same position with 82 or more in a store and 162 in all, and they don't both end the game there. Only some boards count for this: the opponent's first new one, and the mover's last, or also its first if it doesn't ask for another move. It doesn't matter how late the mover's turn ends. No other late or unfinished move is accepted.
 - A game that would go on is set aside when a position comes up for the fifth time with the same side to move, and not for an earlier repetition.
+- Nothing changes a game once it's set aside or over.
 
-**Running a game.** Its accepted moves begin with its opening, and it's set aside unless all of the opening was accepted. With `--stop-at-82`, no move follows the first one after the opening that leaves a store with 82. A game is only won at 82 with that option, after its opening, and by the side whose store has the stated number after the last move. Every turn that's read is judged as it was read. It's only tested that the right program gets the right keys and is listened to at each stage, and that the verdict and the later moves are handed to the tournament unchanged.
+**Running a game.** It's only tested that the right program gets the right keys and is listened to, and that the verdict and the moves after the opening reach the tournament unchanged. These are proved:
+- A game's accepted moves begin with its opening, and it's set aside unless all of the opening was accepted.
+- With `--stop-at-82`, no move is accepted after the first one past the opening that leaves a store with 82 or more.
+- A game is only won at 82 with that option, after its opening, and by the side whose store has the stated number after the last move.
+- Every turn that's read is judged as it was read.
 
-**Running a tournament.** These proofs are about one run, and begin with the options and the tournament that have been read. It's only tested that what one run saves is what the next reads, and that the right profiles are found again.
+**Running a tournament.** These rules are proved for one run. It's only tested that the command line's options reach that run, that what one run saves is what the next reads, and that the right profiles are found again.
 - The schedule has each listed opening exactly once from each side for every two programs, and no other games.
 - A run that finishes has played just the unplayed games, or just those that are set aside (one program's, if it's named), in order and up to `--games`. Each has its scheduled programs, colors, opening and time, and the tournament's `--stop-at-82`. No run plays a game twice, or one that has scored.
 - Each attempt's record is made from that game and the opening that was played. The run counts it only once the record is saved, by the outcome that it was given, and changes no other game. The table is made from each played game's latest attempt. The text of both is only tested.
