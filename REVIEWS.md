@@ -45,3 +45,73 @@ These follow README.md or NOTES.md, and each was seen.
 - **Announcing late is worse than never announcing.** A mover that shows 82 in time wins if it then hangs, but loses on time if it announces late and its opponent announces too.
 - **A question that a profile leaves out can score.** A program that shows the position and waits at "Press Enter" before its move "ran out of time". Mending the profile doesn't help, since a forfeit isn't replayed.
 - **A wrong final count that's drawn a second after the result** goes unnoticed, and the game scores.
+
+## 2027-01-08, a second review, at 7fbb32b
+The code hasn't changed, so bugs 1 to 4 are still open. This review looked elsewhere, again with the built program:
+- Odd folder names, Windows text files, extreme profiles and clocks, and folders that are moved, copied, removed or written to during a run. Nothing was lost, and nothing panicked.
+- `nohup`, a crash that leaves a helper behind, 60 runs in which the referee and its programs were all terminated at once, and the time charged for a million lines of output. Nothing was wrong.
+- 408 games, 12 at a time, on terminals of 9 to 132 columns, some with tabs, readline or output a byte at a time. Three were wrongly set aside (bug 11).
+- How programs begin, ask questions, read keys and lay out a screen, which found what follows.
+
+### Bugs
+None of these gave a point to the wrong program. They set good games aside, or show the teacher a false account. Each begins with a fresh `cp -r examples class`, and has Aru play Bek from the start with no option, unless it says otherwise.
+
+**5. The referee types in a move that nobody made, and reports it as the dispute.** Aru plays on past 82. Bek draws its opponent's move to 82, then a final count and the result, with its previous move still on the screen.
+
+    sed -i 's/while not board.is_over()/while board.moves()/; s/depth=1/depth=3/' class/aru.py
+    sed -i '/^    lead = /i\    draw(window, board, last_move, "Thinking...")\n    for s in 0, 1: board.stores[s] += sum(board.pits[s]); board.pits[s] = [0] * 9' class/bek.py
+
+- Right: game 1's dispute begins `after move 137: the programs disagree about the end of the game`, as it does if Bek wipes its old move. README.md says that such a program's last pit "isn't taken for a new move", and gives that reason as the sign to use `--stop-at-82`.
+- Seen: Bek's move 136 is typed into Aru again. The record says `at move 138, Black's pit 7: the programs show different positions`, and lists 13 differences, so the teacher looks for a mistake in sowing.
+
+**6. Blank pits are read in the wrong places, and those positions are accepted.** Dana leaves an empty pit blank, and its profile says so.
+
+    sed -i 's/else board.pits\[side\]\[pit\]/& or " "/' class/dana.py
+    sed -i 's/"tuzdyk"/"empty": [" "], &/' class/dana.json
+
+- Right: the board is read as drawn, or the profile is refused. PROFILES.md has `empty` for what's drawn in place of 0, and a blank works between Aru's brackets.
+- Seen: against Aru, the record says that at move 2 Dana showed White's row as `1 10 … 10 0`, though it drew `0 1 10 … 10` as Aru did. Between two copies of this Dana, the opening `4` scores `1-0` with no warning, and 69 of the record's 96 positions are wrong. The other eight one-move openings are set aside.
+
+**7. A board that's drawn in place is read half redrawn, if the result is written between its rows.** Bek writes its result there, and Aru draws a final count.
+
+    sed -i 's/addstr(8, 2/addstr(3 if "wins" in status else 8, 2/; s/3 + side/2 + 2 * side/; s/addstr(2, 7/addstr(1, 7/' class/bek.py
+    sed -i 's/{wt} │",/& "│ {*}",/' class/bek.json
+    sed -i '/^    lead = /i\    for s in 0, 1: board.stores[s] += sum(board.pits[s]); board.pits[s] = [0] * 9\n    draw(board, me)' class/aru.py
+
+- Right: Bek wins both games, as it does with the result above or below the board.
+- Seen: both are `set aside: the programs show different positions`. Game 1's record says that Bek showed 160 stones, with White's new row and Black's old one, though its last screen there is right. With `--stop-at-82`, against an Aru that plays on, two of this Bek's four losses were set aside too.
+
+**8. Three sample boards in a program's instructions stop it from playing White.**
+
+    sed -i 's/^def main():/&\n    demo = Board()\n    for pit in 6, 8, 3: demo.play(pit); draw(demo, BLACK)/' class/aru.py
+
+- Right: game 1 is `0-1`, as with two samples. Aru draws the starting position after them, which is all that PROFILES.md asks.
+- Seen: `set aside: a program wasn't ready to play from the agreed position`, with the first sample as Aru's account.
+
+**9. `{*}` doesn't match the rest of a number or a word.** Aru names its move by two digits, the pit that it's from and the pit where it ends, as in `I play pit 81.`
+
+    sed -i 's/{labels\[pit\]}\./{labels[pit]}{(pit + max(board.pits[me][pit] - 1, 1)) % 9 + 1}./' class/aru.py
+    sed -i 's/{pit}\./{pit}{*}/' class/aru.json
+
+- Right: Bek wins both games, as it does if Aru writes `8-1`. PROFILES.md says that "`{*}` matches any text".
+- Seen: both are `set aside: a program didn't name a move, show it and ask for the next`. Nor does `I w{*}` match `I win!`.
+
+**10. A question is answered again and again if a spinner follows it.** Before each move, Aru asks `Press any key for my move `, and reads one key without echo. It then shows `|`, `/` and `-` on that line for 50 ms each, with a backspace after each. The profile answers with a space.
+
+- Right: one space for each question, and Bek wins both games, as it does with dots for the spinner.
+- Seen: the extra spaces get into the next move, which Aru refuses. Both games are `set aside: a program didn't show the position after a move that was typed`.
+
+**11. A board isn't read if it's written over a line that had wrapped.** Aru begins with one line of 190 characters. It draws each board from the top left (`ESC [H`), with each line padded to 80 columns and ended by a newline, and then clears below it (`ESC [J`).
+
+- Right: Bek wins both games, as it does with a short first line.
+- Seen: both are set aside, though the record's last screen has just the right board and the prompt. Dana's board is missed too if it imports `readline`, and its prompt and the typed move exactly fill a row, as with `"columns": 19`.
+
+### For the owner to decide
+Each was seen. The first three are correct programs that PROFILES.md doesn't list under "Programs that can't be refereed".
+- **A full-screen program whose screen doesn't change at the `wait` key** sends nothing, so it "never asked for a move". Without the "Changing sides" line in bek.py, Bek's games are set aside whenever it has to wait after an opening. `check` finds this.
+- **A program that drops typed-ahead keys before reading each one** never gets its Enter, since the keys are all typed at once. A common Python `getch`, with `tty.setraw(0)` and `os.read(0, 1)`, does that. No field slows the typing.
+- **A question that's asked while a program waits isn't answered,** though PROFILES.md says "at any time". An Aru that offers a hint after a second at its prompt gets Bek's move as the answer, if Bek thinks that long.
+- **A result can contradict the board.** If both programs name the wrong winner, `1-0` scores with 83 stones in Black's store, with no warning, even with `--stop-at-82`.
+- **Resigning at the last move avoids the loss.** Without the option, if the winner announces its win, and the loser shows the same board and says "I resign", they "disagree about the end of the game".
+- **Wrong `play` keys in a profile can score.** With `"go"` for `"go\r"`, Aru "ran out of time" after an opening, and a forfeit isn't replayed. `check` finds this.
+- **A referee that's frozen charges the program that's to move.** After `kill -STOP` and `kill -CONT` 13 s apart, with `--time 12s`, an Aru that takes 0.2 s a move "ran out of time". NOTES.md covers only Ctrl-Z.
