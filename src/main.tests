@@ -1130,3 +1130,28 @@ test "a side that's given its 82nd stone wins, though it then resigns or crashes
     )
   })
 }
+
+// Writes over a row of the screen.
+fn on_row(row: Int, text: Str) -> ScriptStep { :stdout("\u{1b}[{row};1H{text}\u{1b}[K") }
+
+test "a move to 82 that's drawn in place wins, though its board then leaves the screen" {
+  with_tool(() => {
+    error = ScriptStep.stdout("\u{1b}[24;1H\r\nError in line 40\r\nDivision by zero\r\n")
+    clear = ScriptStep.stdout("\u{1b}[H\u{1b}[2J")
+    (then, code): (List<ScriptStep>, Int) =
+      each(([error], 1), ([clear, :read_to_end], 0), ([clear], 0))
+    start = on_row(1, position.start.summary())
+    white = [start, on_row(5, "Thinking"), :sleep(100ms), on_row(3, "I play 5")]
+    black = [start, on_row(5, "Move? "), :read_until("\r")]
+    ending = [on_row(5, ""), on_row(1, white_has_82), :sleep(500ms)] + then
+    write_profile("A", one_line_json.replace(`"prompt"`, `"drawn": ["Thinking"], "prompt"`))
+    Exec.register("A", Script { steps: white + ending, code }, ["--first"])
+    Exec.register("A", Script { steps: black + ending, code })
+    install_ending("B", [white_has_82, "White wins"])
+    expect_printed(
+      "{play_to_82}{each("", " --time 2s --patience 1s")}",
+      ["Game 1 of 2: A - B: 1-0 (A has 82 stones)", "Game 2 of 2: B - A: 1-0 (B has 82 stones)"],
+      one_win_each,
+    )
+  })
+}

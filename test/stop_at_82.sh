@@ -3,7 +3,7 @@
 set -eu
 . "$(dirname "$0")/helpers.sh"
 
-for kind in stops plays_on hangs crashes; do cp -r "$examples" "$kind"; done
+for kind in stops plays_on hangs crashes raises; do cp -r "$examples" "$kind"; done
 sed -i 's/return max(self.stores) > 81 .*/return not self.moves()/' plays_on/rules.py
 
 # Each still chooses the same moves up to there.
@@ -17,6 +17,9 @@ fail_with() {
 
 fail_with hangs 'import time; time.sleep(60)'
 fail_with crashes 'import os; os._exit(1)'
+
+# Python's error message scrolls Bek's board off the screen.
+fail_with raises 'import time; time.sleep(1); raise ValueError'
 
 moves() { sed -n '/^Move /,$p' "$1"; }
 
@@ -37,3 +40,4 @@ expect_stopped plays_on stops
 expect_stopped stops plays_on
 expect_stopped crashes crashes
 expect_stopped hangs hangs
+expect_stopped stops raises
