@@ -448,3 +448,148 @@ test "if both programs end the game at 82, a mover that announces late loses as 
   played = play(mover, seeing_82([:stdout("You win\r\n")]), [], each(to_82, limits))
   expect (played.outcome, played.moves.size) == (:forfeited(:white, :time), 0)
 }
+
+table Wipe  | output: Str {
+  nothing   | ""
+  clear     | "\u{1b}[2J"
+  scroll    | "\u{1b}[24;1H\r\nError\r\n"
+  overwrite | "\u{1b}[2;1HError"
+  reset     | "\u{1b}c"
+}
+
+table Farewell | line: Str {
+  announces    | "White wins\r\n"
+  prompts      | "Move? "
+  resigns      | "I resign\r\n"
+  hangs        | ""
+  quits        | ""
+}
+
+// How a program that draws in place shows a move. Each board stands for a tenth of a second.
+data Showing {
+  sowing: List<position.Position> = [],
+  move: position.Position = stores(84, 40),
+  count: position.Position? = none,
+  wipe: Wipe = :clear,
+  farewell: Farewell = :quits,
+}
+
+fn Showing.steps(self, side: Side) -> List<ScriptStep> {
+  var boards = @sowing + [@move]
+  if @count is some(count) { boards.push(count) }
+  var steps = boards.flat_map(shown => [redraws(shown, side), :sleep(100ms)])
+  steps.push(:stdout("{@wipe.output}\u{1b}[5;1H{@farewell.line}"))
+  if @farewell is not :quits { steps.push(:read_to_end) }
+  steps
+}
+
+fn redraws(shown: position.Position, side: Side) -> ScriptStep {
+  :stdout("\u{1b}[H{drawing(shown, side).replace("\r", "\u{1b}[K\r")}")
+}
+
+// A program that draws in place, up to White's second move. That's from the same pit as its first,
+// so the line that names it isn't written again.
+fn in_place(side: Side, then: [ScriptStep]) -> Entrant {
+  says = ScriptStep.stdout("\u{1b}[4;1HI play a")
+  asks: List<ScriptStep> = [:stdout("\u{1b}[5;1HMove? "), :read_until("\r"), :stdout("\r\u{1b}[K")]
+  cue = ScriptStep.stdout("Thinking\r\u{1b}[K")
+  (first, second) = (redraws(board(1), side), redraws(board(2), side))
+  steps = if side is :white {
+    [first, says] + asks + [second, cue]
+  } else {
+    asks + [first, cue, second, says] + asks
+  }
+
+  var program = quitting(side.name, steps + then)
+  program.profile.drawn = ["Thinking"]
+  program.profile.endings.white = ["White wins"]
+  program
+}
+
+// The same game from a program that prints one board after another, and ends on these.
+fn scrolling(side: Side, boards: [position.Position], farewell: Farewell) -> Entrant {
+  asks: List<ScriptStep> = [:stdout("Move? "), :read_until("\r"), :stdout("\r\n")]
+  moves = [shows(1, side), :stdout("I play a\r\n")]
+  var steps = if side is :white {
+    moves + asks + [shows(2, side), :stdout("I play a\r\n")]
+  } else {
+    asks + moves + [shows(2, side)] + asks
+  }
+
+  steps.push(:stdout(boards.map(shown => drawing(shown, side)).join("") + farewell.line))
+  if farewell is not :quits { steps.push(:read_to_end) }
+  var program = quitting(side.name, steps)
+  program.profile.endings.white = ["White wins"]
+  program
+}
+
+// A board on the way to 84 stones, which may leave out those that are still in the hand.
+data HalfSown { store: HalfSownStore, hides_hand: Bool }
+type HalfSownStore = u32 where 81 <= it <= 83
+type Sowing = List<HalfSown> where it.size <= 4
+
+data Habits { is_in_place: Bool, sowing: Sowing, counts: Bool, wipe: Wipe, farewell: Farewell }
+
+fn Habits.entrant(self, side: Side) -> Entrant {
+  // A mover that asks for the next move is judged by its last board.
+  counts = @counts and not (side is :white and @farewell is :prompts)
+  (move, count) = (stores(84, 40), stores(122, 40))
+  if not @is_in_place {
+    return scrolling(side, if counts { [move, count] } else { [move] }, @farewell)
+  }
+
+  sowing = @sowing.map(step => {
+    var shown = stores(step.store, if side is :white { 40 } else { 39 })
+    if step.hides_hand { shown.white.pits[0].stones = 0 }
+    shown
+  })
+
+  showing = Showing {
+    sowing,
+    move,
+    count: if counts { count } else { none },
+    wipe: @wipe,
+    farewell: @farewell,
+  }
+
+  in_place(side, showing.steps(side))
+}
+
+test "a win at 82 that stood on both screens is kept, whatever came before it and after it" (
+  mover: Habits,
+  opponent: Habits,
+) {
+  played = play(mover.entrant(:white), opponent.entrant(:black), [], to_82)
+  expect played.moves.map(move => move.pit) == [1, 1, 1]
+  last = played.moves[2].position
+  expect last == stores(84, 40) or (mover.counts and opponent.counts and last == stores(122, 40))
+  expect played.outcome
+    == if mover.farewell is :announces and opponent.farewell is :announces {
+      :agreed(:white_wins)
+    } else {
+      :reached_82(:white, last.white.store)
+    }
+}
+
+test "a move to 82 that's drawn late and wiped is judged as without the option" {
+  showing = Showing { wipe: each(Wipe.all), farewell: each(Farewell.all) }
+  mover = in_place(:white, [ScriptStep.sleep(11s)] + showing.steps(:white))
+  opponent = scrolling(:black, [showing.move], :quits)
+  played = play(mover, opponent, [], to_82)
+  expect played.moves.size == 2 and played == play(mover, opponent, [], limits)
+}
+
+test "a wiped board doesn't win unless it's the opponent's first new one" {
+  other: List<ScriptStep> = [redraws(stores(83, 40), :black), :stdout("Thinking\r\n")]
+  steps = each(other + Showing {}.steps(:black), Showing { move: stores(83, 40) }.steps(:black))
+  played = play(in_place(:white, Showing {}.steps(:white)), in_place(:black, steps), [], to_82)
+  expect played.moves.size == 2 and played.outcome is :disputed(_)
+}
+
+test "nobody is charged for the time after a wiped win" {
+  showing = Showing { farewell: :hangs }
+  mover = in_place(:white, [ScriptStep.sleep(2s)] + showing.steps(:white))
+  played = play(mover, in_place(:black, [ScriptStep.sleep(1s)] + showing.steps(:black)), [], to_82)
+  expect played.outcome == :reached_82(:white, 84)
+  expect (played.white.used, played.black.used) == (2s, 1s)
+}
