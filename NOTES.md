@@ -13,6 +13,7 @@
 10. If the programs play alike each time, a tournament played in pieces ends with the same `standings.txt` as one played at once.
 11. With `--stop-at-82`, no record has a move after the one that ended its game.
 12. Without `--stop-at-82`, a store's 82 stones change nothing in how a game is judged or written.
+13. With `--stop-at-82`, a win at 82 that stood on both screens through a pause isn't lost by being wiped.
 
 ## Other rules
 - A turn is timed from the last key typed to the program's last output. White's first turn also includes its start-up, unless there's an opening. As on any terminal, a program that prints faster than it can be read waits on its own clock.
@@ -49,7 +50,8 @@ These come before the other rules, but not before those that must always hold.
 - The move that leaves 82 stones has to be accepted like any other. If the opponent shows another position, or resigns, hangs or crashes before it shows any, the game is set aside.
 - That move is passed on if it was named and drawn in time, however and whenever the mover's turn then ends. One that's named or drawn late is judged as without the option.
 - If the mover asks for the next move, its last board counts. Otherwise its first or its last does, whichever is the opponent's first new one. So a final count of 82 doesn't stop a game if the opponent first shows the move with fewer.
-- The win isn't an announced result. So it stands if just one program ends the game at that move, even with another result or a wrong final count. If both do, the option changes nothing: they can still disagree, and the mover can still lose by announcing late.
+- A board with 82 that's drawn in place and stands through a pause is still the mover's last if it's then wiped, or gives way to the starting position. If another board is drawn over it, it still counts as the move, provided that it has 162 stones and the mover doesn't ask for the next. The opponent's counts as its first new one, unless another had been read before it. This holds even if both programs then announce a result.
+- The win isn't an announced result. So it stands if just one program ends the game at that move, even with another result or a wrong final count. If both do, the option changes nothing else: they can still disagree, and the mover can still lose by announcing late.
 - If the opening leaves a store with 82, one more move is played.
 - In a game that's stopped, each program's time runs until it showed the last move. The record has no screens.
-- While both programs might still announce a result, each is waited for as usual, so one that hangs takes the rest of its clock and the patience. If the mover announced none, the game stops when the opponent has shown the move and its output pauses.
+- While both programs might still announce a result, each is waited for as usual, so one that hangs takes the rest of its clock and the patience. If the mover announced none, the game stops when the opponent has shown the move and its output pauses, unless the mover drew another board over that move.

@@ -53,7 +53,7 @@ This reason means that a program was given a move, named its reply and asked for
 - **The record.** If the one board is from before the reply, the programs do disagree about the typed move. If the program hadn't replied at all, `plays` matches too much.
 
 ## Programs that draw in place
-If a program changes a few numbers on a board that stays on the screen, its board can't be read at just any moment. List in `drawn` the patterns of something that it writes once the human's move is on the screen, such as `Thinking...`. The board is read then, at each prompt and ending, and again half a second after an ending. With `--stop-at-82`, the screen is also watched for the move that ends the game. The program's own move is read from the lowest line of the screen that names one.
+If a program changes a few numbers on a board that stays on the screen, its board can't be read at just any moment. List in `drawn` the patterns of something that it writes once the human's move is on the screen, such as `Thinking...`. The board is read then, at each prompt and ending, and again half a second after an ending. With `--stop-at-82`, the move that ends the game is also read whenever the output pauses. The program's own move is read from the lowest line of the screen that names one.
 
 ## Openings
 An opening is typed into a mode in which the human plays both sides. There, `c` and `computer` mean Black.

@@ -27,6 +27,8 @@ A side with 82 stones in its store can't be caught. Some programs stop there, an
 
 The game then ends at the first move after the opening that leaves a store with 82 or more, whoever made it, and the result reads `1-0 (Aru has 84 stones)`. The move has to be made in time, and both programs have to show the same position after it, with 162 stones. Neither has to announce the win, and either may then reply, resign, hang or crash, though a hang can take the rest of that program's clock to notice. If both end the game at that move, or it ends sooner, it's judged as usual.
 
+A board that's drawn in place may then be cleared or scrolled away, so long as it stood through a pause in the output (the profile's `pause_ms`, 20 ms by default). One that's wiped with no pause may be missed, and the winner can then forfeit. Make such a program wait a moment first.
+
 ## A whole round
 **Play.** This uses a copy of the examples, since Dana is going to be mended. Half the games are played in one lesson, and the rest in the next.
 

@@ -50,7 +50,9 @@ data Proposal {
   latest: Position,
   stop: Stop,
   is_late: Bool,
-  decisive: List<Position>,  // those of `first` and `last` that would stop the game at 82 stones
+  // The boards that would stop the game at 82 stones, likeliest first. They're `first`, `last`, or
+  // others that were glimpsed.
+  decisive: List<Position>,
 }
 
 pub type Game {
@@ -101,15 +103,42 @@ pub fn Game.watch(self) -> Watch? {
 pub fn Watch.look(self, so_far: Turn) -> Sighting {
   var boards = so_far.boards_after(@agreed)
   if @typed is some(typed) and not boards.is_empty() {
-    if typed.confirmed_win(boards) is not none {
-      return if typed.stop is :ended(_) { :shown } else { :settled }
+    if typed.confirmed_win(boards) is some((_, shown)) {
+      may_be_sowing = shown != typed.first and shown != typed.last
+      return if typed.stop is :ended(_) or may_be_sowing { :shown } else { :settled }
     }
 
     _ = boards.remove(0)
   }
 
-  has_82 = boards.any(board => board.side_with_82() is not none)
+  has_82 = (boards + so_far.wins_glimpsed(@agreed)).any(board => board.side_with_82() is not none)
   if has_82 and so_far.pit is not none { :shown } else { :unseen }
+}
+
+// Puts a move to 82 stones back in a turn, if it stood through a pause and then left the screen.
+pub fn Watch.restore_win(self, take heard: Turn) -> Turn {
+  // No board or move is made up, and the turn still ends as it did.
+  claim every board in result.boards {
+    (old heard).boards.has(board)
+      or (old heard).wiped_board == board
+      or any glimpse in (old heard).glimpses { glimpse.board == board }
+  }
+
+  claim result.pit == (old heard).pit or result.pit == (old heard).glimpses.last()?.pit
+  claim result == Turn { ..old heard, boards: result.boards, pit: result.pit }
+
+  if @typed is some(typed) and typed.glimpsed_win(heard, @agreed) is some(win) {
+    heard.boards = [win] + heard.boards_after(@agreed)
+  }
+
+  // The program's own move has to have been named, and drawn in time.
+  var stood = heard.wins_glimpsed(@agreed)
+  if heard.wiped_board is some(wiped) and wiped != @agreed { stood.push(wiped) }
+  if not stood.any(board => heard.shows_82_in_time(board)) { return heard }
+  pit = heard.glimpses.last()?.pit else return heard
+  if heard.pit is none or heard.wiped_board is not none { heard.pit = pit }
+  if heard.wiped_board is some(wiped) and wiped != heard.boards.last() { heard.boards.push(wiped) }
+  heard
 }
 
 // Takes the turn of a program that only has to wait for a move.
@@ -203,10 +232,20 @@ pub fn Game.hear(edit self, heard: Turn) {
       and made.decisive.has(made.last) == @may_stop_at(made.last, heard)
   }
 
+  // The game may stop at any other board just if that stood on the speaker's screen.
+  claim if before.outcome is none and @proposal is some(made) {
+    (every board in made.decisive {
+      board == made.first or board == made.last or @may_stop_at_glimpse(board, heard)
+    })
+      and every glimpse in heard.glimpses {
+        if @may_stop_at_glimpse(glimpse.board, heard) { made.decisive.has(glimpse.board) }
+      }
+  }
+
   claim @moves == before.moves
     or (before.proposal is some(made)
       and @moves == before.moves + [Move { pit: made.pit, position: @position() }]
-      and (@position() == made.first or @position() == made.last)
+      and (@position() == made.first or @position() == made.last or made.decisive.has(@position()))
       and heard.boards.has(@position()))
 
   // A proposal that isn't accepted is disputed, so nobody wins or loses by it. But one that was
@@ -390,6 +429,15 @@ fn Proposal.confirmed_win(self, boards: [Position]) -> (Side, Position)? {
   (try shown.side_with_82(), shown)
 }
 
+// The opponent's drawing of this move to 82 stones, if that came first but was only glimpsed.
+fn Proposal.glimpsed_win(self, heard: Turn, agreed: Position) -> Position? {
+  if @confirmed_win(heard.boards_after(agreed)) is not none { return none }
+  early = heard.glimpses.filter(glimpse => glimpse.follows is none or glimpse.follows == agreed)
+  @decisive.first_where(
+    board => board.stones() == all_stones and early.any(glimpse => glimpse.board == board)
+  )
+}
+
 // Such a program may be playing correctly, since its one board can have its reply on it too.
 fn draws_only_reply(typed: Proposal, boards: [Position], heard: Turn) -> Bool {
   [only] = boards else return false
@@ -423,14 +471,12 @@ fn boards_to_compare(
 ) -> (Position, Position?) {
   first = boards.first() else return (proposal.first, none)
   last = boards[boards.size - 1]
-  both_drew_twice = proposal.first != proposal.last and first != last
-  uses_count = if both_drew_twice {
-    objection(proposal.first, first) is none
-  } else {
-    proposal.last == last
-  }
+  was_glimpsed = first != proposal.last and proposal.decisive.has(first)
+  moved = if was_glimpsed { first } else { proposal.first }
+  both_drew_twice = moved != proposal.last and first != last
+  uses_count = if both_drew_twice { objection(moved, first) is none } else { proposal.last == last }
 
-  if is_over and uses_count { (proposal.last, last) } else { (proposal.first, first) }
+  if is_over and uses_count { (proposal.last, last) } else { (moved, first) }
 }
 
 // Says why a move can't be accepted, given the position that each program shows after it.
@@ -446,7 +492,9 @@ fn Game.judge_own_move(edit self, boards: [Position], heard: Turn) {
     last = boards[boards.size - 1]
     first = if heard.stop is :prompt { last } else { boards[0] }
     is_finished = heard.stop is :prompt | :ended(_)
-    decisive = [first, last].filter(board => @stop_at_82 and heard.shows_82_in_time(board))
+    var drawn: List<Position> = [first, last]
+    if heard.stop is not :prompt { drawn += heard.wins_glimpsed(@position()) }
+    decisive = drawn.filter(board => @stop_at_82 and heard.shows_82_in_time(board))
     if (is_finished and not heard.is_late) or not decisive.is_empty() {
       latest = heard.trailing_board else last
       @proposal = Proposal {
@@ -517,10 +565,12 @@ spec fn Proposal.is_finished_in_time(self) -> Bool { @stop is :prompt | :ended(_
 
 // Without the option, no board is decisive, so every proposal was finished in time.
 spec fn Proposal.is_allowed(self, stop_at_82: Bool) -> Bool {
-  (@is_finished_in_time() or @decisive.has(@first) or @decisive.has(@last))
+  (@is_finished_in_time() or not @decisive.is_empty())
     and (@stop is not :prompt or @first == @last)
     and (every board in @decisive {
-      stop_at_82 and has_82(board) and (board == @first or board == @last)
+      stop_at_82
+        and has_82(board)
+        and (board == @first or board == @last or (@stop is not :prompt and board.stones() == 162))
     })
     and every board in [@first, @last] {
       if stop_at_82 and has_82(board) and not @is_late { @decisive.has(board) }
@@ -530,6 +580,23 @@ spec fn Proposal.is_allowed(self, stop_at_82: Bool) -> Bool {
 // Whether the game may stop at a board that the mover drew in this turn.
 spec fn Game.may_stop_at(self, board: Position, heard: Turn) -> Bool {
   @stop_at_82 and has_82(board) and (not heard.is_late or heard.timely_boards.has(board))
+}
+
+spec fn Game.may_stop_at_glimpse(self, board: Position, heard: Turn) -> Bool {
+  heard.stop is not :prompt
+    and board != @position()
+    and board.stones() == 162
+    and @may_stop_at(board, heard)
+    and any glimpse in heard.glimpses { glimpse.board == board }
+}
+
+// The mover's drawing of the move itself, given the opponent's new boards.
+spec fn Proposal.move_board(self, boards: [Position]) -> Position {
+  if boards.first() is some(theirs) and theirs != @last and @decisive.has(theirs) {
+    theirs
+  } else {
+    @first
+  }
 }
 
 // Whether the first of the opponent's new boards is one that the game may stop at, and adds up.
@@ -577,10 +644,10 @@ spec fn Game.both_end_here(self, boards: [Position], heard: Turn) -> Bool {
 // The position after a move that both programs show, given the opponent's new boards.
 spec fn common_position(made: Proposal, boards: [Position], is_over: Bool) -> Position? {
   (some(first), some(last)) = (boards.first(), boards.last()) else return none
-  (same_move, same_count) = (made.first == first, made.last == last)
+  (same_move, same_count) = (made.move_board(boards) == first, made.last == last)
   if not is_over {
     if same_move { first } else { none }
-  } else if made.first != made.last and first != last {
+  } else if made.move_board(boards) != made.last and first != last {
     if same_move and first.stones() == 162 and same_count { last } else { none }
   } else {
     if same_count { last } else if same_move { first } else { none }
@@ -598,9 +665,9 @@ spec fn disputes_move(
 ) -> Bool {
   some(:disputed(found)) = outcome else return false
   (ours, theirs) = (found.account_of(mover), found.account_of(mover.other()))
-  are_first = ours.position == made.first and theirs.position == boards.first()
+  are_first = ours.position == made.move_board(boards) and theirs.position == boards.first()
   are_last = ours.position == made.last and theirs.position == boards.last()
-  differ_in_both = made.first != boards.first() and made.last != boards.last()
+  differ_in_both = made.move_board(boards) != boards.first() and made.last != boards.last()
   found.pit == made.pit
     and ours.stop == made.stop
     and theirs.stop == stop
@@ -629,7 +696,8 @@ spec fn Game.has_judged_move(self, newer: [Position], heard: Turn) -> Bool {
   may_stop = heard.pit is not none
     and not newer.is_empty()
     and (@may_stop_at(newer[newer.size - 1], heard)
-      or (heard.stop is not :prompt and @may_stop_at(newer[0], heard)))
+      or (heard.stop is not :prompt and @may_stop_at(newer[0], heard))
+      or any glimpse in heard.glimpses { @may_stop_at_glimpse(glimpse.board, heard) })
 
   if (has_moved and not heard.is_late) or may_stop {
     @outcome is none

@@ -4,7 +4,7 @@ import net { Net }
 import tasks
 import ./dialect { Dialect }
 import ./game { Sighting, Watch }
-import ./position { PitNumber, Position, Side }
+import ./position { PitNumber, Side }
 import ./profile { Profile, Setup }
 import ./reader { Reader }
 import ./screen { Screen }
@@ -149,7 +149,7 @@ pub fn Player.finish_turn(
     }
 
     if heard is :output and watch is some(watching) {
-      so_far = @reader.peek()
+      so_far = watching.restore_win(@reader.peek())
       sighting = watching.look(so_far)
       if used <= allowed { timely = so_far }
     }
@@ -174,15 +174,24 @@ pub fn Player.finish_turn(
 
   @wait_for_final_board()
   whole = @reader.end_turn(otherwise)
-  timely_boards: List<Position> = if timely.pit == whole.pit { timely.boards } else { [] }
-  (Turn { ..whole, is_late: used > allowed, timely_boards, time_after_82 }, used)
+  var timed = Turn { ..whole, is_late: used > allowed, time_after_82 }
+  watching = watch else return (timed, used)
+  if timely.pit == watching.restore_win(whole).pit {
+    timed.timely_boards = timely.boards + timely.glimpses.map(glimpse => glimpse.board)
+  }
+
+  (watching.restore_win(timed), used)
 }
 
 fn Player.wait_for_final_board(edit self) {
   give_up_at = Clock.monotonic() + final_board_wait + @pause
-  while @reader.may_get_final_board() and Clock.monotonic() < give_up_at {
-    if @listen(give_up_at - Clock.monotonic()) is not :output { return @reader.close() }
+  var heard = Heard.output
+  while heard is not :closed and @reader.may_get_final_board() and Clock.monotonic() < give_up_at {
+    heard = @listen(min(@pause, give_up_at - Clock.monotonic()))
+    if heard is :quiet { _ = @reader.pause() }
   }
+
+  if heard is not :output { @reader.close() }
 }
 
 fn Player.how_it_quit(edit self) -> Stop {

@@ -3,7 +3,7 @@ import ./dialect { Dialect }
 import ./pattern { Tokens, tokenize }
 import ./position { Position }
 import ./screen { Screen }
-import ./turn { Stop, Turn }
+import ./turn { Glimpse, Stop, Turn }
 
 // A turn shows at most the old position, the opponent's move, its own move and the final count. Of
 // a program that draws more, the first three and the latest are kept.
@@ -59,6 +59,7 @@ pub fn Reader.receive(edit self, output: [u8]) {
 // Call this when the output has paused, since only then can an unfinished line be taken for a
 // question. Returns the keys that answer it, unless it ends the turn.
 pub fn Reader.pause(edit self) -> Text? {
+  @note_standing_board()
   if @progress.stop is not none { return none }
   var line = tokenize(@screen.text_before_cursor())
   if line.is_empty() { line = try @progress.recent_lines.last() }
@@ -109,7 +110,10 @@ fn Reader.read_line(edit self, line: Tokens) {
 }
 
 fn Reader.read_announcement(edit self, line: [Text]) {
-  @note_pit(line)
+  if @note_pit(line) and edit @progress.turn.glimpses.last() is some(glimpse) {
+    glimpse.pit = @progress.turn.pit
+  }
+
   @note_cue(line)
   if @progress.stop is none and @dialect.stop_announced(line) is some(stop) { @stop_at(stop) }
 }
@@ -135,26 +139,45 @@ fn Reader.stop_at(edit self, stop: Stop) {
 fn Reader.read_screen(edit self) {
   if not @dialect.draws_in_place() { return }
   lines = @screen_lines()
-  for line in lines { @note_pit(line) }
+  for line in lines { _ = @note_pit(line) }
   @note_board(@dialect.board.find(lines))
+}
+
+// A board that's drawn in place may be gone by the time that the screen is read.
+fn Reader.note_standing_board(edit self) {
+  if not @dialect.draws_in_place() or @progress.phase is :closed { return }
+  lines = @screen_lines()
+  board = @dialect.board.find(lines) else return
+  if board == position.start { return }
+  edit heard = @progress.turn
+  heard.wiped_board = board
+  if board.side_with_82() is not none {
+    pit = lines.filter_map(line => @dialect.pit_announced(line)).last() else heard.pit
+    glimpse = Glimpse { board, pit, follows: heard.boards.last_where(other => other != board) }
+    if heard.glimpses.last() != glimpse { heard.glimpses.push(glimpse) }
+  }
 }
 
 fn Reader.screen_lines(self) -> List<Tokens> {
   @screen.rows().map(row => tokenize(row)).filter(line => not line.is_empty())
 }
 
-fn Reader.note_pit(edit self, line: [Text]) {
-  if @progress.phase is :open and @dialect.pit_announced(line) is some(pit) {
-    if @progress.turn.pit is some(earlier) and earlier != pit { @repeats_moves = true }
-    @progress.turn.pit = pit
-  }
+// Returns whether the line is taken to name the move.
+fn Reader.note_pit(edit self, line: [Text]) -> Bool {
+  if @progress.phase is not :open { return false }
+  pit = @dialect.pit_announced(line) else return false
+  if @progress.turn.pit is some(earlier) and earlier != pit { @repeats_moves = true }
+  @progress.turn.pit = pit
+  true
 }
 
 fn Reader.note_board(edit self, found: Position?) {
   board = found else return
   (phase, stop) = (@progress.phase, @progress.stop)
   edit heard = @progress.turn
-  if phase is :closed or (phase is :open and heard.boards.last() == board) { return }
+  if phase is :closed { return }
+  if board != position.start { heard.wiped_board = none }
+  if phase is :open and heard.boards.last() == board { return }
 
   // After its ending, a program may draw more boards, or go straight on to a new game.
   if stop is not none and board == position.start {

@@ -571,6 +571,27 @@ test "a win at 82 that stood on both screens is kept, whatever came before it an
     }
 }
 
+test "a win at 82 is kept if it's drawn after the result, and then wiped" {
+  side = each(Side.all)
+  showing = Showing { count: each(none, some(stores(122, 40))) }
+  entrants = Side.all.map(seated => if seated == side {
+    in_place(side, [ScriptStep.stdout("\u{1b}[5;1HWhite wins\r\n")] + showing.steps(side))
+  } else {
+    scrolling(seated, [showing.move], :announces)
+  })
+
+  expect play(entrants[0], entrants[1], [], to_82).outcome == :agreed(:white_wins)
+}
+
+test "a wiped win is made by the move that was named last, whatever is left on the screen" {
+  (names, pause) = (ScriptStep.stdout("\u{1b}[7;1HI play b\r"), ScriptStep.sleep(100ms))
+  shown = redraws(stores(84, 40), :white)
+  wipe = ScriptStep.stdout("\u{1b}[7;1H\u{1b}[K\u{1b}[H\u{1b}[K")
+  mover = in_place(:white, each([names, shown, pause, wipe], [shown, pause, names, wipe]))
+  played = play(mover, scrolling(:black, [stores(84, 40)], :quits), [], to_82)
+  expect (played.outcome, played.moves.last()?.pit) == (:reached_82(:white, 84), 2)
+}
+
 test "a move to 82 that's drawn late and wiped is judged as without the option" {
   showing = Showing { wipe: each(Wipe.all), farewell: each(Farewell.all) }
   mover = in_place(:white, [ScriptStep.sleep(11s)] + showing.steps(:white))

@@ -1,5 +1,5 @@
 // What a program says between one thing that's typed and the next, in the referee's own terms.
-import ./position { PitNumber, Position, Side }
+import ./position { PitNumber, Position, Side, all_stones }
 
 pub table Result | score: Str | words: Str {
   white_wins     | "1-0"      | "White has won"
@@ -27,6 +27,14 @@ pub fn Stop.describe(self) -> Text {
   }
 }
 
+// A board with 82 stones in a store, which was drawn in place and stood through a pause. It isn't
+// one of a turn's `boards`, since the program may have been in the middle of drawing a move.
+pub data Glimpse {
+  board: Position,
+  pit: PitNumber?,     // the move that was named beside it, or since
+  follows: Position?,  // the last other board that had been read
+}
+
 pub data Turn {
   boards: List<Position> = [],
   pit: PitNumber? = none,  // the move that it announced
@@ -35,6 +43,10 @@ pub data Turn {
   repeats_moves: Bool = false,  // whether this program also names moves that were made earlier
   // Only one board after an ending is in `boards`, to be compared. This is the last of any others.
   trailing_board: Position? = none,
+
+  // These are only filled in for a program that draws in place.
+  wiped_board: Position? = none,  // the last that stood through a pause, if none was read since
+  glimpses: List<Glimpse> = [],
 
   // These are only filled in if the game stops at 82 stones.
   timely_boards: List<Position> = [],  // those drawn before time ran out, if `pit` was named too
@@ -45,6 +57,24 @@ pub fn Turn.last_board(self) -> Position? { @trailing_board else @boards.last() 
 
 pub fn Turn.shows_82_in_time(self, board: Position) -> Bool {
   board.side_with_82() is not none and (not @is_late or @timely_boards.has(board))
+}
+
+// The whole positions with 82 stones, other than the agreed one, that stood through a pause. The
+// latest comes first.
+pub fn Turn.wins_glimpsed(self, agreed: Position) -> List<Position> {
+  claim every board in result {
+    board != agreed
+      and board.stones() == 162
+      and any glimpse in @glimpses { glimpse.board == board }
+  }
+
+  claim every glimpse in @glimpses {
+    if glimpse.board != agreed and glimpse.board.stones() == 162 { result.has(glimpse.board) }
+  }
+
+  @glimpses.reversed()
+    .map(glimpse => glimpse.board)
+    .filter(board => board != agreed and board.stones() == all_stones)
 }
 
 // The boards that came after the last drawing of the position that's already agreed.
