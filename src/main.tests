@@ -228,6 +228,38 @@ test "final counts that differ are reported as that, even if one has too many st
   })
 }
 
+const fair_count: Text = "0 0 0 0 0 0 0 0 0 (102) / 0 0 0 0 0 0 0 0 0 (60)"
+const unfair_count: Text = "0 0 0 0 0 0 0 0 0 (122) / 0 0 0 0 0 0 0 0 0 (40)"
+
+test "final counts that differ are found, though the result comes before the last move" {
+  with_tool(() => {
+    install_printing(
+      "A",
+      ["I play 5", "White wins", white_has_82, fair_count],
+      ["Move?", white_has_82, fair_count, "White wins"],
+    )
+
+    install_ending("B", ["White wins", white_has_82, unfair_count])
+    expect_both_games("the programs show different positions")
+    for number in 1..=2 {
+      expect_in_disputed_record(number, [
+        " 102\n",
+        " 122\n",
+        "differ in White's store, Black's store.",
+      ])
+    }
+  })
+}
+
+test "a final count after the result stands if it's the only one, or the same as the other" {
+  with_tool(() => {
+    ending: List<Text> = ["White wins", white_has_82, fair_count]
+    install_printing("A", ["I play 5"] + ending, ["Move?", white_has_82, "White wins"])
+    install_printing("B", ["I play 5"] + ending, ["Move?"] + ending + [position.start.summary()])
+    expect_both_games(none)
+  })
+}
+
 // The positions after White's pit 7, Black's pit 9 and White's pit 1.
 const after_7: Text = "9 9 9 9 9 9 1 10 10 (10) / 10 10 10 10 10 0 9 9 9 (0)"
 const after_9: Text = "10 10 10 10 10 10 2 11 10 (10) / 10 10 10 10 10 0 9 9 1 (0)"
