@@ -289,6 +289,13 @@ pub fn Game.hear(edit self, heard: Turn) {
     before.proposal?.latest.stones() == 162 and heard.last_board()?.stones() == 162
   }
 
+  // If each program drew something after the last move, no result is agreed unless they ended on
+  // the same board.
+  claim if before.outcome is none and @outcome is some(:agreed(_)) {
+    (ours, theirs) = (before.proposal?.latest, heard.last_board())
+    ours == theirs or ours == shown.first() or theirs == shown.first()
+  }
+
   // The record of an agreed game doesn't leave out a move that was named and drawn at its end.
   claim if before.outcome is none and @outcome is some(:agreed(_)) and shown.size > 1 {
     is_recorded = heard.pit == @moves.last()?.pit or heard.pit == before.moves.last()?.pit

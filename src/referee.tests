@@ -506,21 +506,24 @@ fn in_place(side: Side, then: [ScriptStep]) -> Entrant {
   program
 }
 
-// The same game from a program that prints one board after another, and ends on these.
-fn scrolling(side: Side, boards: [position.Position], farewell: Farewell) -> Entrant {
+// The same game from a program that prints one board after another.
+fn scrolling(side: Side, then: [ScriptStep]) -> Entrant {
   asks: List<ScriptStep> = [:stdout("Move? "), :read_until("\r"), :stdout("\r\n")]
   moves = [shows(1, side), :stdout("I play a\r\n")]
-  var steps = if side is :white {
+  steps = if side is :white {
     moves + asks + [shows(2, side), :stdout("I play a\r\n")]
   } else {
     asks + moves + [shows(2, side)] + asks
   }
 
-  steps.push(:stdout(boards.map(shown => drawing(shown, side)).join("") + farewell.line))
-  if farewell is not :quits { steps.push(:read_to_end) }
-  var program = quitting(side.name, steps)
+  var program = quitting(side.name, steps + then)
   program.profile.endings.white = ["White wins"]
   program
+}
+
+fn scrolling_to(side: Side, boards: [position.Position], farewell: Farewell) -> Entrant {
+  output = ScriptStep.stdout(boards.map(shown => drawing(shown, side)).join("") + farewell.line)
+  scrolling(side, if farewell is :quits { [output] } else { [output, :read_to_end] })
 }
 
 // A board on the way to 84 stones, which may leave out those that are still in the hand.
@@ -535,7 +538,7 @@ fn Habits.entrant(self, side: Side) -> Entrant {
   counts = @counts and not (side is :white and @farewell is :prompts)
   (move, count) = (stores(84, 40), stores(122, 40))
   if not @is_in_place {
-    return scrolling(side, if counts { [move, count] } else { [move] }, @farewell)
+    return scrolling_to(side, if counts { [move, count] } else { [move] }, @farewell)
   }
 
   sowing = @sowing.map(step => {
@@ -577,7 +580,7 @@ test "a win at 82 is kept if it's drawn after the result, and then wiped" {
   entrants = Side.all.map(seated => if seated == side {
     in_place(side, [ScriptStep.stdout("\u{1b}[5;1HWhite wins\r\n")] + showing.steps(side))
   } else {
-    scrolling(seated, [showing.move], :announces)
+    scrolling_to(seated, [showing.move], :announces)
   })
 
   expect play(entrants[0], entrants[1], [], to_82).outcome == :agreed(:white_wins)
@@ -588,14 +591,14 @@ test "a wiped win is made by the move that was named last, whatever is left on t
   shown = redraws(stores(84, 40), :white)
   wipe = ScriptStep.stdout("\u{1b}[7;1H\u{1b}[K\u{1b}[H\u{1b}[K")
   mover = in_place(:white, each([names, shown, pause, wipe], [shown, pause, names, wipe]))
-  played = play(mover, scrolling(:black, [stores(84, 40)], :quits), [], to_82)
+  played = play(mover, scrolling_to(:black, [stores(84, 40)], :quits), [], to_82)
   expect (played.outcome, played.moves.last()?.pit) == (:reached_82(:white, 84), 2)
 }
 
 test "a move to 82 that's drawn late and wiped is judged as without the option" {
   showing = Showing { wipe: each(Wipe.all), farewell: each(Farewell.all) }
   mover = in_place(:white, [ScriptStep.sleep(11s)] + showing.steps(:white))
-  opponent = scrolling(:black, [showing.move], :quits)
+  opponent = scrolling_to(:black, [showing.move], :quits)
   played = play(mover, opponent, [], to_82)
   expect played.moves.size == 2 and played == play(mover, opponent, [], limits)
 }
@@ -613,4 +616,70 @@ test "nobody is charged for the time after a wiped win" {
   played = play(mover, in_place(:black, [ScriptStep.sleep(1s)] + showing.steps(:black)), [], to_82)
   expect played.outcome == :reached_82(:white, 84)
   expect (played.white.used, played.black.used) == (2s, 1s)
+}
+
+table Count | stones: u32 {
+  high      | 122
+  low       | 112
+  too_many  | 132
+}
+
+fn Count.board(self) -> position.Position {
+  var shown = stores(@stones, 162 - @stones)
+  if self is :too_many { shown.black.store += 1 }
+  shown
+}
+
+type Sequel = nothing | clears | new_game
+type ResultPlace = Int where 0 <= it <= 2
+
+// A program draws the last move and a final count, and gives its result before, between or after.
+data Counting { count: Count, result_at: ResultPlace, is_in_place: Bool, sequel: Sequel }
+
+fn Counting.entrant(self, side: Side) -> Entrant {
+  var boards: List<position.Position> = [stores(84, 40), @count.board()]
+  if @sequel is :new_game { boards += [board(0), board(5)] }
+  var steps = boards.map(shown => if @is_in_place {
+    redraws(shown, side)
+  } else {
+    :stdout(drawing(shown, side))
+  })
+
+  steps.insert(@result_at, :stdout("\u{1b}[20;1HWhite wins\r\n"))
+  if @sequel is :clears { steps.push(:stdout(Wipe.clear.output)) }
+  paced = steps.flat_map(step => [step, :sleep(50ms)])
+  if @is_in_place { in_place(side, paced) } else { scrolling(side, paced) }
+}
+
+test "a result scores just if the final counts agree, however each program shows its own" (
+  mover: Counting,
+  opponent: Counting,
+  stop_at_82: Bool,
+) {
+  played =
+    play(mover.entrant(:white), opponent.entrant(:black), [], Limits { ..limits, stop_at_82 })
+  counts_agree = mover.count == opponent.count and mover.count is not :too_many
+  expect counts_agree or played.outcome is :disputed(_)
+
+  // A move that's drawn in place may not be read before the count, which can be disputed too.
+  if mover.is_in_place or opponent.is_in_place { return }
+  expect played.outcome
+    == if counts_agree {
+      :agreed(:white_wins)
+    } else {
+      :disputed(Dispute {
+        reason: if mover.count == opponent.count { :wrong_total } else { :different_positions },
+        pit: 1,
+        white: Account { position: mover.count.board(), stop: :ended(:white_wins) },
+        black: Account { position: opponent.count.board(), stop: :ended(:white_wins) },
+      })
+    }
+}
+
+test "a move that's drawn stone by stone isn't taken for a move and a final count" {
+  (move, count) = (stores(84, 40), Count.high.board())
+  mover = scrolling_to(:white, [stores(80, 40), move], :announces)
+  output = "White wins\r\n{drawing(move, :black)}{drawing(count, :black)}"
+  expect play(mover, scrolling(:black, [:stdout(output)]), [], limits).outcome
+    == :agreed(:white_wins)
 }
