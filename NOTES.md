@@ -14,6 +14,7 @@
 11. With `--stop-at-82`, no record has a move after the one that ended its game.
 12. Without `--stop-at-82`, a store's 82 stones change nothing in how a game is judged or written.
 13. With `--stop-at-82`, a win at 82 that stood on both screens through a pause isn't lost by being wiped.
+14. If both programs draw the last move and then a final count, an announced result scores only when the counts agree.
 
 ## Other rules
 - A turn is timed from the last key typed to the program's last output. White's first turn also includes its start-up, unless there's an opening. As on any terminal, a program that prints faster than it can be read waits on its own clock.
@@ -24,6 +25,7 @@
 - Tuzdyks are part of a position. A program that doesn't mark them is disputed at the first one that its opponent marks.
 - If a program that's given a move names a pit, draws exactly one new board and asks for the next move, and that board is neither the mover's move nor its final count, the reason is "a program drew only one board for two moves". An opening's moves never get that reason.
 - At the end of a game, a program may draw the last move, the final count or both. Whatever they both draw has to be the same, with 162 stones. Of the boards that come within half a second after the result, and before the starting position of a new game, the first new one is still compared, and the last is the program's last board.
+- If both programs end on a board other than the last move, those are their final counts. If they differ, the last move isn't accepted, and that reason comes before different results. A board that's drawn in place and stands through a pause is still a program's final count once it's wiped, or a new game has begun.
 - If a game would stand but for the stones on a last board, its last move isn't accepted, and its record shows each program's last board. Any other reason for a dispute comes first. An earlier board that only one program draws, as while it sows, isn't counted.
 - If one program ends the game, and the other names and draws another move first, the game is set aside even if they give the same result. But a program that draws in place, or has ever named two pits in one turn, may be showing an old move. From such a program, the pit of either of the last two moves isn't taken for a new one.
 - A program loses if it finishes its move late. If it crashes, resigns or never finishes, it loses only if it had shown the last accepted position and nothing newer. Otherwise the game is set aside, since an illegal move or a wrong template could be the cause. So one that hangs before drawing its opponent's move doesn't lose.

@@ -307,9 +307,9 @@ pub fn Game.hear(edit self, heard: Turn) {
       or @has_lost_by_late_82(before.proposal)
   }
 
-  // Any move that both programs show is accepted, unless they give the same result and either's
-  // last board is miscounted. Otherwise both of their accounts are kept, with the right reason.
-  // The first two cases only come up with `stop_at_82`.
+  // Any move that both programs show is accepted, unless their final counts differ, or they give
+  // the same result and either's last board is miscounted. Otherwise both of their accounts are
+  // kept, with the right reason. The first two cases only come up with `stop_at_82`.
   claim if before.outcome is none and before.proposal is some(made) {
     if is_stopped {
       @moves.size > before.moves.size and @position() == shown.first()
@@ -324,11 +324,16 @@ pub fn Game.hear(edit self, heard: Turn) {
         }
     } else if common_position(made, shown, is_over) is some(common) and common.stones() == 162 {
       are_counted = made.latest.stones() == 162 and heard.last_board()?.stones() == 162
-      if is_over and heard.stop == made.stop and not are_counted {
+      counts_differ = made.latest != heard.last_board()
+        and made.latest != shown.first()
+        and heard.last_board() != shown.first()
+      if is_over and (counts_differ or (heard.stop == made.stop and not are_counted)) {
+        reason: Reason = if counts_differ { :different_positions } else { :wrong_total }
+        said = Account { position: made.latest, stop: made.stop }
         answer = Account { position: heard.last_board(), stop: heard.stop }
         @moves == before.moves
-          and is_disputed_for(@outcome, :wrong_total, made.pit)
-          and has_accounts(@outcome, speaker, answer, Account { ..answer, position: made.latest })
+          and is_disputed_for(@outcome, reason, made.pit)
+          and has_accounts(@outcome, speaker, answer, said)
       } else {
         @moves == before.moves + [Move { pit: made.pit, position: common }]
       }
@@ -407,11 +412,9 @@ fn Game.judge_proposal(edit self, proposal: Proposal, boards: [Position], heard:
     return
   }
 
-  // A last board that only one program draws hasn't been compared, but still has to add up.
-  adds_up = proposal.latest.stones() == all_stones and heard.last_board()?.stones() == all_stones
-  if is_over and heard.stop == proposal.stop and not adds_up {
+  if is_over and objection_to_count(proposal, boards[0], heard) is some(reason) {
     latest = Account { ..proposed, position: proposal.latest }
-    @outcome = dispute(:wrong_total, proposal.pit, side, latest, account(heard.last_board(), heard))
+    @outcome = dispute(reason, proposal.pit, side, latest, account(heard.last_board(), heard))
     return
   }
 
@@ -493,6 +496,15 @@ fn objection(one: Position?, other: Position?) -> Reason? {
   if shown.stones() != all_stones { :wrong_total } else { none }
 }
 
+// Says what's wrong with the programs' last boards, once both have shown `moved` and ended the
+// game. One that only one program draws can't be compared, but still has to add up.
+fn objection_to_count(proposal: Proposal, moved: Position, heard: Turn) -> Reason? {
+  (ours, theirs) = (proposal.latest, heard.last_board())
+  if ours != moved and theirs != moved and ours != theirs { return :different_positions }
+  adds_up = ours.stones() == all_stones and theirs?.stones() == all_stones
+  if heard.stop == proposal.stop and not adds_up { :wrong_total } else { none }
+}
+
 // `boards` are those that came after the last accepted position.
 fn Game.judge_own_move(edit self, boards: [Position], heard: Turn) {
   if heard.pit is some(pit) and not boards.is_empty() {
@@ -503,7 +515,7 @@ fn Game.judge_own_move(edit self, boards: [Position], heard: Turn) {
     if heard.stop is not :prompt { drawn += heard.wins_glimpsed(@position()) }
     decisive = drawn.filter(board => @stop_at_82 and heard.shows_82_in_time(board))
     if (is_finished and not heard.is_late) or not decisive.is_empty() {
-      latest = heard.trailing_board else last
+      latest = heard.last_board() else last
       @proposal = Proposal {
         pit,
         first,

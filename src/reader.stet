@@ -148,7 +148,11 @@ fn Reader.note_standing_board(edit self) {
   if not @dialect.draws_in_place() or @progress.phase is :closed { return }
   lines = @screen_lines()
   board = @dialect.board.find(lines) else return
-  if board == position.start { return }
+  if board == position.start {
+    if @progress.stop is not none { @progress.phase = :closed }
+    return
+  }
+
   edit heard = @progress.turn
   heard.wiped_board = board
   if board.side_with_82() is not none {

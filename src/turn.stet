@@ -53,7 +53,7 @@ pub data Turn {
   time_after_82: Duration = 0s,  // how long it went on after showing a move that stops the game
 }
 
-pub fn Turn.last_board(self) -> Position? { @trailing_board else @boards.last() }
+pub fn Turn.last_board(self) -> Position? { @wiped_board else @trailing_board else @boards.last() }
 
 pub fn Turn.shows_82_in_time(self, board: Position) -> Bool {
   board.side_with_82() is not none and (not @is_late or @timely_boards.has(board))
