@@ -260,6 +260,45 @@ test "a final count after the result stands if it's the only one, or the same as
   })
 }
 
+fn with_blank_pits(source: Str) -> Text { source.replace(`"prompt"`, `"empty": [" "], "prompt"`) }
+
+test "blank pits with only spaces between them are refused before any game" {
+  with_tool(() => {
+    for (name, row) in [("A", "  3 3 3 4 4 1 1 1"), ("B", "3 3 3   4 4 1 1 1")] {
+      install_ending(name, ["{row} (82) / 2 2 1 3 2 2 2 3 3 (40)", "White wins"])
+      write_profile(name, with_blank_pits(one_line_json))
+    }
+
+    expect run_command(each("play A.json B.json --out results", "check A.json")) == refusal(
+      `A.json: "empty": can't be blank, since no word or sign shows its place in the board's line 1`
+    )
+    expect Exec.calls.is_empty()
+  })
+}
+
+test "blank pits between brackets are read where they're drawn" {
+  with_tool(() => {
+    bracketed = one_line_json.replace(`{w`, `[{w`).replace(`{b`, `[{b`)
+    write_profile("A", with_blank_pits(bracketed.replace(`} `, `}] `).replace(`})`, `}])`)))
+    ending = ScriptStep.stdout(
+      "[ ][3][3][3][4][4][1][1][1]([82]) / [2][2][1][3][2][2][2][3][3]([40])\r\nWhite wins"
+    )
+
+    Exec.register("A", Script { steps: [:stdout("I play 5\r\n"), ending] }, ["--first"])
+    Exec.register("A", Script { steps: [:stdout("Move?\r\n"), :read_until("\r"), ending] })
+    rest = "4 4 1 1 1 (82) / 2 2 1 3 2 2 2 3 3 (40)"
+    install_printing(
+      "B",
+      ["I play 5", "3 3 3 0 {rest}", "White wins"],
+      ["Move?", "0 3 3 3 {rest}", "White wins"],
+    )
+    expect games_played("play A.json B.json --out results") == [
+      "Game 1 of 2: A - B: 1-0",
+      "Game 2 of 2: B - A: set aside: the programs show different positions",
+    ]
+  })
+}
+
 // The positions after White's pit 7, Black's pit 9 and White's pit 1.
 const after_7: Text = "9 9 9 9 9 9 1 10 10 (10) / 10 10 10 10 10 0 9 9 9 (0)"
 const after_9: Text = "10 10 10 10 10 10 2 11 10 (10) / 10 10 10 10 10 0 9 9 1 (0)"
