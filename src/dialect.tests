@@ -62,3 +62,116 @@ test "a profile's mistakes are explained" {
   openings = `"openings": { "play": "go", "answers": [{ "question": " ", "keys": "" }] }, "prompt"`
   expect complaint(`"prompt"`, openings) == "question can't be blank"
 }
+
+// Four places on a board, which are drawn together on a line of their own.
+table Place | hole: Str {
+  pit       | `{w1}`
+  store     | `{ws}`
+  ours      | `{wt}`
+  theirs    | `{bt}`
+}
+
+table Gap | text: Str {
+  space   | " "
+  bar     | " | "
+  dot     | " . "
+}
+
+data Layout {
+  order: [u8; 4],
+  gaps: [Gap; 5],
+  wildcard_is_first: Bool?,
+  is_blank: [Bool; 3],  // for `empty`, `tuzdyk` and `no_tuzdyk`
+  has_letters: Bool,
+}
+
+fn Layout.line(self, cells: [Text], wildcard: Str) -> Text {
+  var line = Text(@gaps[4].text)
+  for index, place in Place.all.sorted_by(place => @order[Int(place)]) {
+    line += "{cells[Int(place)]}{@gaps[index].text}"
+  }
+
+  is_first = @wildcard_is_first else return line
+  if is_first { "{wildcard}{line}" } else { "{line}{wildcard}" }
+}
+
+fn Layout.marks(self, index: Size, visible: Text) -> List<Text> {
+  if @is_blank[index] { [visible, " "] } else { [visible] }
+}
+
+fn Layout.profile(self) -> Profile {
+  labels = if @has_letters { sample().pits?.computer } else { numbers }
+  Profile {
+    ..sample(),
+    board: [
+      @line(Place.all.map(place => Text(place.hole)), `{*}`),
+      `{w2}|{w3}|{w4}|{w5}|{w6}|{w7}|{w8}|{w9}|{b1}|{b2}|{b3}|{b4}|{b5}|{b6}|{b7}|{b8}|{b9}|{bs}`,
+    ],
+    empty: @marks(0, "."),
+    tuzdyk: @marks(1, "X"),
+    no_tuzdyk: @marks(2, "none"),
+    pits: profile.Pits { white: labels, black: labels },
+  }
+}
+
+// Fills the line in every way, to find one that shows nothing or two that look alike.
+fn Layout.is_unclear(self) -> Bool {
+  source = @profile()
+  counts = source.empty + ["1"]
+  labels = source.no_tuzdyk + [if @has_letters { "a" } else { "1" }]
+  var fillings: List<List<Text>> = [[]]
+  for choices in [counts + source.tuzdyk, counts, labels, labels] {
+    fillings = fillings.flat_map(cells => choices.map(choice => cells + [choice]))
+  }
+
+  var seen = Map<pattern.Tokens, List<Text>>()
+  for cells in fillings {
+    for wildcard in ["", "1", "a", ".", "X"] {
+      shown = tokenize(@line(cells, wildcard))
+      if shown.is_empty() or seen.get_or_insert(shown, cells) != cells { return true }
+    }
+  }
+
+  false
+}
+
+test "a profile is refused just if its blanks could make two boards look alike" (layout: Layout) {
+  source = layout.profile()
+  check(source) catch mistake {
+    expect layout.is_unclear()
+    expect ["empty", "tuzdyk", "no_tuzdyk"].find(mistake.field) is some(index)
+      and layout.is_blank[index]
+    return
+  }
+
+  expect not layout.is_unclear()
+}
+
+test "the blank mark that has no clear place is the one that's named" {
+  white = `{*} |{w1}|{w2}|{w3}|{w4}|{w5}|{w6}|{w7}|{w8}|{w9}| {*}`
+  black = `[{b1}][{b2}][{b3}][{b4}][{b5}][{b6}][{b7}][{b8}] store {bs}`
+  (rest, field): (List<Text>, Str?) = each(
+    ([`[{b9}] {ws}`, `tuzdyk {wt}`], none),
+    ([`[{b9}] {ws}`, `tuzdyks {wt} {bt}`], "no_tuzdyk"),
+    ([`[{b9}] {ws}`, `{wt}`], "no_tuzdyk"),
+    ([`[{b9}]`, `{ws}`], "empty"),
+    ([`[{b9}] {ws} {*}`], "empty"),
+    ([`({ws}) {b9} {*}`], "tuzdyk"),
+  )
+
+  blank: List<Text> = [each("", "  ", "\u{a0}")]
+  var source = Profile {
+    ..sample(),
+    board: [Text(white), Text(black)] + rest,
+    tuzdyk: blank,
+    no_tuzdyk: blank,
+  }
+
+  if field != "tuzdyk" { source.empty = blank }
+  check(source) catch mistake {
+    expect field == mistake.field
+    return
+  }
+
+  expect field is none
+}
