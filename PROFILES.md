@@ -43,6 +43,8 @@ Each side's pits are counted from 1 to 9 in the direction of sowing, whatever th
 - `{c1}` to `{c9}` are that side's pits, and `{cs}` is its store. A board needs all twenty.
 - `{ct}` is the label of the opponent's pit that this side has captured, if the program names its tuzdyks beside the board.
 
+A mark in `empty`, `tuzdyk` or `no_tuzdyk` may be blank only if the words and signs around it show its place, as in `[{c1}] [{c2}]`, `{c1} | {c2}` or `kazan {cs}`. Spaces and `{*}` don't show it, so a blank `empty` is refused with `{c1} {c2}`, with `{cs} {*}`, or with `{cs}` alone on a line.
+
 The program has to draw the board after the human's move, and again after its own.
 
 ### "A program drew only one board for two moves"
@@ -73,6 +75,7 @@ These are the known kinds of program that play correctly, and yet have games set
 - draws its opponent's move stone by stone, since the first new board counts.
 - draws in place, and writes nothing between its opponent's move and its own that `drawn` could match.
 - doesn't name its move, has no prompt, or leaves a pit or a store off its board.
+- leaves its empty pits blank, with only spaces between them. A profile that says so is refused.
 - doesn't mark tuzdyks. It's disputed at the first one that its opponent marks.
 - resigns before it has drawn its opponent's move, or after it has drawn a newer board.
 - asks more than 200 questions in one turn.

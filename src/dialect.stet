@@ -79,15 +79,19 @@ fn notation_of(source: Profile, computer: Side) -> Notation {
 
 fn board_of(source: Profile, notation: Notation) -> Template {
   Template(source.board, notation) catch e {
-    fail Mistake {
-      field: "board",
-      problem: match e {
-        pattern.UnknownHole(hole) => unknown(hole)
-        template.Mistake(:blank_line) => "has a blank line, but those are never read"
-        template.Mistake(:missing(place)) => "doesn't have {place}"
-        template.Mistake(:repeated(place)) => "has {place} more than once"
-      },
+    problem: Text = match e {
+      template.UnclearBlank(blank) => fail Mistake {
+        field: blank.field,
+        problem: "can't be blank, since no word or sign shows its place "
+          + "in the board's line {blank.line_number}",
+      }
+      pattern.UnknownHole(hole) => unknown(hole)
+      template.Mistake(:blank_line) => "has a blank line, but those are never read"
+      template.Mistake(:missing(place)) => "doesn't have {place}"
+      template.Mistake(:repeated(place)) => "has {place} more than once"
     }
+
+    fail Mistake { field: "board", problem }
   }
 }
 

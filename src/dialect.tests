@@ -165,6 +165,7 @@ test "the blank mark that has no clear place is the one that's named" {
     board: [Text(white), Text(black)] + rest,
     tuzdyk: blank,
     no_tuzdyk: blank,
+    pits: none,
   }
 
   if field != "tuzdyk" { source.empty = blank }

@@ -68,9 +68,7 @@ fn is_name(text: Str) -> Bool {
   not text.is_empty() and text.skip(0, name_characters) == text.size
 }
 
-pub fn Pattern.keys(self) -> List<K> {
-  @parts.filter_map(part => if part is :hole(hole) { hole.key } else { none })
-}
+pub fn Pattern.keys(self) -> List<K> { @parts.filter_map(part => part.key()) }
 
 // Returns what each hole matched, in order, or none unless the whole line matches.
 pub fn Pattern.read(self, line: [Text]) -> List<Capture<K>>? {
@@ -115,4 +113,66 @@ fn Hole.words_at(self, line: [Text]) -> List<Word> {
   }
 
   found.sorted_by(word => -word.tokens.size)
+}
+
+// Finds a hole that may be blank, where the tokens around it don't show whether it is.
+pub fn Pattern.unclear_blank(self) -> K? {
+  // A line with nothing on it is never read.
+  if @parts.all(part => part.may_be_blank()) { return @keys().first() }
+  for start, part in @parts {
+    if part.may_be_blank() and blank_that_shifts(@parts[start..]) is some(key) { return key }
+  }
+
+  none
+}
+
+// If the first part is taken for blank, its token has to go to the next, and that one's to the
+// next, until a part that was blank takes one. Returns a hole at either end of such a shift.
+fn blank_that_shifts<K: Copy>(parts: [Part<K>]) -> K? {
+  var givers: List<Int> = [0]
+  for index in 1..parts.size {
+    part = parts[index]
+    takes_one = givers.any(giver => parts[giver].may_begin_like(part))
+    if not part.may_be_blank() {
+      givers.clear()
+    } else if takes_one and (parts[0].key() else part.key()) is some(key) {
+      return key
+    }
+
+    if takes_one { givers.push(index) }
+  }
+
+  none
+}
+
+fn Part.key(self) -> K? {
+  if self is :hole(hole) { hole.key } else { none }
+}
+
+fn Part.may_be_blank(self) -> Bool {
+  match self {
+    :literal(_) => false
+    :anything => true
+    :hole(hole) => hole.words.any(word => word.tokens.is_empty())
+  }
+}
+
+fn Part.may_begin_like(self, other: Part<K>) -> Bool {
+  match (self, other) {
+    (:anything, _) | (_, :anything) => true
+    (:literal(one), :literal(token)) => one == token
+    (:literal(token), :hole(hole)) | (:hole(hole), :literal(token)) => hole.may_begin_with(token)
+    (:hole(one), :hole(hole)) => {
+      (one.takes_count and hole.takes_count) or (one.words + hole.words).any(word => {
+        word.tokens.first() is some(token)
+          and one.may_begin_with(token)
+          and hole.may_begin_with(token)
+      })
+    }
+  }
+}
+
+fn Hole.may_begin_with(self, token: Text) -> Bool {
+  (@takes_count and token.parse_digits(10) is not none)
+    or @words.any(word => word.tokens.first() == token)
 }

@@ -34,6 +34,9 @@ pub type Template { lines: List<Pattern<Slot>> }
 
 pub type Mistake = blank_line | missing(Text) | repeated(Text)
 
+// A blank mark that could be read in the wrong place, on this line of the board.
+pub data UnclearBlank { field: Text, line_number: Int }
+
 pub fn Template.new(source: [Text], notation: Notation) -> Template {
   if source.any(line => line.is_blank()) { fail Mistake.blank_line }
   lines = source.map(line => pattern.parse(line, name => notation.hole_named(name)))
@@ -46,7 +49,22 @@ pub fn Template.new(source: [Text], notation: Notation) -> Template {
     }
   }
 
+  for index, line in lines {
+    if line.unclear_blank() is some(slot) {
+      fail UnclearBlank { field: notation.blank_field(slot), line_number: index + 1 }
+    }
+  }
+
   Template { lines }
+}
+
+// The field whose mark lets this slot be blank.
+fn Notation.blank_field(self, slot: Slot) -> Text {
+  match slot {
+    :pit(_, _) => if @empty.any(text => text.is_blank()) { "empty" } else { "tuzdyk" }
+    :store(_) => "empty"
+    :tuzdyk(_) => "no_tuzdyk"
+  }
 }
 
 fn slots_of(side: Side) -> List<Slot> {
