@@ -299,6 +299,28 @@ test "blank pits between brackets are read where they're drawn" {
   })
 }
 
+test "a move may be named by two digits, or by a label that begins with another" {
+  with_tool(() => {
+    roman = `["I", "II", "III", "IV", "V", "VI", "VII", "VIII", "IX"]`
+    source = one_line_json.replace(`{pit}`, `{pit}{*}`)
+    write_profile("A", source.replace(" wins", ` w{*}`))
+    write_profile(
+      "B",
+      source.replace(
+        `"prompt"`,
+        `"pits": { "white": ` + roman + `, "black": ` + roman + ` }, "prompt"`,
+      ),
+    )
+    for (name, move) in [("A", "81"), ("B", "VII.")] {
+      Exec.register(name, printing(["I play {move}", white_has_82, "White wins"]), ["--first"])
+      Exec.register(name, printing(["Move?", white_has_82, "White wins"]))
+    }
+
+    expect_both_games(none)
+    expect (Exec.stdin_of(0), Exec.stdin_of(2)) == ("VIII\r", "7\r")
+  })
+}
+
 // The positions after White's pit 7, Black's pit 9 and White's pit 1.
 const after_7: Text = "9 9 9 9 9 9 1 10 10 (10) / 10 10 10 10 10 0 9 9 9 (0)"
 const after_9: Text = "10 10 10 10 10 10 2 11 10 (10) / 10 10 10 10 10 0 9 9 1 (0)"
