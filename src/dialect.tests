@@ -38,6 +38,28 @@ test "a side's own answer comes before a general one" {
   expect playing(:black).answer_to(tokenize("Name? ")) == "Referee\r"
 }
 
+test "a pattern that cuts a word doesn't take a line from one that doesn't" {
+  source = Profile {
+    ..sample(),
+    answers: [
+      profile.Answer { question: `Y{*}?`, keys: "any" },
+      profile.Answer { question: "Your name?", keys: "name" },
+    ],
+    prompt: ["Your move?"],
+    plays: [`I play {pit}{*}`, `I play from {pit}`],
+    refuses: [`You{*}`],
+  }
+
+  speaker = Dialect(source, :white, Setup {})
+  expect speaker.pit_announced(tokenize("I play from b")) == 2
+  expect speaker.pit_announced(tokenize("I play fb")) == 6
+  expect speaker.stop_announced(tokenize("Yours is empty")) == :refused
+  expect speaker.stop_announced(tokenize(each("Your move?", "Your name?"))) is none
+  expect speaker.answer_to(tokenize("Your name?")) == "name"
+  expect speaker.answer_to(tokenize("Your move?")) is none
+  expect speaker.answer_to(tokenize("Yes?")) == "any"
+}
+
 // What's wrong with the sample profile after one edit.
 fn complaint(from: Str, to: Str) -> Text {
   source = json.decode_strict<Profile>(sample_json.replace(from, to)) catch e { return "{e}" }
