@@ -10,6 +10,8 @@ A profile is a JSON file that describes one program. Play a game by hand, note w
 ## Patterns
 A pattern matches a whole line of output. Spaces only separate words and numbers, and colors are ignored. `{*}` matches any text, so `{*} I win {*}` matches any line with those words. A prompt or a question is matched against the text to the left of the cursor, or the line before if there's none, once the output has paused.
 
+Where `{*}` touches a word, a number or `{pit}`, on either side and with no space, it may also match the rest of that word or number. So `I w{*}` matches `I win!`, and `I play pit {pit}{*}` reads pit 8 from `I play pit 81.` `{pit}` takes the longest label that fits, and a board's holes are always read whole. A reading that cuts no word comes first, even if it's by another of the `plays`, or by another prompt, question, refusal, resignation or ending.
+
 If the output pauses in the middle of a line, the part so far is matched too, so raise `pause_ms` for a program that prints slowly.
 
 In keys, `\r` is Enter.

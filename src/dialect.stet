@@ -105,7 +105,7 @@ fn phrase(field: Str, line: Str) -> Phrase {
 fn phrases(field: Str, lines: [Text]) -> List<Phrase> { lines.map(line => phrase(field, line)) }
 
 fn announcement(line: Str, notation: Notation) -> Phrase {
-  pit = Hole { key: (), words: notation.label_words(notation.computer) }
+  pit = Hole { key: (), words: notation.label_words(notation.computer), may_cut: true }
   parsed = pattern.parse(line, name => if name == "pit" { pit } else { none }) catch hole {
     fail Mistake { field: "plays", problem: unknown(hole) }
   }
@@ -139,19 +139,26 @@ pub fn Dialect.keys_for(self, side: Side, pit: PitNumber) -> Text {
 pub fn Dialect.is_prompt(self, line: [Text]) -> Bool { @prompts.any(each => each.matches(line)) }
 
 pub fn Dialect.answer_to(self, line: [Text]) -> Text? {
-  @questions.first_where(((question, _)) => question.matches(line))?.1
+  @questions.first_where(((question, _)) => @is_meant(question, line))?.1
 }
 
 pub fn Dialect.pit_announced(self, line: [Text]) -> PitNumber? {
-  for each in @plays {
-    if each.read(line) is some([pit]) { return pit.value }
-  }
-
-  none
+  first = try @plays.first_where(each => each.matches(line))
+  best = @plays.first_where(each => each.matches_uncut(line)) else first
+  if best.read(line) is some([pit]) { pit.value } else { none }
 }
 
 pub fn Dialect.stop_announced(self, line: [Text]) -> Stop? {
-  @stops.first_where(((said, _)) => said.matches(line))?.1
+  @stops.first_where(((said, _)) => @is_meant(said, line))?.1
+}
+
+// A line is just one stop, question or prompt, and a phrase that has to cut a word comes last.
+fn Dialect.is_meant(self, said: Phrase, line: [Text]) -> Bool {
+  if not said.matches(line) { return false }
+  said.matches_uncut(line)
+    or not (@prompts.any(other => other.matches_uncut(line))
+      or @questions.any(((other, _)) => other.matches_uncut(line))
+      or @stops.any(((other, _)) => other.matches_uncut(line)))
 }
 
 // Whether the program changes its board where it stands, and doesn't print a new one.

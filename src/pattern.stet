@@ -32,11 +32,19 @@ pub data Word { tokens: Tokens, value: Int }
 pub fn Word.new(text: Str, value: Int) -> Word { Word { tokens: tokenize(text), value } }
 
 // A place where the line varies. It matches one of its words, or else a count of stones.
-pub data Hole<K: Copy> { key: K, words: List<Word>, takes_count: Bool = false }
-pub data Capture<K: Copy> { key: K, value: Int }
+pub data Hole<K: Copy + Owned> {
+  key: K,
+  words: List<Word>,
+  takes_count: Bool = false,
+  may_cut: Bool = false,  // whether it may leave part of a token to a `{*}` that it touches
+} where not (takes_count and may_cut)
 
-type Part<K: Copy> = literal(Text) | anything | hole(Hole<K>)
-pub type Pattern<K: Copy> { parts: List<Part<K>> }
+pub data Capture<K: Copy + Owned> { key: K, value: Int }
+
+type Part<K: Copy + Owned> = literal(Text) | anything | hole(Hole<K>)
+
+// `joints` has the index of each part that may begin inside a token.
+pub type Pattern<K: Copy + Owned> { parts: List<Part<K>>, joints: List<Int> }
 
 pub data UnknownHole { name: Text }
 
@@ -44,24 +52,49 @@ const name_characters = ascii_set_where(c => c is 'a'..='z' | '0'..='9' | '*')
 
 // `{*}` matches any text, and `hole_named` says what another `{name}` matches. Braces around
 // anything but a name are ordinary text, since some programs draw their pits with them.
-pub fn parse<K: Copy>(source: Str, hole_named: fn(Str) -> Hole<K>?) -> Pattern<K> {
-  var parts = List<Part<K>>()
+pub fn parse<K: Copy + Owned>(source: Str, hole_named: fn(Str) -> Hole<K>?) -> Pattern<K> {
+  var parsed = Pattern<K> { parts: [], joints: [] }, touches = false
   for index, piece in source.split('{').list() {
     var text = piece
     (name, after) = piece.cut('}')
     if index > 0 and after is some(rest) and is_name(name) {
       text = rest
-      parts.push(
-        if name == "*" { :anything } else { :hole(hole_named(name) else fail UnknownHole { name }) }
+      parsed.add(
+        if name == "*" {
+          :anything
+        } else {
+          :hole(hole_named(name) else fail UnknownHole { name })
+        },
+        touches,
       )
     } else if index > 0 {
-      parts.push(:literal("\{"))
+      parsed.add(:literal("\{"), touches)
     }
 
-    for token in tokenize(text) { parts.push(:literal(token)) }
+    touches = text.is_empty()
+    for place, token in tokenize(text) {
+      parsed.add(:literal(token), place == 0 and text.starts_with(token))
+      touches = text.ends_with(token)
+    }
   }
 
-  Pattern { parts }
+  parsed
+}
+
+fn Pattern.add(edit self, take part: Part<K>, touches_last: Bool) {
+  if touches_last and @parts.last() is some(last) and last.shares_token_with(part) {
+    @joints.push(@parts.size)
+  }
+
+  @parts.push(part)
+}
+
+fn Part.shares_token_with(self, other: Part<K>) -> Bool {
+  match (self, other) {
+    (:anything, :hole(hole)) | (:hole(hole), :anything) => hole.may_cut
+    (:anything, _) | (_, :anything) => true
+    else => false
+  }
 }
 
 fn is_name(text: Str) -> Bool {
@@ -70,49 +103,97 @@ fn is_name(text: Str) -> Bool {
 
 pub fn Pattern.keys(self) -> List<K> { @parts.filter_map(part => part.key()) }
 
-// Returns what each hole matched, in order, or none unless the whole line matches.
+// Returns what each hole matched, in order, or none unless the whole line matches. A token is only
+// cut if the line can't be read otherwise.
 pub fn Pattern.read(self, line: [Text]) -> List<Capture<K>>? {
-  var dead_ends = Set<(Int, Int)>()
-  read_rest(@parts, line, edit dead_ends)
+  if @read_uncut(line) is some(captures) { return captures }
+  if @joints.is_empty() { return none }
+  var dead_ends = DeadEnds()
+  read_rest(@parts, 0, @joints, Rest { tokens: line }, edit dead_ends)
+}
+
+pub fn Pattern.read_uncut(self, line: [Text]) -> List<Capture<K>>? {
+  var dead_ends = DeadEnds()
+  read_rest(@parts, 0, [], Rest { tokens: line }, edit dead_ends)
 }
 
 pub fn Pattern.matches(self, line: [Text]) -> Bool { @read(line) is not none }
 
-// `dead_ends` has the sizes of the tails that didn't match, so that no pair is tried twice.
-fn read_rest<K: Copy>(
+pub fn Pattern.matches_uncut(self, line: [Text]) -> Bool { @read_uncut(line) is not none }
+
+// What's left of a line: these tokens, without the first `cut` bytes.
+data Rest { tokens: [Text], cut: Size = 0 }
+
+fn Rest.skip(self, bytes: Size) -> Rest {
+  if @cut + bytes < @tokens[0].size {
+    Rest { ..self, cut: @cut + bytes }
+  } else {
+    Rest { tokens: @tokens[1..] }
+  }
+}
+
+fn Rest.after(self, token: Str) -> Rest? {
+  first = try @tokens.first()
+  if first.bytes[@cut..].starts_with(token) { @skip(token.size) } else { none }
+}
+
+fn Rest.after_word(self, word: Word) -> Rest? {
+  var rest = self
+  for index, token in word.tokens {
+    if index > 0 and rest.cut > 0 { return none }
+    rest = try rest.after(token)
+  }
+
+  rest
+}
+
+// The parts and the places in the line from which nothing matched, so that none is tried twice.
+type DeadEnds = Set<(Int, Int, Int)>
+
+fn read_rest<K: Copy + Owned>(
   parts: [Part<K>],
-  line: [Text],
-  edit dead_ends: Set<(Int, Int)>,
+  index: Size,
+  joints: [Int],
+  line: Rest,
+  edit dead_ends: DeadEnds,
 ) -> List<Capture<K>>? {
-  part = parts.first() else return if line.is_empty() { [] } else { none }
-  if dead_ends.has((parts.size, line.size)) { return none }
+  if line.cut > 0 and not joints.has(index) { return none }
+  part = parts.get(index) else return if line.tokens.is_empty() { [] } else { none }
+  if dead_ends.has((index, line.tokens.size, line.cut)) { return none }
+  next = index + 1
   match part {
-    :literal(token) => {
-      if line.first() != token { return none }
-      return read_rest(parts[1..], line[1..], edit dead_ends)
+    :literal(token) => return read_rest(parts, next, joints, try line.after(token), edit dead_ends)
+    :anything => {
+      var rest = line
+      loop {
+        if read_rest(parts, next, joints, rest, edit dead_ends) is some(found) { return found }
+        if rest.tokens.is_empty() { break }
+        rest = if joints.has(next) { rest.skip(1) } else { Rest { tokens: rest.tokens[1..] } }
+      }
     }
-    :anything => for skipped in 0..=line.size {
-      if read_rest(parts[1..], line[skipped..], edit dead_ends) is some(rest) { return rest }
-    }
-    :hole(hole) => for word in hole.words_at(line) {
-      if read_rest(parts[1..], line[word.tokens.size..], edit dead_ends) is some(rest) {
-        return [Capture { key: hole.key, value: word.value }] + rest
+    :hole(hole) => for (value, rest) in hole.values_at(line) {
+      if read_rest(parts, next, joints, rest, edit dead_ends) is some(found) {
+        return [Capture { key: hole.key, value }] + found
       }
     }
   }
 
-  dead_ends.add((parts.size, line.size))
+  dead_ends.add((index, line.tokens.size, line.cut))
   none
 }
 
 // The ways in which a hole can match the start of a line, longest first.
-fn Hole.words_at(self, line: [Text]) -> List<Word> {
-  var found = @words.filter(word => line.first_items(word.tokens.size) == word.tokens)
-  if @takes_count and line.first() is some(token) and token.parse_digits(10) is some(count) {
-    found.push(Word { tokens: [token], value: count })
+fn Hole.values_at(self, line: Rest) -> List<(Int, Rest)> {
+  var found = List<(Int, Rest)>()
+  for word in @words {
+    if line.after_word(word) is some(rest) { found.push((word.value, rest)) }
   }
 
-  found.sorted_by(word => -word.tokens.size)
+  if @takes_count and line.tokens.first() is some(token) and token.parse_digits(10) is some(count) {
+    found.push((count, Rest { tokens: line.tokens[1..] }))
+  }
+
+  found.sorted_by(((_, rest)) => (rest.tokens.size, -rest.cut))
 }
 
 // Finds a hole that may be blank, where the tokens around it don't show whether it is.
@@ -128,7 +209,7 @@ pub fn Pattern.unclear_blank(self) -> K? {
 
 // If the first part is taken for blank, its token has to go to the next, and that one's to the
 // next, until a part that was blank takes one. Returns a hole at either end of such a shift.
-fn blank_that_shifts<K: Copy>(parts: [Part<K>]) -> K? {
+fn blank_that_shifts<K: Copy + Owned>(parts: [Part<K>]) -> K? {
   var givers: List<Int> = [0]
   for index in 1..parts.size {
     part = parts[index]

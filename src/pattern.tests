@@ -3,7 +3,11 @@ fn test_hole(name: Str) -> Hole<Text>? {
   match name {
     "n" => Hole { key: "n", words: [], takes_count: true }
     "word" => Hole { key: "word", words }
-    "label" => Hole { key: "label", words: Atom.label.choices.map(text => Word(text, text.size)) }
+    "label" => Hole {
+      key: "label",
+      words: Atom.label.choices.map(text => Word(text, text.size)),
+      may_cut: true,
+    }
     else => none
   }
 }
