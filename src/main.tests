@@ -321,6 +321,26 @@ test "a move may be named by two digits, or by a label that begins with another"
   })
 }
 
+test "boards whose two rows have no labels may follow one another" {
+  with_tool(() => {
+    write_profile("A", one_line_json.replace(" / ", `", "`))
+    [start, move, count] = [position.start.summary(), white_has_82, fair_count].map(
+      shown => ScriptStep.stdout("{shown.replace(" / ", "\r\n")}\r\n")
+    ) else panic("there are three boards")
+
+    result = ScriptStep.stdout("White wins\r\n")
+    Exec.register("A", Script { steps: [start, move, :stdout("I play 5\r\n"), count, result] }, [
+      "--first",
+    ])
+    Exec.register("A", Script {
+      steps: [start, :stdout("Move?\r\n"), :read_until("\r"), move, count, result],
+    })
+
+    install_ending("B", [white_has_82, fair_count, "White wins"])
+    expect_both_games(none)
+  })
+}
+
 // The positions after White's pit 7, Black's pit 9 and White's pit 1.
 const after_7: Text = "9 9 9 9 9 9 1 10 10 (10) / 10 10 10 10 10 0 9 9 9 (0)"
 const after_9: Text = "10 10 10 10 10 10 2 11 10 (10) / 10 10 10 10 10 0 9 9 1 (0)"
