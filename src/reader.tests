@@ -167,3 +167,50 @@ test "any output at all can be read" (output: List<u8>, in_place: Bool) {
   reader.close()
   expect reader.end_turn(:exited).boards.is_empty()
 }
+
+// A pattern for the line above a board's rows, or below them.
+table Edge | patterns: List<Text> {
+  nothing  | []
+  rule     | ["---"]
+  any_line | [`{*}`]
+}
+
+table Filler | text: Str {
+  nothing    | ""
+  blank      | "\r\n"
+  move       | "I play b\r\n"
+}
+
+type BoardNumber = u32 where it <= 3
+type Series = List<(BoardNumber, Filler)> where it.size <= 4
+
+test "just the boards that were drawn are read, however they're framed and spaced" (
+  series: Series,
+  has_labels: Bool,
+  above: Edge,
+  below: Edge,
+) {
+  var source = sample(), output = "Hello\r\n"
+  for (number, filler) in series {
+    // One rule may end a board and begin the next.
+    if above is :rule and not output.ends_with("---\r\n") { output += "---\r\n" }
+    output += "{drawn(number)}{if below is :rule { "---\r\n" } else { "" }}{filler.text}"
+  }
+
+  if not has_labels {
+    source.board = source.board.map(line => without_labels(line))
+    output = without_labels(output)
+  }
+
+  source.board = above.patterns + source.board + below.patterns
+  var reader = reader_for(source), expected = series.map(((number, _)) => board(number))
+  expected.dedup()
+  expect reader.turn_of("{output}Move?\r\n").boards == expected
+}
+
+fn without_labels(text: Str) -> Text { text.replace("Me ", "").replace("You ", "") }
+
+test "a board's last line may be the prompt" {
+  var reader = reader_for(Profile { ..sample(), prompt: [`You {*}`] })
+  expect reader.turn_of(drawn(1)) == Turn { boards: [board(1)], stop: :prompt }
+}
