@@ -22,6 +22,7 @@
 - An opening's moves are off the clock, and are checked like any others. One that's illegal, or that ends the game, sets the game aside.
 - A program that draws a board before the first move has to show nine stones in each pit.
 - If a program draws several boards, the last counts for its own move, for an opening's move and while it waits. For its opponent's move, the first new one counts. So a program that doesn't draw its opponent's move, or draws it stone by stone, is disputed.
+- A printed row belongs to just one board, the first that it fits. Two boards may share a line that has no holes, such as a border.
 - Tuzdyks are part of a position. A program that doesn't mark them is disputed at the first one that its opponent marks.
 - If a program that's given a move names a pit, draws exactly one new board and asks for the next move, and that board is neither the mover's move nor its final count, the reason is "a program drew only one board for two moves". An opening's moves never get that reason.
 - At the end of a game, a program may draw the last move, the final count or both. Whatever they both draw has to be the same, with 162 stones. Of the boards that come within half a second after the result, and before the starting position of a new game, the first new one is still compared, and the last is the program's last board.

@@ -23,6 +23,7 @@ data Progress {
   stop: Stop? = none,
   phase: Phase = :open,
   recent_lines: List<Tokens> = [],
+  lines_since_board: Int? = none,
   answers_given: Int = 0,
   follows_cue: Bool = false,  // whether the last line said that the board is drawn
 }
@@ -105,8 +106,17 @@ fn Reader.read_line(edit self, line: Tokens) {
   edit recent = @progress.recent_lines
   if recent.size == @dialect.board.height() { _ = recent.remove(0) }
   recent.push(line)
-  if not @dialect.draws_in_place() { @note_board(@dialect.board.read(@progress.recent_lines)) }
+  if not @dialect.draws_in_place() { @read_printed_board() }
   @read_announcement(line)
+}
+
+// If its rows look alike, the end of one board and the start of the next would pass for a third.
+fn Reader.read_printed_board(edit self) {
+  if edit @progress.lines_since_board is some(lines) { lines += 1 }
+  board = @dialect.board.read(@progress.recent_lines) else return
+  if @progress.lines_since_board is some(lines) and lines < @dialect.board.min_spacing() { return }
+  @progress.lines_since_board = 0
+  @note_board(board)
 }
 
 fn Reader.read_announcement(edit self, line: [Text]) {

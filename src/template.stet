@@ -111,6 +111,13 @@ fn marks(texts: [Text]) -> List<Word> { texts.map(text => Word(text, mark)) }
 
 pub fn Template.height(self) -> Int { @lines.size }
 
+// How far apart two boards have to be for each to have its own numbers. They may share a border.
+pub fn Template.min_spacing(self) -> Int {
+  first = @lines.find_where(line => not line.keys().is_empty()) else panic("a board has holes")
+  last = @lines.find_last_where(line => not line.keys().is_empty()) else first
+  last - first + 1
+}
+
 pub fn Template.has_line(self, line: [Text]) -> Bool { @lines.any(each => each.matches(line)) }
 
 // Returns the position if these lines, and no others, are a board.
