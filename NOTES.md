@@ -28,7 +28,7 @@
 - At the end of a game, a program may draw the last move, the final count or both. Whatever they both draw has to be the same, with 162 stones. Of the boards that come within half a second after the result, and before the starting position of a new game, the first new one is still compared, and the last is the program's last board.
 - If both programs end on a board other than the last move, those are their final counts. If they differ, the last move isn't accepted, and that reason comes before different results. A board that's drawn in place and stands through a pause is still a program's final count once it's wiped, or a new game has begun.
 - If a game would stand but for the stones on a last board, its last move isn't accepted, and its record shows each program's last board. Any other reason for a dispute comes first. An earlier board that only one program draws, as while it sows, isn't counted.
-- If one program ends the game, and the other names and draws another move first, the game is set aside even if they give the same result. But a program that draws in place, or has ever named two pits in one turn, may be showing an old move. From such a program, the pit of either of the last two moves isn't taken for a new one.
+- If one program ends the game, and the other names and draws another move first, the game is set aside even if they give the same result. But a program that draws in place, or has ever named two pits in one turn, may be showing an old move. From such a program, the pit of either of the last two moves isn't taken for a new one, once its opponent has announced a result.
 - A program loses if it finishes its move late. If it crashes, resigns or never finishes, it loses only if it had shown the last accepted position and nothing newer. Otherwise the game is set aside, since an illegal move or a wrong template could be the cause. So one that hangs before drawing its opponent's move doesn't lose.
 - A late move loses even if it would have won, but a disagreement in the same turn comes first.
 - The referee calls no draw. It sets a game aside when a position comes up for the fifth time with the same side to move, counting the starting position and the opening.
@@ -53,7 +53,7 @@ These come before the other rules, but not before those that must always hold.
 - The move that leaves 82 stones has to be accepted like any other. If the opponent shows another position, or resigns, hangs or crashes before it shows any, the game is set aside.
 - That move is passed on if it was named and drawn in time, however and whenever the mover's turn then ends. One that's named or drawn late is judged as without the option.
 - If the mover asks for the next move, its last board counts. Otherwise its first or its last does, whichever is the opponent's first new one. So a final count of 82 doesn't stop a game if the opponent first shows the move with fewer.
-- A board with 82 that's drawn in place and stands through a pause is still the mover's last if it's then wiped, or gives way to the starting position. If another board is drawn over it, it still counts as the move, provided that it has 162 stones and the mover doesn't ask for the next. The opponent's counts as its first new one, unless another had been read before it. This holds even if both programs then announce a result.
+- A board with 82 that's drawn in place and stands through a pause is still the mover's last if it's then wiped, or gives way to the starting position. If a new position is drawn over it, it still counts as the move, provided that it has 162 stones and the mover doesn't ask for the next. The opponent's counts as its first new one, unless another had been read before it. This holds even if both programs then announce a result.
 - The win isn't an announced result. So it stands if just one program ends the game at that move, even with another result or a wrong final count. If both do, the option changes nothing else: they can still disagree, and the mover can still lose by announcing late.
 - If the opening leaves a store with 82, one more move is played.
 - In a game that's stopped, each program's time runs until it showed the last move. The record has no screens.

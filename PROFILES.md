@@ -23,7 +23,7 @@ Those marked * are required.
 |-|-|
 | `name` * | the name in the records and standings |
 | `command` * | the program and its arguments, which is run in the profile's folder with no shell |
-| `answers` | questions that the program may ask at any time, each as `{"question": PATTERN, "keys": KEYS}` |
+| `answers` | questions that the program may ask in any of its turns, each as `{"question": PATTERN, "keys": KEYS}` |
 | `as_white`, `as_black` | more `arguments` and `answers`, to make the program play that side. White moves first |
 | `board` * | a pattern for each line of the board, in order, leaving out blank lines (see below) |
 | `tuzdyk`, `empty` | what's drawn in a captured pit, and in place of 0 |
@@ -57,7 +57,7 @@ This reason means that a program was given a move, named its reply and asked for
 - **The record.** If the one board is from before the reply, the programs do disagree about the typed move. If the program hadn't replied at all, `plays` matches too much.
 
 ## Programs that draw in place
-If a program changes a few numbers on a board that stays on the screen, its board can't be read at just any moment. List in `drawn` the patterns of something that it writes once the human's move is on the screen, such as `Thinking...`. The board is read then, at each prompt and ending, and again half a second after an ending. With `--stop-at-82`, the move that ends the game is also read whenever the output pauses. The program's own move is read from the lowest line of the screen that names one.
+If a program changes a few numbers on a board that stays on the screen, its board can't be read at just any moment. List in `drawn` the patterns of something that it writes once the human's move is on the screen, such as `Thinking...`. The board is read then, at each prompt and ending, and again half a second after an ending. A final count is also read if it stands through a pause and is then wiped, and so is the move that ends the game with `--stop-at-82`. The program's own move is read from the lowest line of the screen that names one.
 
 ## Openings
 An opening is typed into a mode in which the human plays both sides. There, `c` and `computer` mean Black.
@@ -70,7 +70,7 @@ An opening is typed into a mode in which the human plays both sides. There, `c` 
 | `wait` | keys that make it take the other side and prompt again, if any are needed |
 
 ## Programs that can't be refereed
-These are the known kinds of program that play correctly, and yet have games set aside whatever their profiles say. Look for an option that changes what the program prints, or else change the program.
+These are the known kinds of program that play correctly, and yet have games set aside. Look for an option that changes what the program prints, or else change the program, and then `replay`.
 
 **During a game,** a program that:
 - doesn't draw the board after its opponent's move, or after its own.
@@ -81,25 +81,35 @@ These are the known kinds of program that play correctly, and yet have games set
 - doesn't mark tuzdyks. It's disputed at the first one that its opponent marks.
 - resigns before it has drawn its opponent's move, or after it has drawn a newer board.
 - asks more than 200 questions in one turn.
+- asks a question while it waits at its prompt, such as an offer of a hint. It gets its opponent's move as the answer, so turn that off.
+- shows a spinner after a question, on the same line. The question is answered again each time that it turns. Use dots, or a new line.
+- drops typed-ahead keys before it reads each one, as Python's `tty.setraw` does, since a move's keys are typed at once. Have it set the terminal's mode just once.
+- has rows that look alike, and prints a lone line that looks like them just above a board. Label the rows.
 
 **At the start,** a program that:
 - draws a sample board, as in its instructions, and doesn't draw the starting position after it.
+- as White, draws three or more sample boards before the starting position. Skip its instructions.
 - as White, doesn't draw the starting position, and draws its first move stone by stone.
 - has no mode in which the human plays both sides. It can play from the start, but a tournament with openings is refused.
+- writes nothing at the `wait` keys, as a full-screen program may if its screen stays the same. `check` finds this. Have it write a message and its prompt again.
 
 **At the end,** a program that:
 - doesn't announce the result.
 - adds up its stores and leaves its pits full, so that its last board has more than 162 stones.
 - draws only the last move, against one that draws only the final count, or the other way round.
+- gives its result and then draws the last move and a final count, against one that draws only the count. Have it give its result last.
 - draws its own last move stone by stone, unless both programs end on the same board and its opponent draws no other.
 - names a pit, such as the one that was typed, as it draws its opponent's last move and a final count, if `plays` can't tell that from a move of its own. It's taken to have played on, unless it's known to repeat moves (see [NOTES.md](NOTES.md)).
 - draws the last move more than half a second after the result.
 - starts a new game and moves at once, without drawing the starting position. That move is taken for part of the old game.
+- draws in place, and writes its result between the board's rows, since the board is then read half redrawn. Put the result below the board.
+- draws in place, and ends the game with a final count and its old move still on the screen, against one that plays on. The old move is typed in as a new one, so the record disputes a move that nobody made. Have it wipe that move, or use `--stop-at-82`.
 - draws in place, writes the result above its board, and clears the screen within half a second. The board isn't there yet when the result is read, and it's gone when the screen is read again.
 
-With `--stop-at-82`, a game that only one program ends at 82 stones, or neither, just needs both to draw the position after that move. `check` still needs a result.
+With `--stop-at-82`, a game that only one program ends at 82 stones, or neither, needs both to draw the position after that move, within the limits that [README.md](README.md) gives. `check` still needs a result.
 
 **On the terminal,** a program that:
 - writes in an encoding other than UTF-8, such as Windows-1251, where a pattern needs a letter that isn't ASCII.
 - lets its rows run on past the right edge with no newline, since they're read as one line.
+- writes its board over a line that had wrapped, or just after a `readline` prompt and move that exactly fill a row. More `columns` in its profile may help, if no line then wraps.
 - has the VT100's origin mode on, since its lines are then misread.

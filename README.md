@@ -25,9 +25,17 @@ It exits with 1 if a check fails, with 2 for bad input, a tournament that can't 
 ## Stopping at 82 stones
 A side with 82 stones in its store can't be caught. Some programs stop there, and others play on until a row is empty. Give `play` the option `--stop-at-82` if any of yours plays on. Without it, most games between the two kinds are set aside because "the programs disagree about the end of the game", and two that play on use up the lesson. Leave it out if you want to look for mistakes in how they play the rest of a game.
 
-The game then ends at the first move after the opening that leaves a store with 82 or more, whoever made it, and the result reads `1-0 (Aru has 84 stones)`. The move has to be made in time, and both programs have to show the same position after it, with 162 stones. Neither has to announce the win, and either may then reply, resign, hang or crash, though a hang can take the rest of that program's clock to notice. If both end the game at that move, or it ends sooner, it's judged as usual.
+The game then ends at the first move after the opening that leaves a store with 82 or more, whoever made it, and the result reads `1-0 (Aru has 84 stones)`. The move has to be made in time, and both programs have to show the same position after it, with 162 stones. Neither has to announce the win, and once it has shown the move, either may reply, resign, hang, crash or wipe its screen, within the limits below. If both end the game at that move, or it ends sooner, it's judged as usual.
 
-A board that's drawn in place may then be cleared or scrolled away, so long as it stood through a pause in the output (the profile's `pause_ms`, 20 ms by default). One that's wiped with no pause may be missed, and the winner can then forfeit. Make such a program wait a moment first.
+| Limit | What you can do |
+|-|-|
+| A board that's drawn in place has to stand through a pause in the output (`pause_ms`, 20 ms by default). One that's wiped with no pause may be missed, and the winner can then forfeit. | Make the program wait a moment before it wipes the board. |
+| A beaten program that resigns, hangs or crashes before it draws the winning move has the game set aside. | Mend it and replay, or judge the game from its record. |
+| A win is set aside if the mover prints a board both before and after the winning one, as when it shows its sowing and a final count. | Turn either off, and replay. |
+| A win is set aside if the mover goes on to draw a final count, or print a new game's start, and asks for a move with no result. | Make it announce the result first, and replay. |
+| A program that draws in place, or repeats old moves, may end its game by a reply from the same pit as one of the last two moves. If the mover announced a result too, that reply is taken for a final count, so the result lacks the stones, or the game is set aside. | Make that program stop at 82. |
+| A hang after the winning move can take the rest of that program's clock to notice. | Mend it, or give a shorter `--time`. |
+| A mover that shows 82 in time but announces it late loses on time, if its opponent announces too. | Take out its delay, or give a longer `--time`. |
 
 ## A whole round
 **Play.** This uses a copy of the examples, since Dana is going to be mended. Half the games are played in one lesson, and the rest in the next.
@@ -78,13 +86,20 @@ The folder's `tournament.json` holds the openings, the clocks, the results and w
 Don't edit, move or remove a record, or edit `tournament.json`. The tournament is refused as damaged until that file is put back. A second run in the same folder is refused too, though on a network disk one from another machine may not be.
 
 ## What can go unnoticed
-At the end of a game:
-- An extra move that looks like an old one. From a program that draws in place or repeats old moves, the pit of either of the last two moves isn't taken for a new move.
+These can score at the end of a game. To find them, play each program to the end by hand, and read the records' final positions.
+- An extra move that looks like an old one. If both programs announce a result, and one draws in place or repeats old moves, the pit of either of the last two moves isn't taken for a new move of its own.
+- A result that contradicts the board, if both programs announce it, even with `--stop-at-82`.
 - A mistake on a board that only one program draws, unless it's that program's last board and doesn't have 162 stones.
-- A wrong final count that isn't read as the last board: one that comes more than half a second after the result, or is followed by a new game's move without the starting position. A board that's drawn in place is read only at the moments that PROFILES.md gives.
+- A wrong final count that isn't read as the last board: one that comes more than half a second after the result, is followed by any board but the starting position, or is drawn in place and wiped with no pause. Have the program draw its count before its result, and leave it there.
+
+## Forfeits that aren't the program's fault
+These read "ran out of time". A forfeit isn't replayed, so run `check` on each profile first. If one has scored, mend the cause and `play` into a new folder.
+- The profile leaves out a question, such as "Press Enter", at which the program waits before its move. Add it to `answers`.
+- The profile's `play` keys for an opening are wrong, as with `go` for `go\r`.
+- The referee itself was frozen, as by `kill -STOP`, while a program was to move. To take a break, use Ctrl-C and then `resume`.
 
 ## What's proved
-**Judging a game.** These rules are proved for the boards, moves and endings that the referee has read. Reading them from a screen, turning the board round and timing a turn are only tested. A board that's missed or misread can still give a wrong result, and [REVIEWS.md](REVIEWS.md) has cases.
+**Judging a game.** These rules are proved for the boards, moves and endings that the referee has read. Reading them from a screen, turning the board round and timing a turn are only tested. A board that's missed or misread can still give a wrong result, as in the limits above and in PROFILES.md.
 
 Moves:
 - A program that has to wait for its first move is ready exactly if it asks for one, and its last board, if it draws any, is the agreed position.
@@ -94,9 +109,10 @@ Moves:
 
 Endings:
 - A result stands if both programs announce it after an accepted move, and the opponent hasn't made another move first. It never stands unless each one's last board has 162 stones. The only other results are a forfeit and a win at 82 stones.
-- If both draw the last move and then a final count, they have to agree on each. But only the first new board after a result is compared, so two different counts that come later can both pass.
+- If both draw the last move and then a final count, they have to agree on each, wherever their results come. A program's final count is its last board, if that isn't the move.
 - A program that has to move forfeits exactly if it finishes its move late, or if it hangs, crashes or resigns after showing the position that it has to move from, and nothing newer. Any other failure to move sets the game aside. The next rule is the one exception.
-- With `--stop-at-82`, a move wins at 82 exactly if it's named and drawn in time, both programs show the same position with 82 or more in a store and 162 in all, and they don't both end the game there. Only some boards count for this: the opponent's first new one, and the mover's last, or also its first if it doesn't ask for another move. It doesn't matter how late the mover's turn ends. No other late or unfinished move is accepted.
+- With `--stop-at-82`, a move wins at 82 exactly if it's named and drawn in time, both programs show the same position with 82 or more in a store and 162 in all, and they don't both end the game there. Only some boards count for this: the opponent's first new one, and the mover's last. If the mover doesn't ask for another move, so do its first and any that stood in place through a pause. It doesn't matter how late the mover's turn ends. No other late or unfinished move is accepted.
+- Putting a wiped win back in a turn adds no board or move that wasn't seen. That it's always put back is only tested.
 - A game that would go on is set aside when a position comes up for the fifth time with the same side to move, and not for an earlier repetition.
 - Nothing changes a game once it's set aside or over.
 
@@ -114,7 +130,7 @@ Endings:
 - The referee changes, moves and removes no record, and replaces only `standings.txt` and `tournament.json`. That says nothing about the programs that it runs.
 
 ## What's only tested
-Besides the above: stopping the clocks at 82 stones, stopping the programs, signals, the refusals, runs that start at once, and going on after a kill, a power cut or a failed write. So is the rule that a tournament played in pieces ends like one played at once. Whole games with their clocks, series of runs, the standings and the matching of patterns are compared with plain models, on generated inputs. The scripts in test/ play on real pseudo-terminals, with programs that scroll, draw in place, hang, crash and flood. They're all stand-ins, and none of the school's own programs has been tried.
+Besides the above: stopping the clocks at 82 stones, keeping a final count that's wiped, stopping the programs, signals, the refusals, runs that start at once, and going on after a kill, a power cut or a failed write. So is the rule that a tournament played in pieces ends like one played at once. Whole games with their clocks, series of runs, the standings, the matching of patterns and the refusal of blank marks are compared with plain models, on generated inputs. The scripts in test/ play on real pseudo-terminals, with programs that scroll, draw in place, hang, crash and flood. They're all stand-ins, and none of the school's own programs has been tried.
 
 ## What's checked at run time
 Profiles and openings are checked when they're read, and the results folder has to be empty when a tournament begins. When it goes on, `tournament.json` and every record are checked against their checksums, which catch accidents but not forgery.

@@ -1,4 +1,5 @@
 # Reviews
+Bugs 1, 2, 3, 6 and 9 have since been mended. The owner has left the rest, and the questions, as limits, which README.md and PROFILES.md give.
 
 ## 2027-01-08, at bd41c6d
 Tried on the built program, with stand-ins on real terminals:
