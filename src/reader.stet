@@ -159,7 +159,8 @@ fn Reader.note_standing_board(edit self) {
   lines = @screen_lines()
   board = @dialect.board.find(lines) else return
   if board == position.start {
-    if @progress.stop is not none { @progress.phase = :closed }
+    is_new = @progress.turn.last_board() is some(last) and last != board
+    if is_new and @progress.stop is not none { @progress.phase = :closed }
     return
   }
 

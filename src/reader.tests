@@ -160,6 +160,17 @@ test "a board that was changed in place before a hang is seen, so that isn't a f
     == Turn { boards: [board(1), board(2)], stop: :silent, repeats_moves: true }
 }
 
+test "the starting position only begins a new game if it's drawn over another" {
+  var reader = reader_for(Profile { ..sample(), drawn: ["Thinking"] })
+  reader.receive("{drawn(0)}I win\r\n")
+  for number in [1, 0, 2] {
+    expect reader.pause() is none
+    reader.receive(at(1, 1, drawn(u32(number))))
+  }
+
+  expect reader.end_turn(:silent).last_board() == board(1)
+}
+
 test "any output at all can be read" (output: List<u8>, in_place: Bool) {
   var reader = reader_for(Profile { ..sample(), drawn: if in_place { [] } else { none } })
   reader.receive(output)
