@@ -95,6 +95,7 @@ These are the known kinds of program that play correctly, and yet have games set
 
 **At the end,** a program that:
 - doesn't announce the result.
+- resigns at the last move, in place of giving the result, and so avoids its loss. Use `--stop-at-82`.
 - adds up its stores and leaves its pits full, so that its last board has more than 162 stones.
 - draws only the last move, against one that draws only the final count, or the other way round.
 - gives its result and then draws the last move and a final count, against one that draws only the count. Have it give its result last.
