@@ -3,40 +3,13 @@
 //
 // A program's move is only a proposal until its opponent has been given it, and has drawn the same
 // position.
-import ./position { PitNumber, Position, Side, Stones, all_stones }
-import ./turn { Result, Stop, Turn }
+import ./outcome { Account, Dispute, Forfeit, Outcome, Reason, account, dispute }
+import ./position { PitNumber, Position, Side, all_stones }
+import ./turn { Stop, Turn }
+
+part game_rules
 
 pub data Move { pit: PitNumber, position: Position }
-
-pub table Reason      | explanation: Str {
-  not_ready           | "a program wasn't ready to play from the agreed position"
-  different_positions | "the programs show different positions"
-  one_board           | "a program drew only one board for two moves"
-  wrong_total         | "the position doesn't have 162 stones"
-  not_confirmed       | "a program didn't show the position after a move that was typed"
-  no_move             | "a program didn't name a move, show it and ask for the next"
-  different_results   | "the programs disagree about the end of the game"
-  played_on           | "one program ended the game, but the other made another move"
-  repetition          | "the same position keeps coming back, and neither program ends the game"
-}
-
-// What one program said about the disputed position.
-pub data Account { position: Position? = none, stop: Stop? = none }
-
-// `pit` is the move that wasn't accepted, if one was named.
-pub data Dispute { reason: Reason, pit: PitNumber?, white: Account, black: Account }
-
-pub table Forfeit | words: Str {
-  time            | "ran out of time"
-  crash           | "crashed"
-  resignation     | "resigned"
-}
-
-pub type Outcome =
-  | agreed(Result)
-  | reached_82(winner: Side, store: Stones)
-  | forfeited(Side, Forfeit)
-  | disputed(Dispute)
 
 // Two programs can pass a few stones round for ever, in almost no time on their clocks.
 const max_repetitions = 5
@@ -556,181 +529,4 @@ table forfeit_for(stop: Stop) -> Forfeit? {
   :crashed                                    => :crash
   :resigned                                   => :resignation
   :prompt or :ended(_) or :refused or :exited => none
-}
-
-fn account(shown: Position?, heard: Turn) -> Account {
-  Account { position: shown, stop: heard.stop }
-}
-
-// `own` is the account that `side` gave, and `other` is its opponent's.
-fn dispute(reason: Reason, pit: PitNumber?, side: Side, own: Account, other: Account) -> Outcome {
-  (white, black) = if side is :white { (own, other) } else { (other, own) }
-  :disputed(Dispute { reason, pit, white, black })
-}
-
-// The rest of this file says what NOTES.md's rules mean, for the claims. It mustn't call the code
-// that it checks.
-
-pub spec fn has_82(board: Position) -> Bool { board.white.store >= 82 or board.black.store >= 82 }
-
-// Whether the last move left `side` with this store, and that's more than all the other stones.
-pub spec fn ends_with_store(moves: [Move], side: Side, store: Int) -> Bool {
-  board = moves.last()?.position else return false
-  own = if side is :white { board.white } else { board.black }
-  own.store == store and store > 162 - store
-}
-
-spec fn Proposal.is_finished_in_time(self) -> Bool { @stop is :prompt | :ended(_) and not @is_late }
-
-// Without the option, no board is decisive, so every proposal was finished in time.
-spec fn Proposal.is_allowed(self, stop_at_82: Bool) -> Bool {
-  (@is_finished_in_time() or not @decisive.is_empty())
-    and (@stop is not :prompt or @first == @last)
-    and (every board in @decisive {
-      stop_at_82
-        and has_82(board)
-        and (board == @first or board == @last or (@stop is not :prompt and board.stones() == 162))
-    })
-    and every board in [@first, @last] {
-      if stop_at_82 and has_82(board) and not @is_late { @decisive.has(board) }
-    }
-}
-
-// Whether the game may stop at a board that the mover drew in this turn.
-spec fn Game.may_stop_at(self, board: Position, heard: Turn) -> Bool {
-  @stop_at_82 and has_82(board) and (not heard.is_late or heard.timely_boards.has(board))
-}
-
-spec fn Game.may_stop_at_glimpse(self, board: Position, heard: Turn) -> Bool {
-  heard.stop is not :prompt
-    and board != @position()
-    and board.stones() == 162
-    and @may_stop_at(board, heard)
-    and any glimpse in heard.glimpses { glimpse.board == board }
-}
-
-// The mover's drawing of the move itself, given the opponent's new boards.
-spec fn Proposal.move_board(self, boards: [Position]) -> Position {
-  if boards.first() is some(theirs) and theirs != @last and @decisive.has(theirs) {
-    theirs
-  } else {
-    @first
-  }
-}
-
-// Whether the first of the opponent's new boards is one that the game may stop at, and adds up.
-spec fn Game.both_show_82(self, boards: [Position]) -> Bool {
-  (some(made), some(first)) = (@proposal, boards.first()) else return false
-  made.decisive.has(first) and first.stones() == 162
-}
-
-spec fn Game.has_lost_by_late_82(self, made: Proposal?) -> Bool {
-  @stop_at_82 and made?.is_late == true and @outcome == :forfeited(@mover(), :time)
-}
-
-// Whether the game was set aside, with `own` as the account of `side` and `other` as its
-// opponent's.
-spec fn has_accounts(outcome: Outcome?, side: Side, own: Account, other: Account) -> Bool {
-  some(:disputed(found)) = outcome else return false
-  found.account_of(side) == own and found.account_of(side.other()) == other
-}
-
-spec fn is_disputed_for(outcome: Outcome?, reason: Reason, pit: PitNumber) -> Bool {
-  outcome is some(:disputed(found)) and found.reason == reason and found.pit == pit
-}
-
-spec fn Dispute.account_of(self, side: Side) -> Account {
-  if side is :white { @white } else { @black }
-}
-
-// How often the game has been at its present position an even number of moves ago, counting now.
-spec fn times_seen(moves: [Move]) -> Int {
-  present = moves.last()?.position else position.start
-  at_start = if present == position.start and moves.size % 2 == 0 { 1 } else { 0 }
-  at_start + range_list(0, moves.size)
-    .count(index => moves[index].position == present and (moves.size - 1 - index) % 2 == 0)
-}
-
-// Whether both programs end the game with the proposed move, given the opponent's new boards.
-spec fn Game.both_end_here(self, boards: [Position], heard: Turn) -> Bool {
-  made = @proposal else return false
-  is_old_move = heard.repeats_moves and (heard.pit == made.pit or heard.pit == @moves.last()?.pit)
-  made.stop is :ended(_)
-    and heard.stop is :ended(_)
-    and (boards.size <= 1 or heard.pit is none or is_old_move)
-}
-
-// The position after a move that both programs show, given the opponent's new boards.
-spec fn common_position(made: Proposal, boards: [Position], is_over: Bool) -> Position? {
-  (some(first), some(last)) = (boards.first(), boards.last()) else return none
-  (same_move, same_count) = (made.move_board(boards) == first, made.last == last)
-  if not is_over {
-    if same_move { first } else { none }
-  } else if made.move_board(boards) != made.last and first != last {
-    if same_move and first.stones() == 162 and same_count { last } else { none }
-  } else {
-    if same_count { last } else if same_move { first } else { none }
-  }
-}
-
-// The dispute names the move, and has the first pair of boards that shows what's wrong with it.
-spec fn disputes_move(
-  outcome: Outcome?,
-  mover: Side,
-  made: Proposal,
-  boards: [Position],
-  stop: Stop,
-  is_over: Bool,
-) -> Bool {
-  some(:disputed(found)) = outcome else return false
-  (ours, theirs) = (found.account_of(mover), found.account_of(mover.other()))
-  are_first = ours.position == made.move_board(boards) and theirs.position == boards.first()
-  are_last = ours.position == made.last and theirs.position == boards.last()
-  differ_in_both = made.move_board(boards) != boards.first() and made.last != boards.last()
-  found.pit == made.pit
-    and ours.stop == made.stop
-    and theirs.stop == stop
-    and (are_first or (are_last and is_over and not differ_in_both))
-    and (ours.position != theirs.position or ours.position?.stones() != 162)
-}
-
-// Why a typed move is disputed with these accounts, given the opponent's turn and its new boards.
-spec fn true_reason(found: Dispute, made: Proposal, boards: [Position], heard: Turn) -> Reason {
-  if boards.is_empty() { return :not_confirmed }
-  if found.white.position == found.black.position { return :wrong_total }
-  has_replied = heard.pit is not none and heard.stop is :prompt
-  if has_replied and boards.size == 1 and not boards.has(made.first) and not boards.has(made.last) {
-    :one_board
-  } else {
-    :different_positions
-  }
-}
-
-// What has to come of the mover's turn, in which it drew `newer` after the last accepted position.
-spec fn Game.has_judged_move(self, newer: [Position], heard: Turn) -> Bool {
-  has_moved = heard.pit is not none and not newer.is_empty() and heard.stop is :prompt | :ended(_)
-
-  // Both programs have shown every accepted position, except perhaps the starting one.
-  is_thinking = newer.is_empty() and (@moves.size > 0 or heard.boards.has(position.start))
-  may_stop = heard.pit is not none
-    and not newer.is_empty()
-    and (@may_stop_at(newer[newer.size - 1], heard)
-      or (heard.stop is not :prompt and @may_stop_at(newer[0], heard))
-      or any glimpse in heard.glimpses { @may_stop_at_glimpse(glimpse.board, heard) })
-
-  if (has_moved and not heard.is_late) or may_stop {
-    @outcome is none
-      and @proposal is some(made)
-      and made.last == newer.last()
-      and made.first == if heard.stop is :prompt { newer.last() } else { newer.first() }
-  } else if has_moved or (is_thinking and heard.stop is :silent) {
-    @outcome == :forfeited(@mover(), :time)
-  } else if is_thinking and heard.stop is :crashed {
-    @outcome == :forfeited(@mover(), :crash)
-  } else if is_thinking and heard.stop is :resigned {
-    @outcome == :forfeited(@mover(), :resignation)
-  } else {
-    @outcome is some(:disputed(found))
-      and found.account_of(@mover()) == Account { position: newer.last(), stop: heard.stop }
-  }
 }

@@ -1,4 +1,5 @@
 import ./helpers { board, short_board, stores }
+import ./turn { Result }
 
 fn after(turns: [Turn]) -> Game {
   var game = Game()

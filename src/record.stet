@@ -1,7 +1,8 @@
 // Writes a game down for people to read.
 import printf
 import unicode
-import ./game { Account, Dispute, Move }
+import ./game { Move }
+import ./outcome { Account, Dispute }
 import ./position { Side }
 import ./referee { Played }
 import ./turn

@@ -1,5 +1,5 @@
-import ./game { Outcome }
 import ./helpers { board, short_board }
+import ./outcome { Outcome }
 import ./referee { Seat }
 
 fn ending_in(outcome: Outcome) -> Played {

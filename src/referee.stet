@@ -1,6 +1,7 @@
 // Plays one game between two programs.
 import ./dialect { Dialect }
-import ./game { Game, Outcome }
+import ./game { Game }
+import ./outcome { Outcome }
 import ./player { Entrant, Player }
 import ./position { PitNumber, Side }
 import ./profile { Openings, Profile, Setup }

@@ -1,7 +1,8 @@
 import exec { Exec, FakeExec, FakeStreams, Script, ScriptStep, Scripts }
 import sim
-import ./game { Account, Dispute, Move }
+import ./game { Move }
 import ./helpers { board, drawing, sample, short_board, shows, stores }
+import ./outcome { Account, Dispute }
 import ./stand_in { Plan, PlannedMove }
 
 with Exec, Scripts = FakeExec.new(), Net = FakeStreams.new()
@@ -67,7 +68,7 @@ test "a program's clock adds up its moves" {
 
 test "a disagreement stops the game, and the screens are kept" {
   played = play(white(thinks: 1s), black(last_board: 4), [], limits)
-  expect played.outcome is :disputed(game.Dispute { reason: :different_positions, .. })
+  expect played.outcome is :disputed(Dispute { reason: :different_positions, .. })
   expect played.moves.size == 2
   expect played.black.screen.last() == "You win"
 }
@@ -132,8 +133,7 @@ test "an opening is typed to both programs off the clock, and then they take the
 
 test "nothing more is typed after a disagreement in the opening" {
   played = play(after_opening("white", 5, []), second_mover(), [1, 2], limits)
-  expect played.outcome
-    is :disputed(game.Dispute { reason: :different_positions, pit: some(1), .. })
+  expect played.outcome is :disputed(Dispute { reason: :different_positions, pit: some(1), .. })
   expect Exec.stdin_of(each(0, 1)) == "both\r9\r"
 }
 

@@ -1,6 +1,6 @@
 // Adds up the games of a tournament.
 import unicode
-import ./game { Outcome }
+import ./outcome { Outcome }
 import ./position { Side }
 import ./schedule { Pairing }
 import ./turn { Result }

@@ -1,4 +1,4 @@
-import ./game { Account, Dispute }
+import ./outcome { Account, Dispute }
 
 fn entry(white: Size, black: Size, outcome: Outcome) -> Entry {
   Entry { pairing: Pairing { white, black, opening: 0 }, score: score_of(outcome) }
