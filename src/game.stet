@@ -4,7 +4,8 @@
 // A program's move is only a proposal until its opponent has been given it, and has drawn the same
 // position.
 import ./outcome { Account, Dispute, Forfeit, Outcome, Reason, account, dispute }
-import ./position { PitNumber, Position, Side, all_stones }
+import ./position { PitNumber, Position, Side }
+import ./proposal { Proposal, objection }
 import ./turn { Stop, Turn }
 
 part game_rules
@@ -14,28 +15,14 @@ pub data Move { pit: PitNumber, position: Position }
 // Two programs can pass a few stones round for ever, in almost no time on their clocks.
 const max_repetitions = 5
 
-// A move that one program has shown. At the end of a game, a second board may follow the first,
-// with the remaining stones moved to the stores. `latest` is `last`, or a board that trails it.
-data Proposal {
-  pit: PitNumber,
-  first: Position,
-  last: Position,
-  latest: Position,
-  stop: Stop,
-  is_late: Bool,
-  // The boards that would stop the game at 82 stones, likeliest first. They're `first`, `last`, or
-  // others that were glimpsed.
-  decisive: List<Position>,
-}
-
 pub type Game {
   pub readonly stop_at_82: Bool,
   pub readonly moves: List<Move> = [],
   pub readonly outcome: Outcome? = none,
-  proposal: Proposal? = none,
+  pub readonly proposal: Proposal? = none,
 }
   claim every move in @moves { move.position.stones() == 162 }
-  claim if @proposal is some(made) { made.is_allowed(@stop_at_82) }
+  claim if @proposal is some(made) { is_allowed(made, @stop_at_82) }
 
   // Nobody wins by 82 stones without the option, or without having them in the final position.
   claim if @outcome is some(:reached_82(winner, store)) {
@@ -59,59 +46,7 @@ pub fn Game.awaited(self) -> (Side, PitNumber?) {
   spec moves_made = @moves.size + if @proposal is none { 0 } else { 1 }
   claim (result.0 is :white) == (moves_made % 2 == 0) and result.1 == @proposal?.pit
 
-  if @proposal is some(proposal) { (@mover().other(), proposal.pit) } else { (@mover(), none) }
-}
-
-// Spots the move that stops a game at 82 stones, in a turn that's still being read.
-pub type Watch { agreed: Position, typed: Proposal? }
-
-// It's `settled` once both programs have shown it, unless they may yet both announce a result.
-pub type Sighting = unseen | shown | settled
-
-// For the awaited side's turn.
-pub fn Game.watch(self) -> Watch? {
-  if @stop_at_82 { Watch { agreed: @position(), typed: @proposal } } else { none }
-}
-
-pub fn Watch.look(self, so_far: Turn) -> Sighting {
-  var boards = so_far.boards_after(@agreed)
-  if @typed is some(typed) and not boards.is_empty() {
-    if typed.confirmed_win(boards) is some((_, shown)) {
-      may_be_sowing = shown != typed.first and shown != typed.last
-      return if typed.stop is :ended(_) or may_be_sowing { :shown } else { :settled }
-    }
-
-    _ = boards.remove(0)
-  }
-
-  has_82 = (boards + so_far.wins_glimpsed(@agreed)).any(board => board.side_with_82() is not none)
-  if has_82 and so_far.pit is not none { :shown } else { :unseen }
-}
-
-// Puts a move to 82 stones back in a turn, if it stood through a pause and then left the screen.
-pub fn Watch.restore_win(self, take heard: Turn) -> Turn {
-  // No board or move is made up, and the turn still ends as it did.
-  claim every board in result.boards {
-    (old heard).boards.has(board)
-      or (old heard).wiped_board == board
-      or any glimpse in (old heard).glimpses { glimpse.board == board }
-  }
-
-  claim result.pit == (old heard).pit or result.pit == (old heard).glimpses.last()?.pit
-  claim result == Turn { ..old heard, boards: result.boards, pit: result.pit }
-
-  if @typed is some(typed) and typed.glimpsed_win(heard, @agreed) is some(win) {
-    heard.boards = [win] + heard.boards_after(@agreed)
-  }
-
-  // The program's own move has to have been named, and drawn in time.
-  var stood = heard.wins_glimpsed(@agreed)
-  if heard.wiped_board is some(wiped) and wiped != @agreed { stood.push(wiped) }
-  if not stood.any(board => heard.shows_82_in_time(board)) { return heard }
-  pit = heard.glimpses.last()?.pit else return heard
-  if heard.pit is none or heard.wiped_board is not none { heard.pit = pit }
-  if heard.wiped_board is some(wiped) and wiped != heard.boards.last() { heard.boards.push(wiped) }
-  heard
+  if @proposal is some(typed) { (@mover().other(), typed.pit) } else { (@mover(), none) }
 }
 
 // Takes the turn of a program that only has to wait for a move.
@@ -198,17 +133,17 @@ pub fn Game.hear(edit self, heard: Turn) {
     @mover() == speaker
       and heard.pit == made.pit
       and heard.stop == made.stop
-      and heard.boards.has(made.first)
-      and heard.boards.has(made.last)
+      and heard.boards.has(made.move_board)
+      and heard.boards.has(made.count_board)
       and heard.is_late == made.is_late
-      and made.decisive.has(made.first) == @may_stop_at(made.first, heard)
-      and made.decisive.has(made.last) == @may_stop_at(made.last, heard)
+      and made.decisive.has(made.move_board) == @may_stop_at(made.move_board, heard)
+      and made.decisive.has(made.count_board) == @may_stop_at(made.count_board, heard)
   }
 
   // The game may stop at any other board just if that stood on the speaker's screen.
   claim if before.outcome is none and @proposal is some(made) {
     (every board in made.decisive {
-      board == made.first or board == made.last or @may_stop_at_glimpse(board, heard)
+      board == made.move_board or board == made.count_board or @may_stop_at_glimpse(board, heard)
     })
       and every glimpse in heard.glimpses {
         if @may_stop_at_glimpse(glimpse.board, heard) { made.decisive.has(glimpse.board) }
@@ -218,7 +153,9 @@ pub fn Game.hear(edit self, heard: Turn) {
   claim @moves == before.moves
     or (before.proposal is some(made)
       and @moves == before.moves + [Move { pit: made.pit, position: @position() }]
-      and (@position() == made.first or @position() == made.last or made.decisive.has(@position()))
+      and (@position() == made.move_board
+        or @position() == made.count_board
+        or made.decisive.has(@position()))
       and heard.boards.has(@position()))
 
   // A proposal that isn't accepted is disputed, so nobody wins or loses by it. But one that was
@@ -239,8 +176,8 @@ pub fn Game.hear(edit self, heard: Turn) {
   // The move of a game that goes on is accepted when the opponent's first new board is the same.
   claim if before.outcome is none and before.proposal is some(made) and made.stop is :prompt {
     (@moves.size > before.moves.size)
-      == (heard.boards_after(before.position()).first() == made.first
-        and made.first.stones() == 162)
+      == (heard.boards_after(before.position()).first() == made.move_board
+        and made.move_board.stones() == 162)
   }
 
   claim if before.outcome is none and @outcome is some(:agreed(said)) {
@@ -251,21 +188,24 @@ pub fn Game.hear(edit self, heard: Turn) {
   claim if before.outcome is none
       and @outcome is some(:agreed(_))
       and before.proposal is some(made) {
-    every drawn in [made.first, made.last] {
+    every drawn in [made.move_board, made.count_board] {
       if drawn == shown.first() or drawn == shown.last() { drawn.stones() == 162 }
     }
   }
 
   // No result is agreed unless the last board that each program drew has its 162 stones.
-  claim if before.outcome is none and @proposal is some(made) { made.latest == heard.last_board() }
+  claim if before.outcome is none and @proposal is some(made) {
+    made.last_board == heard.last_board()
+  }
+
   claim if before.outcome is none and @outcome is some(:agreed(_)) {
-    before.proposal?.latest.stones() == 162 and heard.last_board()?.stones() == 162
+    before.proposal?.last_board.stones() == 162 and heard.last_board()?.stones() == 162
   }
 
   // If each program drew something after the last move, no result is agreed unless they ended on
   // the same board.
   claim if before.outcome is none and @outcome is some(:agreed(_)) {
-    (ours, theirs) = (before.proposal?.latest, heard.last_board())
+    (ours, theirs) = (before.proposal?.last_board, heard.last_board())
     ours == theirs or ours == shown.first() or theirs == shown.first()
   }
 
@@ -286,9 +226,9 @@ pub fn Game.hear(edit self, heard: Turn) {
   claim if before.outcome is none and before.proposal is some(made) {
     if is_stopped {
       @moves.size > before.moves.size and @position() == shown.first()
-    } else if not made.is_finished_in_time()
-        and (is_over or (shown.first() == made.first and made.first.stones() == 162)) {
-      said = Account { position: made.last, stop: made.stop }
+    } else if not is_finished_in_time(made)
+        and (is_over or (shown.first() == made.move_board and made.move_board.stones() == 162)) {
+      said = Account { position: made.count_board, stop: made.stop }
       @moves == before.moves
         and if made.stop is :prompt | :ended(_) {
           @has_lost_by_late_82(made)
@@ -296,13 +236,13 @@ pub fn Game.hear(edit self, heard: Turn) {
           has_accounts(@outcome, @mover(), said, Account {})
         }
     } else if common_position(made, shown, is_over) is some(common) and common.stones() == 162 {
-      are_counted = made.latest.stones() == 162 and heard.last_board()?.stones() == 162
-      counts_differ = made.latest != heard.last_board()
-        and made.latest != shown.first()
+      are_counted = made.last_board.stones() == 162 and heard.last_board()?.stones() == 162
+      counts_differ = made.last_board != heard.last_board()
+        and made.last_board != shown.first()
         and heard.last_board() != shown.first()
       if is_over and (counts_differ or (heard.stop == made.stop and not are_counted)) {
         reason: Reason = if counts_differ { :different_positions } else { :wrong_total }
-        said = Account { position: made.latest, stop: made.stop }
+        said = Account { position: made.last_board, stop: made.stop }
         answer = Account { position: heard.last_board(), stop: heard.stop }
         @moves == before.moves
           and is_disputed_for(@outcome, reason, made.pit)
@@ -342,8 +282,8 @@ pub fn Game.hear(edit self, heard: Turn) {
 
   if @outcome is not none { return }
   boards = heard.boards_after(@position())
-  if @proposal.take() is some(proposal) {
-    @judge_proposal(proposal, boards, heard)
+  if @proposal.take() is some(typed) {
+    @judge_proposal(typed, boards, heard)
     if @outcome is none { @judge_own_move(boards[1..], heard) }
   } else if @moves.is_empty() and boards.size > 1 and not heard.boards.has(position.start) {
     @outcome = dispute(:not_ready, none, :white, account(boards[0], heard), Account {})
@@ -352,48 +292,48 @@ pub fn Game.hear(edit self, heard: Turn) {
   }
 }
 
-fn Game.judge_proposal(edit self, proposal: Proposal, boards: [Position], heard: Turn) {
-  proved require @outcome is none and proposal.is_allowed(@stop_at_82)
+fn Game.judge_proposal(edit self, typed: Proposal, boards: [Position], heard: Turn) {
+  proved require @outcome is none and is_allowed(typed, @stop_at_82)
 
   side = @mover()
-  has_played_on = boards.size > 1 and @names_new_move(proposal, heard)
-  is_over = proposal.stop is :ended(_) and heard.stop is :ended(_) and not has_played_on
-  if not is_over and proposal.confirmed_win(boards) is some((winner, shown)) {
-    @moves.push(Move { pit: proposal.pit, position: shown })
+  has_played_on = boards.size > 1 and @names_new_move(typed, heard)
+  is_over = typed.stop is :ended(_) and heard.stop is :ended(_) and not has_played_on
+  if not is_over and typed.confirmed_win(boards) is some((winner, shown)) {
+    @moves.push(Move { pit: typed.pit, position: shown })
     @outcome = :reached_82(winner, shown.row(winner).store)
     return
   }
 
-  (ours, theirs) = boards_to_compare(proposal, boards, is_over)
-  (proposed, answer) = (Account { position: ours, stop: proposal.stop }, account(theirs, heard))
+  (ours, theirs) = typed.boards_to_compare(boards, is_over)
+  (proposed, answer) = (Account { position: ours, stop: typed.stop }, account(theirs, heard))
 
   // Only a win at 82 stones excuses a turn that wasn't finished in time.
-  is_finished = proposal.stop is :prompt | :ended(_)
-  if (proposal.is_late or not is_finished) and (is_over or objection(ours, theirs) is none) {
+  is_finished = typed.stop is :prompt | :ended(_)
+  if (typed.is_late or not is_finished) and (is_over or objection(ours, theirs) is none) {
     @outcome = if is_finished {
       :forfeited(side, :time)
     } else {
-      dispute(:no_move, none, side, Account { ..proposed, position: proposal.last }, Account {})
+      dispute(:no_move, none, side, Account { ..proposed, position: typed.count_board }, Account {})
     }
 
     return
   }
 
   if objection(ours, theirs) is some(fault) {
-    reason = if draws_only_reply(proposal, boards, heard) { Reason.one_board } else { fault }
-    @outcome = dispute(reason, proposal.pit, side, proposed, answer)
+    reason = if typed.got_only_reply(boards, heard) { Reason.one_board } else { fault }
+    @outcome = dispute(reason, typed.pit, side, proposed, answer)
     return
   }
 
-  if is_over and objection_to_count(proposal, boards[0], heard) is some(reason) {
-    latest = Account { ..proposed, position: proposal.latest }
-    @outcome = dispute(reason, proposal.pit, side, latest, account(heard.last_board(), heard))
+  if is_over and typed.objection_to_count(boards[0], heard) is some(reason) {
+    latest = Account { ..proposed, position: typed.last_board }
+    @outcome = dispute(reason, typed.pit, side, latest, account(heard.last_board(), heard))
     return
   }
 
-  @moves.push(Move { pit: proposal.pit, position: ours })
-  if proposal.stop is :ended(result) {
-    @outcome = if heard.stop != proposal.stop {
+  @moves.push(Move { pit: typed.pit, position: ours })
+  if typed.stop is :ended(result) {
+    @outcome = if heard.stop != typed.stop {
       dispute(:different_results, none, side, proposed, answer)
     } else if has_played_on {
       dispute(:played_on, none, side, proposed, answer)
@@ -403,28 +343,6 @@ fn Game.judge_proposal(edit self, proposal: Proposal, boards: [Position], heard:
   } else if @repetitions() >= max_repetitions {
     @outcome = dispute(:repetition, none, side, proposed, answer)
   }
-}
-
-// Who has 82 stones after this move, and the position, if the opponent shows that first.
-fn Proposal.confirmed_win(self, boards: [Position]) -> (Side, Position)? {
-  shown = try boards.first()
-  if not @decisive.has(shown) or shown.stones() != all_stones { return none }
-  (try shown.side_with_82(), shown)
-}
-
-// The opponent's drawing of this move to 82 stones, if that came first but was only glimpsed.
-fn Proposal.glimpsed_win(self, heard: Turn, agreed: Position) -> Position? {
-  if @confirmed_win(heard.boards_after(agreed)) is not none { return none }
-  early = heard.glimpses.filter(glimpse => glimpse.follows is none or glimpse.follows == agreed)
-  @decisive.first_where(
-    board => board.stones() == all_stones and early.any(glimpse => glimpse.board == board)
-  )
-}
-
-// Such a program may be playing correctly, since its one board can have its reply on it too.
-fn draws_only_reply(typed: Proposal, boards: [Position], heard: Turn) -> Bool {
-  [only] = boards else return false
-  heard.pit is not none and heard.stop is :prompt and only != typed.first and only != typed.last
 }
 
 // Some programs go on showing their own last move, or repeat the one that was typed.
@@ -445,39 +363,6 @@ fn Game.repetitions(self) -> Int {
   count
 }
 
-// Picks each program's board for a proposed move. At the end of a game, a program may draw the
-// move, the final count or both, and they have to agree on whatever they both draw.
-fn boards_to_compare(
-  proposal: Proposal,
-  boards: [Position],
-  is_over: Bool,
-) -> (Position, Position?) {
-  first = boards.first() else return (proposal.first, none)
-  last = boards[boards.size - 1]
-  was_glimpsed = first != proposal.last and proposal.decisive.has(first)
-  moved = if was_glimpsed { first } else { proposal.first }
-  both_drew_twice = moved != proposal.last and first != last
-  uses_count = if both_drew_twice { objection(moved, first) is none } else { proposal.last == last }
-
-  if is_over and uses_count { (proposal.last, last) } else { (moved, first) }
-}
-
-// Says why a move can't be accepted, given the position that each program shows after it.
-fn objection(one: Position?, other: Position?) -> Reason? {
-  (some(shown), some(_)) = (one, other) else return :not_confirmed
-  if one != other { return :different_positions }
-  if shown.stones() != all_stones { :wrong_total } else { none }
-}
-
-// Says what's wrong with the programs' last boards, once both have shown `moved` and ended the
-// game. One that only one program draws can't be compared, but still has to add up.
-fn objection_to_count(proposal: Proposal, moved: Position, heard: Turn) -> Reason? {
-  (ours, theirs) = (proposal.latest, heard.last_board())
-  if ours != moved and theirs != moved and ours != theirs { return :different_positions }
-  adds_up = ours.stones() == all_stones and theirs?.stones() == all_stones
-  if heard.stop == proposal.stop and not adds_up { :wrong_total } else { none }
-}
-
 // `boards` are those that came after the last accepted position.
 fn Game.judge_own_move(edit self, boards: [Position], heard: Turn) {
   if heard.pit is some(pit) and not boards.is_empty() {
@@ -488,12 +373,11 @@ fn Game.judge_own_move(edit self, boards: [Position], heard: Turn) {
     if heard.stop is not :prompt { drawn += heard.wins_glimpsed(@position()) }
     decisive = drawn.filter(board => @stop_at_82 and heard.shows_82_in_time(board))
     if (is_finished and not heard.is_late) or not decisive.is_empty() {
-      latest = heard.last_board() else last
       @proposal = Proposal {
         pit,
-        first,
-        last,
-        latest,
+        move_board: first,
+        count_board: last,
+        last_board: heard.last_board() else last,
         stop: heard.stop,
         is_late: heard.is_late,
         decisive,

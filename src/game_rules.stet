@@ -11,19 +11,23 @@ pub spec fn ends_with_store(moves: [Move], side: Side, store: Int) -> Bool {
   own.store == store and store > 162 - store
 }
 
-spec fn Proposal.is_finished_in_time(self) -> Bool { @stop is :prompt | :ended(_) and not @is_late }
+spec fn is_finished_in_time(made: Proposal) -> Bool {
+  made.stop is :prompt | :ended(_) and not made.is_late
+}
 
 // Without the option, no board is decisive, so every proposal was finished in time.
-spec fn Proposal.is_allowed(self, stop_at_82: Bool) -> Bool {
-  (@is_finished_in_time() or not @decisive.is_empty())
-    and (@stop is not :prompt or @first == @last)
-    and (every board in @decisive {
+spec fn is_allowed(made: Proposal, stop_at_82: Bool) -> Bool {
+  (is_finished_in_time(made) or not made.decisive.is_empty())
+    and (made.stop is not :prompt or made.move_board == made.count_board)
+    and (every board in made.decisive {
       stop_at_82
         and has_82(board)
-        and (board == @first or board == @last or (@stop is not :prompt and board.stones() == 162))
+        and (board == made.move_board
+          or board == made.count_board
+          or (made.stop is not :prompt and board.stones() == 162))
     })
-    and every board in [@first, @last] {
-      if stop_at_82 and has_82(board) and not @is_late { @decisive.has(board) }
+    and every board in [made.move_board, made.count_board] {
+      if stop_at_82 and has_82(board) and not made.is_late { made.decisive.has(board) }
     }
 }
 
@@ -41,11 +45,11 @@ spec fn Game.may_stop_at_glimpse(self, board: Position, heard: Turn) -> Bool {
 }
 
 // The mover's drawing of the move itself, given the opponent's new boards.
-spec fn Proposal.move_board(self, boards: [Position]) -> Position {
-  if boards.first() is some(theirs) and theirs != @last and @decisive.has(theirs) {
+spec fn move_to_compare(made: Proposal, boards: [Position]) -> Position {
+  if boards.first() is some(theirs) and theirs != made.count_board and made.decisive.has(theirs) {
     theirs
   } else {
-    @first
+    made.move_board
   }
 }
 
@@ -94,10 +98,10 @@ spec fn Game.both_end_here(self, boards: [Position], heard: Turn) -> Bool {
 // The position after a move that both programs show, given the opponent's new boards.
 spec fn common_position(made: Proposal, boards: [Position], is_over: Bool) -> Position? {
   (some(first), some(last)) = (boards.first(), boards.last()) else return none
-  (same_move, same_count) = (made.move_board(boards) == first, made.last == last)
+  (same_move, same_count) = (move_to_compare(made, boards) == first, made.count_board == last)
   if not is_over {
     if same_move { first } else { none }
-  } else if made.move_board(boards) != made.last and first != last {
+  } else if move_to_compare(made, boards) != made.count_board and first != last {
     if same_move and first.stones() == 162 and same_count { last } else { none }
   } else {
     if same_count { last } else if same_move { first } else { none }
@@ -115,9 +119,10 @@ spec fn disputes_move(
 ) -> Bool {
   some(:disputed(found)) = outcome else return false
   (ours, theirs) = (account_of(found, mover), account_of(found, mover.other()))
-  are_first = ours.position == made.move_board(boards) and theirs.position == boards.first()
-  are_last = ours.position == made.last and theirs.position == boards.last()
-  differ_in_both = made.move_board(boards) != boards.first() and made.last != boards.last()
+  are_first = ours.position == move_to_compare(made, boards) and theirs.position == boards.first()
+  are_last = ours.position == made.count_board and theirs.position == boards.last()
+  differ_in_both =
+    move_to_compare(made, boards) != boards.first() and made.count_board != boards.last()
   found.pit == made.pit
     and ours.stop == made.stop
     and theirs.stop == stop
@@ -130,7 +135,10 @@ spec fn true_reason(found: Dispute, made: Proposal, boards: [Position], heard: T
   if boards.is_empty() { return :not_confirmed }
   if found.white.position == found.black.position { return :wrong_total }
   has_replied = heard.pit is not none and heard.stop is :prompt
-  if has_replied and boards.size == 1 and not boards.has(made.first) and not boards.has(made.last) {
+  if has_replied
+      and boards.size == 1
+      and not boards.has(made.move_board)
+      and not boards.has(made.count_board) {
     :one_board
   } else {
     :different_positions
@@ -152,8 +160,8 @@ spec fn Game.has_judged_move(self, newer: [Position], heard: Turn) -> Bool {
   if (has_moved and not heard.is_late) or may_stop {
     @outcome is none
       and @proposal is some(made)
-      and made.last == newer.last()
-      and made.first == if heard.stop is :prompt { newer.last() } else { newer.first() }
+      and made.count_board == newer.last()
+      and made.move_board == if heard.stop is :prompt { newer.last() } else { newer.first() }
   } else if has_moved or (is_thinking and heard.stop is :silent) {
     @outcome == :forfeited(@mover(), :time)
   } else if is_thinking and heard.stop is :crashed {

@@ -3,12 +3,12 @@ import exec { Exec }
 import net { Net }
 import tasks
 import ./dialect { Dialect }
-import ./game { Sighting, Watch }
 import ./position { PitNumber, Side }
 import ./profile { Profile, Setup }
 import ./reader { Reader }
 import ./screen { Screen }
 import ./turn { Stop, Turn }
+import ./watch { Sighting, Watch }
 
 const read_size = 4096
 const final_board_wait = 500ms

@@ -6,6 +6,7 @@ import ./player { Entrant, Player }
 import ./position { PitNumber, Side }
 import ./profile { Openings, Profile, Setup }
 import ./turn { Turn }
+import ./watch
 
 pub data Limits {
   time: Duration,      // on each program's clock
@@ -213,10 +214,10 @@ fn Table.play_out(edit self) -> [Duration; 2] {
     }
 
     (side, relayed) = @state.awaited()
-    watch = @state.watch()
+    watching = watch.of(@state)
     edit seated = @player(side)
     if relayed is some(pit) { seated.type_move(side.other(), pit) }
-    (heard, took) = seated.finish_turn(limits.time - used[Int(side)], limits.patience, watch)
+    (heard, took) = seated.finish_turn(limits.time - used[Int(side)], limits.patience, watching)
     used[Int(side)] += took
     after_82[Int(side)] = heard.time_after_82
     @state.hear(heard)
