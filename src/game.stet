@@ -6,7 +6,7 @@
 import ./outcome { Account, Dispute, Forfeit, Outcome, Reason, account, dispute }
 import ./position { PitNumber, Position, Side }
 import ./proposal { Proposal, objection }
-import ./turn { Stop, Turn }
+import ./turn { Stop, Turn, Win }
 
 part game_rules
 
@@ -143,10 +143,10 @@ pub fn Game.hear(edit self, heard: Turn) {
   // The game may stop at any other board just if that stood on the speaker's screen.
   claim if before.outcome is none and @proposal is some(made) {
     (every board in made.decisive {
-      board == made.move_board or board == made.count_board or @may_stop_at_glimpse(board, heard)
+      board == made.move_board or board == made.count_board or @may_stop_at_standing(board, heard)
     })
-      and every glimpse in heard.glimpses {
-        if @may_stop_at_glimpse(glimpse.board, heard) { made.decisive.has(glimpse.board) }
+      and every win in heard.wins {
+        if @may_stop_at_standing(win.board, heard) { made.decisive.has(win.board) }
       }
   }
 
@@ -365,28 +365,13 @@ fn Game.repetitions(self) -> Int {
 
 // `boards` are those that came after the last accepted position.
 fn Game.judge_own_move(edit self, boards: [Position], heard: Turn) {
-  if heard.pit is some(pit) and not boards.is_empty() {
-    last = boards[boards.size - 1]
-    first = if heard.stop is :prompt { last } else { boards[0] }
-    is_finished = heard.stop is :prompt | :ended(_)
-    var drawn: List<Position> = [first, last]
-    if heard.stop is not :prompt { drawn += heard.wins_glimpsed(@position()) }
-    decisive = drawn.filter(board => @stop_at_82 and heard.shows_82_in_time(board))
-    if (is_finished and not heard.is_late) or not decisive.is_empty() {
-      @proposal = Proposal {
-        pit,
-        move_board: first,
-        count_board: last,
-        last_board: heard.last_board() else last,
-        stop: heard.stop,
-        is_late: heard.is_late,
-        decisive,
-      }
-
+  if proposal.made_in(heard, boards, @position(), @stop_at_82) is some(made) {
+    if (made.is_finished() and not made.is_late) or not made.decisive.is_empty() {
+      @proposal = made
       return
     }
 
-    if is_finished {
+    if made.is_finished() {
       @outcome = :forfeited(@mover(), :time)
       return
     }

@@ -33,15 +33,17 @@ spec fn is_allowed(made: Proposal, stop_at_82: Bool) -> Bool {
 
 // Whether the game may stop at a board that the mover drew in this turn.
 spec fn Game.may_stop_at(self, board: Position, heard: Turn) -> Bool {
-  @stop_at_82 and has_82(board) and (not heard.is_late or heard.timely_boards.has(board))
+  @stop_at_82
+    and has_82(board)
+    and (not heard.is_late or any win in heard.wins { win.board == board })
 }
 
-spec fn Game.may_stop_at_glimpse(self, board: Position, heard: Turn) -> Bool {
+spec fn Game.may_stop_at_standing(self, board: Position, heard: Turn) -> Bool {
   heard.stop is not :prompt
     and board != @position()
     and board.stones() == 162
     and @may_stop_at(board, heard)
-    and any glimpse in heard.glimpses { glimpse.board == board }
+    and heard.wins.has(Win { board, has_stood: true })
 }
 
 // The mover's drawing of the move itself, given the opponent's new boards.
@@ -155,7 +157,7 @@ spec fn Game.has_judged_move(self, newer: [Position], heard: Turn) -> Bool {
     and not newer.is_empty()
     and (@may_stop_at(newer[newer.size - 1], heard)
       or (heard.stop is not :prompt and @may_stop_at(newer[0], heard))
-      or any glimpse in heard.glimpses { @may_stop_at_glimpse(glimpse.board, heard) })
+      or any win in heard.wins { @may_stop_at_standing(win.board, heard) })
 
   if (has_moved and not heard.is_late) or may_stop {
     @outcome is none

@@ -8,7 +8,7 @@ import ./profile { Profile, Setup }
 import ./reader { Reader }
 import ./screen { Screen }
 import ./turn { Stop, Turn }
-import ./watch { Sighting, Watch }
+import ./watch { Watch }
 
 const read_size = 4096
 const final_board_wait = 500ms
@@ -134,32 +134,25 @@ pub fn Player.finish_turn(
   edit self,
   allowed: Duration,
   grace: Duration,
-  watch: Watch? = none,
+  take watching: Watch = watch.idle,
 ) -> (Turn, Duration) {
   var used = 0s, counted_to = @typed_at, has_paused = true, otherwise = Stop.silent
-  var sighting = Sighting.unseen, time_after_82 = 0s, timely = Turn {}
   while @reader.stop() is none and used <= allowed + grace {
     left = allowed + grace - used - (Clock.monotonic() - counted_to)
     heard = @listen(if has_paused { left } else { @pause })
     now = Clock.monotonic()
     if heard is :output or has_paused {
       used += now - counted_to
-      if sighting is not :unseen { time_after_82 += now - counted_to }
       counted_to = now
     }
 
-    if heard is :output and watch is some(watching) {
-      so_far = watching.restore_win(@reader.peek())
-      sighting = watching.look(so_far)
-      if used <= allowed { timely = so_far }
-    }
-
+    if heard is :output { watching.look(@reader, used, used > allowed) }
     if heard is :closed {
       otherwise = @how_it_quit()
       break
     }
 
-    if heard is :quiet and (has_paused or sighting is :settled) {
+    if heard is :quiet and (has_paused or watching.has_seen_enough()) {
       @reader.close()
       break
     }
@@ -173,14 +166,7 @@ pub fn Player.finish_turn(
   }
 
   @wait_for_final_board()
-  whole = @reader.end_turn(otherwise)
-  var timed = Turn { ..whole, is_late: used > allowed, time_after_82 }
-  watching = watch else return (timed, used)
-  if timely.pit == watching.restore_win(whole).pit {
-    timed.timely_boards = timely.boards + timely.glimpses.map(glimpse => glimpse.board)
-  }
-
-  (watching.restore_win(timed), used)
+  (watching.finish(@reader.end_turn(otherwise), used, used > allowed), used)
 }
 
 fn Player.wait_for_final_board(edit self) {

@@ -11,25 +11,37 @@ pub data Proposal {
   last_board: Position,   // `count_board`, unless the program went on to show another
   stop: Stop,
   is_late: Bool,
-  // The boards that would stop the game at 82 stones, likeliest first. They're `move_board`,
-  // `count_board`, or others that were glimpsed.
+  // The drawings of this move that would stop the game at 82 stones, likeliest first.
   decisive: List<Position>,
 }
+
+// The program's own move, if it named one and drew it. `boards` are those that came after `agreed`.
+pub fn made_in(heard: Turn, boards: [Position], agreed: Position, stop_at_82: Bool) -> Proposal? {
+  pit = try heard.pit
+  count_board = try boards.last()
+
+  // A program that asks for the next move hasn't counted up, so any earlier boards were its sowing.
+  move_board = if heard.stop is :prompt { count_board } else { boards[0] }
+  var drawn: List<Position> = [move_board, count_board]
+  if heard.stop is not :prompt { drawn += heard.wins_that_stood(agreed) }
+  Proposal {
+    pit,
+    move_board,
+    count_board,
+    last_board: heard.last_board() else count_board,
+    stop: heard.stop,
+    is_late: heard.is_late,
+    decisive: drawn.filter(board => stop_at_82 and heard.shows_82_in_time(board)),
+  }
+}
+
+pub fn Proposal.is_finished(self) -> Bool { @stop is :prompt | :ended(_) }
 
 // Who has 82 stones after this move, and the position, if the opponent shows that first.
 pub fn Proposal.confirmed_win(self, boards: [Position]) -> (Side, Position)? {
   shown = try boards.first()
   if not @decisive.has(shown) or shown.stones() != all_stones { return none }
   (try shown.side_with_82(), shown)
-}
-
-// The opponent's drawing of this move to 82 stones, if that came first but was only glimpsed.
-pub fn Proposal.glimpsed_win(self, heard: Turn, agreed: Position) -> Position? {
-  if @confirmed_win(heard.boards_after(agreed)) is not none { return none }
-  early = heard.glimpses.filter(glimpse => glimpse.follows is none or glimpse.follows == agreed)
-  @decisive.first_where(
-    board => board.stones() == all_stones and early.any(glimpse => glimpse.board == board)
-  )
 }
 
 // Such a program may be playing correctly, since its one board can have its reply on it too.
@@ -47,12 +59,16 @@ pub fn Proposal.boards_to_compare(
 ) -> (Position, Position?) {
   first = boards.first() else return (@move_board, none)
   last = boards[boards.size - 1]
-  was_glimpsed = first != @count_board and @decisive.has(first)
-  moved = if was_glimpsed { first } else { @move_board }
+  moved = @drawing_of_move(first)
   both_drew_twice = moved != @count_board and first != last
   uses_count = if both_drew_twice { objection(moved, first) is none } else { @count_board == last }
 
   if is_over and uses_count { (@count_board, last) } else { (moved, first) }
+}
+
+// At 82 stones several of the mover's boards may be the move, and the opponent's says which is.
+fn Proposal.drawing_of_move(self, theirs: Position) -> Position {
+  if theirs != @count_board and @decisive.has(theirs) { theirs } else { @move_board }
 }
 
 // Says why a move can't be accepted, given the position that each program shows after it.

@@ -1,27 +1,18 @@
-// Makes a turn out of a program's output. It's told when the output pauses, and keeps no time.
+// Finds the boards, moves and questions in a program's output. It's told when the output pauses,
+// and keeps no time.
 import ./dialect { Dialect }
 import ./pattern { Tokens, tokenize }
-import ./position { Position }
+import ./position { PitNumber }
 import ./screen { Screen }
-import ./turn { Glimpse, Stop, Turn }
-
-// A turn shows at most the old position, the opponent's move, its own move and the final count. Of
-// a program that draws more, the first three and the latest are kept.
-const max_boards = 4
+import ./showing { Showing }
+import ./turn { Stop }
 
 // This is enough for a question after each stone that's sown. Waiting for one is off the clock, so
 // there has to be a limit.
 const max_answers = 200
 
-// A turn is `open` until it stops, or until the first new board after an ending. It's `trailing`
-// from that board until a new game begins.
-type Phase = open | trailing | closed
-
-// All that's forgotten between turns.
+// How far a turn's text has been read.
 data Progress {
-  turn: Turn = Turn {},
-  stop: Stop? = none,
-  phase: Phase = :open,
   recent_lines: List<Tokens> = [],
   lines_since_board: Int? = none,
   answers_given: Int = 0,
@@ -32,24 +23,25 @@ pub type Reader {
   pub dialect: Dialect,
   pub screen: Screen,
   progress: Progress = Progress {},
-  repeats_moves: Bool,  // true if it draws in place, or has ever named two pits in one turn
+  shown: Showing,
 }
 
 pub fn Reader.new(take dialect: Dialect, take screen: Screen) -> Reader {
-  Reader { repeats_moves: dialect.draws_in_place(), dialect, screen }
+  Reader { shown: Showing(repeats_moves: dialect.draws_in_place()), dialect, screen }
 }
 
 // Call this on typing a move or a command.
 pub fn Reader.begin_turn(edit self) {
   @screen.mark_answered()
   @progress = Progress {}
+  @shown = Showing(@shown.repeats_moves)
 }
 
-pub fn Reader.stop(self) -> Stop? { @progress.stop }
+pub fn Reader.stop(self) -> Stop? { @shown.stop }
 
 // Some programs draw the last position after they say who has won.
 pub fn Reader.may_get_final_board(self) -> Bool {
-  @progress.stop is some(:ended(_)) and @progress.phase is not :closed
+  @shown.stop is some(:ended(_)) and @shown.takes_boards()
 }
 
 pub fn Reader.receive(edit self, output: [u8]) {
@@ -61,11 +53,11 @@ pub fn Reader.receive(edit self, output: [u8]) {
 // question. Returns the keys that answer it, unless it ends the turn.
 pub fn Reader.pause(edit self) -> Text? {
   @note_standing_board()
-  if @progress.stop is not none { return none }
+  if @shown.stop is not none { return none }
   var line = tokenize(@screen.text_before_cursor())
   if line.is_empty() { line = try @progress.recent_lines.last() }
   @read_announcement(line)
-  if @progress.stop is not none { return none }
+  if @shown.stop is not none { return none }
   if @dialect.answer_to(line) is some(keys) { return @answer(keys) }
   if @dialect.is_prompt(line) { @stop_at(:prompt) }
   none
@@ -77,16 +69,19 @@ pub fn Reader.close(edit self) {
 }
 
 // `otherwise` is how the turn ends if the program's output didn't end it.
-pub fn Reader.end_turn(edit self, otherwise: Stop) -> Turn {
+pub fn Reader.end_turn(edit self, otherwise: Stop) -> Showing {
   @read_screen()
-  Turn { ..@progress.turn, stop: @progress.stop else otherwise, repeats_moves: @repeats_moves }
+  var whole = copy @shown
+  whole.note_stop(otherwise)
+  whole
 }
 
-// The turn as it would be if there were no more output.
-pub fn Reader.peek(self) -> Turn {
+// What the program would have shown if there were no more output.
+pub fn Reader.peek(self) -> Showing {
   var ahead = copy self
   ahead.close()
-  ahead.end_turn(:silent)
+  ahead.read_screen()
+  ahead.shown
 }
 
 fn Reader.answer(edit self, take keys: Text) -> Text? {
@@ -116,16 +111,13 @@ fn Reader.read_printed_board(edit self) {
   board = @dialect.board.read(@progress.recent_lines) else return
   if @progress.lines_since_board is some(lines) and lines < @dialect.board.min_spacing() { return }
   @progress.lines_since_board = 0
-  @note_board(board)
+  @shown.note_read(board)
 }
 
 fn Reader.read_announcement(edit self, line: [Text]) {
-  if @note_pit(line) and edit @progress.turn.glimpses.last() is some(glimpse) {
-    glimpse.pit = @progress.turn.pit
-  }
-
+  if @pit_in(line) is some(pit) { @shown.note_new_move(pit) }
   @note_cue(line)
-  if @progress.stop is none and @dialect.stop_announced(line) is some(stop) { @stop_at(stop) }
+  if @shown.stop is none and @dialect.stop_announced(line) is some(stop) { @stop_at(stop) }
 }
 
 // A cue may hold a counter that's rewritten all the time. The program would have to wait, on its
@@ -133,7 +125,7 @@ fn Reader.read_announcement(edit self, line: [Text]) {
 fn Reader.note_cue(edit self, line: [Text]) {
   is_cue = @dialect.says_board_is_drawn(line)
   if is_cue and (not @progress.follows_cue or @dialect.board.has_line(line)) {
-    @note_board(@dialect.board.find(@screen_lines()))
+    if @dialect.board.find(@screen_lines()) is some(board) { @shown.note_read(board) }
   }
 
   @progress.follows_cue = is_cue
@@ -141,67 +133,32 @@ fn Reader.note_cue(edit self, line: [Text]) {
 
 fn Reader.stop_at(edit self, stop: Stop) {
   @read_screen()
-  @progress.stop = stop
-  if stop is not :ended(_) { @progress.phase = :closed }
+  @shown.note_stop(stop)
 }
 
 // A program that draws in place doesn't write again what's already there, such as the same move.
 fn Reader.read_screen(edit self) {
   if not @dialect.draws_in_place() { return }
   lines = @screen_lines()
-  for line in lines { _ = @note_pit(line) }
-  @note_board(@dialect.board.find(lines))
+  for line in lines {
+    if @pit_in(line) is some(pit) { @shown.note_move(pit) }
+  }
+
+  if @dialect.board.find(lines) is some(board) { @shown.note_read(board) }
 }
 
 // A board that's drawn in place may be gone by the time that the screen is read.
 fn Reader.note_standing_board(edit self) {
-  if not @dialect.draws_in_place() or @progress.phase is :closed { return }
+  if not @dialect.draws_in_place() or not @shown.takes_boards() { return }
   lines = @screen_lines()
   board = @dialect.board.find(lines) else return
-  if board == position.start {
-    is_new = @progress.turn.last_board() is some(last) and last != board
-    if is_new and @progress.stop is not none { @progress.phase = :closed }
-    return
-  }
-
-  edit heard = @progress.turn
-  heard.wiped_board = board
-  if board.side_with_82() is not none {
-    pit = lines.filter_map(line => @dialect.pit_announced(line)).last() else heard.pit
-    glimpse = Glimpse { board, pit, follows: heard.boards.last_where(other => other != board) }
-    if heard.glimpses.last() != glimpse { heard.glimpses.push(glimpse) }
-  }
+  @shown.note_standing(board, () => lines.filter_map(line => @dialect.pit_announced(line)).last())
 }
 
 fn Reader.screen_lines(self) -> List<Tokens> {
   @screen.rows().map(row => tokenize(row)).filter(line => not line.is_empty())
 }
 
-// Returns whether the line is taken to name the move.
-fn Reader.note_pit(edit self, line: [Text]) -> Bool {
-  if @progress.phase is not :open { return false }
-  pit = @dialect.pit_announced(line) else return false
-  if @progress.turn.pit is some(earlier) and earlier != pit { @repeats_moves = true }
-  @progress.turn.pit = pit
-  true
-}
-
-fn Reader.note_board(edit self, found: Position?) {
-  board = found else return
-  (phase, stop) = (@progress.phase, @progress.stop)
-  edit heard = @progress.turn
-  if phase is :closed { return }
-  if board != position.start { heard.wiped_board = none }
-  if phase is :open and heard.boards.last() == board { return }
-
-  // After its ending, a program may draw more boards, or go straight on to a new game.
-  if stop is not none and board == position.start {
-    @progress.phase = :closed
-  } else if phase is :trailing {
-    heard.trailing_board = board
-  } else {
-    if heard.boards.size == max_boards { _ = heard.boards.pop() }
-    heard.boards.push(board)
-    if stop is not none { @progress.phase = :trailing }
-  }
+fn Reader.pit_in(self, line: [Text]) -> PitNumber? {
+  if @shown.takes_moves() { @dialect.pit_announced(line) } else { none }
 }

@@ -1,5 +1,6 @@
 import ./helpers { board, drawing, sample }
 import ./profile { Profile, Setup }
+import ./turn { Turn }
 
 fn reader_for(source: Profile) -> Reader {
   Reader(Dialect(source, :black, Setup {}), Screen(80, 24))
@@ -11,7 +12,7 @@ fn Reader.turn_of(edit self, output: Str) -> Turn {
   @begin_turn()
   @receive(output)
   expect @pause() is none
-  @end_turn(:silent)
+  @end_turn(:silent).turn()
 }
 
 fn read(output: Str) -> Turn {
@@ -102,14 +103,14 @@ test "of any more boards after an ending, the last before a new game is kept apa
   last = u32(each(1, 2, 4))
   new_game = each("", "{drawn(0)}{drawn(5)}")
   expect read("{drawn(1)}I win\r\n{drawn(2)}{drawn(3)}I play a\r\n{drawn(last)}{new_game}")
-    == Turn { boards: [board(1), board(2)], stop: :ended(:black_wins), trailing_board: board(last) }
+    == Turn { boards: [board(1), board(2)], stop: :ended(:black_wins), later_board: board(last) }
 }
 
 test "an ending is read even if the program quits in the middle of the line" {
   var reader = reader_for(sample())
   reader.receive("Draw")
   reader.close()
-  expect reader.end_turn(:exited).stop == :ended(:draw)
+  expect reader.end_turn(:exited).turn().stop == :ended(:draw)
 }
 
 test "only the first boards and the latest are kept" {
@@ -168,7 +169,7 @@ test "the starting position only begins a new game if it's drawn over another" {
     reader.receive(at(1, 1, drawn(u32(number))))
   }
 
-  expect reader.end_turn(:silent).last_board() == board(1)
+  expect reader.end_turn(:silent).turn().last_board() == board(1)
 }
 
 test "any output at all can be read" (output: List<u8>, in_place: Bool) {
@@ -176,7 +177,7 @@ test "any output at all can be read" (output: List<u8>, in_place: Bool) {
   reader.receive(output)
   _ = reader.pause()
   reader.close()
-  expect reader.end_turn(:exited).boards.is_empty()
+  expect reader.end_turn(:exited).turn().boards.is_empty()
 }
 
 // A pattern for the line above a board's rows, or below them.

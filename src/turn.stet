@@ -27,53 +27,47 @@ pub fn Stop.describe(self) -> Text {
   }
 }
 
-// A board with 82 stones in a store, which was drawn in place and stood through a pause. It isn't
-// one of a turn's `boards`, since the program may have been in the middle of drawing a move.
-pub data Glimpse {
+// A board with 82 stones in a store, which was drawn before its program's time ran out.
+pub data Win {
   board: Position,
-  pit: PitNumber?,     // the move that was named beside it, or since
-  follows: Position?,  // the last other board that had been read
+  has_stood: Bool,  // whether it was drawn in place and seen at a pause
 }
 
+// showing.stet decides which of a program's boards a turn has.
 pub data Turn {
-  boards: List<Position> = [],
-  pit: PitNumber? = none,  // the move that it announced
+  boards: List<Position> = [],    // those that are compared with the opponent's, in order
+  later_board: Position? = none,  // the last that was shown, if it wasn't read as one of those
+  pit: PitNumber? = none,         // the move that it announced
   stop: Stop = :prompt,
   is_late: Bool = false,
   repeats_moves: Bool = false,  // whether this program also names moves that were made earlier
-  // Only one board after an ending is in `boards`, to be compared. This is the last of any others.
-  trailing_board: Position? = none,
-
-  // These are only filled in for a program that draws in place.
-  wiped_board: Position? = none,  // the last that stood through a pause, if none was read since
-  glimpses: List<Glimpse> = [],
 
   // These are only filled in if the game stops at 82 stones.
-  timely_boards: List<Position> = [],  // those drawn before time ran out, if `pit` was named too
+  wins: List<Win> = [],          // a late turn has none unless `pit` was named in time too
   time_after_82: Duration = 0s,  // how long it went on after showing a move that stops the game
 }
 
-pub fn Turn.last_board(self) -> Position? { @wiped_board else @trailing_board else @boards.last() }
+pub fn Turn.last_board(self) -> Position? { @later_board else @boards.last() }
+
+pub fn Turn.has_win(self, board: Position) -> Bool { @wins.any(win => win.board == board) }
 
 pub fn Turn.shows_82_in_time(self, board: Position) -> Bool {
-  board.side_with_82() is not none and (not @is_late or @timely_boards.has(board))
+  board.side_with_82() is not none and (not @is_late or @has_win(board))
 }
 
-// The whole positions with 82 stones, other than the agreed one, that stood through a pause. The
-// latest comes first.
-pub fn Turn.wins_glimpsed(self, agreed: Position) -> List<Position> {
+// The wins that stood through a pause with all their stones, other than the agreed position.
+pub fn Turn.wins_that_stood(self, agreed: Position) -> List<Position> {
   claim every board in result {
-    board != agreed
-      and board.stones() == 162
-      and any glimpse in @glimpses { glimpse.board == board }
+    board != agreed and board.stones() == 162 and @wins.has(Win { board, has_stood: true })
   }
 
-  claim every glimpse in @glimpses {
-    if glimpse.board != agreed and glimpse.board.stones() == 162 { result.has(glimpse.board) }
+  claim every win in @wins {
+    if win.has_stood and win.board != agreed and win.board.stones() == 162 { result.has(win.board) }
   }
 
-  @glimpses.reversed()
-    .map(glimpse => glimpse.board)
+  @wins
+    .filter(win => win.has_stood)
+    .map(win => win.board)
     .filter(board => board != agreed and board.stones() == all_stones)
 }
 
