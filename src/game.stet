@@ -292,57 +292,46 @@ pub fn Game.hear(edit self, heard: Turn) {
   }
 }
 
+// Judges a move by the turn of the opponent to which it was typed. `boards` are that turn's new
+// ones.
 fn Game.judge_proposal(edit self, typed: Proposal, boards: [Position], heard: Turn) {
   proved require @outcome is none and is_allowed(typed, @stop_at_82)
 
   side = @mover()
   has_played_on = boards.size > 1 and @names_new_move(typed, heard)
   is_over = typed.stop is :ended(_) and heard.stop is :ended(_) and not has_played_on
+
+  // A win at 82 comes first, since nothing that follows the move can undo it. But a game that both
+  // programs end there is judged as it would be without the option.
   if not is_over and typed.confirmed_win(boards) is some((winner, shown)) {
     @moves.push(Move { pit: typed.pit, position: shown })
     @outcome = :reached_82(winner, shown.row(winner).store)
     return
   }
 
-  (ours, theirs) = typed.boards_to_compare(boards, is_over)
-  (proposed, answer) = (Account { position: ours, stop: typed.stop }, account(theirs, heard))
-
-  // Only a win at 82 stones excuses a turn that wasn't finished in time.
-  is_finished = typed.stop is :prompt | :ended(_)
-  if (typed.is_late or not is_finished) and (is_over or objection(ours, theirs) is none) {
-    @outcome = if is_finished {
-      :forfeited(side, :time)
-    } else {
-      dispute(:no_move, none, side, Account { ..proposed, position: typed.count_board }, Account {})
+  // Any other move has to be accepted before a result that it leads to can count.
+  match typed.verdict(side, boards, heard, is_over) {
+    :rejected(ending) => @outcome = ending
+    :accepted(shown) => {
+      @moves.push(Move { pit: typed.pit, position: shown })
+      @outcome = @outcome_of_move(side, typed.stop, heard.stop, has_played_on)
     }
+  }
+}
 
-    return
+// Whether the move that `side` has just had accepted ends the game, given how both turns ended. If
+// only the opponent announces a result, that's found when its own move is judged.
+fn Game.outcome_of_move(self, side: Side, own: Stop, other: Stop, has_played_on: Bool) -> Outcome? {
+  reason: Reason = match own {
+    :ended(_) if other != own => :different_results
+    :ended(_) if has_played_on => :played_on
+    :ended(result) => return :agreed(result)
+    _ if @repetitions() >= max_repetitions => :repetition
+    else => return none
   }
 
-  if objection(ours, theirs) is some(fault) {
-    reason = if typed.got_only_reply(boards, heard) { Reason.one_board } else { fault }
-    @outcome = dispute(reason, typed.pit, side, proposed, answer)
-    return
-  }
-
-  if is_over and typed.objection_to_count(boards[0], heard) is some(reason) {
-    latest = Account { ..proposed, position: typed.last_board }
-    @outcome = dispute(reason, typed.pit, side, latest, account(heard.last_board(), heard))
-    return
-  }
-
-  @moves.push(Move { pit: typed.pit, position: ours })
-  if typed.stop is :ended(result) {
-    @outcome = if heard.stop != typed.stop {
-      dispute(:different_results, none, side, proposed, answer)
-    } else if has_played_on {
-      dispute(:played_on, none, side, proposed, answer)
-    } else {
-      :agreed(result)
-    }
-  } else if @repetitions() >= max_repetitions {
-    @outcome = dispute(:repetition, none, side, proposed, answer)
-  }
+  shown = Account { position: @position(), stop: own }
+  dispute(reason, none, side, shown, Account { ..shown, stop: other })
 }
 
 // Some programs go on showing their own last move, or repeat the one that was typed.

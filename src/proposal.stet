@@ -1,5 +1,5 @@
 // A move that one program has made, and how that's compared with its opponent's drawing of it.
-import ./outcome { Reason }
+import ./outcome { Account, Outcome, Reason, account, dispute }
 import ./position { PitNumber, Position, Side, all_stones }
 import ./turn { Stop, Turn }
 
@@ -44,19 +44,56 @@ pub fn Proposal.confirmed_win(self, boards: [Position]) -> (Side, Position)? {
   (try shown.side_with_82(), shown)
 }
 
+pub type Verdict = accepted(Position) | rejected(Outcome)
+
+// Whether this move by `side` is accepted, given its opponent's turn and that turn's new boards.
+// `is_over` says that both programs end the game with it. The first fault that's found is the one
+// that the record gives.
+pub fn Proposal.verdict(
+  self,
+  side: Side,
+  boards: [Position],
+  heard: Turn,
+  is_over: Bool,
+) -> Verdict {
+  (ours, theirs) = @boards_to_compare(boards, is_over)
+  mismatch = objection(ours, theirs)
+
+  // A move that wasn't finished in time was only passed on in case it won at 82, and it hasn't. It
+  // ends as it would have without the option, unless the programs' boards are why it didn't win.
+  if (@is_late or not @is_finished()) and (is_over or mismatch is none) {
+    if @is_finished() { return :rejected(:forfeited(side, :time)) }
+    return :rejected(dispute(:no_move, none, side, @account_with(@count_board), Account {}))
+  }
+
+  // Both programs have to show the same position.
+  if mismatch is some(fault) {
+    reason = if @got_only_reply(boards, heard) { Reason.one_board } else { fault }
+    return :rejected(dispute(reason, @pit, side, @account_with(ours), account(theirs, heard)))
+  }
+
+  // A wrong final count rejects the last move, so it's reported before any difference in results.
+  if is_over and @objection_to_count(boards[0], heard) is some(reason) {
+    answer = account(heard.last_board(), heard)
+    return :rejected(dispute(reason, @pit, side, @account_with(@last_board), answer))
+  }
+
+  :accepted(ours)
+}
+
+fn Proposal.account_with(self, shown: Position) -> Account {
+  Account { position: shown, stop: @stop }
+}
+
 // Such a program may be playing correctly, since its one board can have its reply on it too.
-pub fn Proposal.got_only_reply(self, boards: [Position], heard: Turn) -> Bool {
+fn Proposal.got_only_reply(self, boards: [Position], heard: Turn) -> Bool {
   [only] = boards else return false
   heard.pit is not none and heard.stop is :prompt and only != @move_board and only != @count_board
 }
 
 // Picks each program's board for a proposed move. At the end of a game, a program may draw the
 // move, the final count or both, and they have to agree on whatever they both draw.
-pub fn Proposal.boards_to_compare(
-  self,
-  boards: [Position],
-  is_over: Bool,
-) -> (Position, Position?) {
+fn Proposal.boards_to_compare(self, boards: [Position], is_over: Bool) -> (Position, Position?) {
   first = boards.first() else return (@move_board, none)
   last = boards[boards.size - 1]
   moved = @drawing_of_move(first)
@@ -80,7 +117,7 @@ pub fn objection(one: Position?, other: Position?) -> Reason? {
 
 // Says what's wrong with the programs' last boards, once both have shown `moved` and ended the
 // game. One that only one program draws can't be compared, but still has to add up.
-pub fn Proposal.objection_to_count(self, moved: Position, heard: Turn) -> Reason? {
+fn Proposal.objection_to_count(self, moved: Position, heard: Turn) -> Reason? {
   (ours, theirs) = (@last_board, heard.last_board())
   if ours != moved and theirs != moved and ours != theirs { return :different_positions }
   adds_up = ours.stones() == all_stones and theirs?.stones() == all_stones
