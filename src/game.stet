@@ -120,164 +120,49 @@ pub fn Game.hear_opening(edit self, pit: PitNumber, white: Turn, black: Turn) {
 // Takes the awaited side's turn, in which it shows its opponent's move and then makes its own.
 pub fn Game.hear(edit self, heard: Turn) {
   spec before = old self
+  spec was_open = before.outcome is none
   spec speaker = before.awaited().0
   spec shown = heard.boards_after(before.position())
   spec is_over = before.both_end_here(shown, heard)
   spec is_stopped = before.both_show_82(shown) and not is_over
 
   // Nothing that's said after the end of a game, or after a dispute, changes it.
-  claim if before.outcome is not none { self == before }
+  claim if not was_open { self == before }
 
-  // A proposal is what the speaker said. It's accepted only if the other side shows it too.
-  claim if before.outcome is none and @proposal is some(made) {
-    @mover() == speaker
-      and heard.pit == made.pit
-      and heard.stop == made.stop
-      and heard.boards.has(made.move_board)
-      and heard.boards.has(made.count_board)
-      and heard.is_late == made.is_late
-      and made.decisive.has(made.move_board) == @may_stop_at(made.move_board, heard)
-      and made.decisive.has(made.count_board) == @may_stop_at(made.count_board, heard)
+  // The typed move. No other is accepted, and it only is if both programs show the same position.
+  claim @moves == before.moves or @has_added_shown_move(before, heard)
+  claim if was_open and before.proposal is some(made) { @has_judged_typed(before, made, heard) }
+  claim if before.proposal is some(made) and @moves != before.moves and not is_stopped {
+    @has_ended_or_gone_on(before, made, heard)
   }
 
-  // The game may stop at any other board just if that stood on the speaker's screen.
-  claim if before.outcome is none and @proposal is some(made) {
-    (every board in made.decisive {
-      board == made.move_board or board == made.count_board or @may_stop_at_standing(board, heard)
-    })
-      and every win in heard.wins {
-        if @may_stop_at_standing(win.board, heard) { made.decisive.has(win.board) }
-      }
+  // The speaker's own move. It's proposed just as it was heard.
+  claim if was_open and before.proposal is none { @has_judged_first_move(before, heard) }
+  claim if was_open and @proposal is some(made) {
+    @mover() == speaker and is_as_heard(made, heard) and @has_right_decisive(made, heard)
   }
 
-  claim @moves == before.moves
-    or (before.proposal is some(made)
-      and @moves == before.moves + [Move { pit: made.pit, position: @position() }]
-      and (@position() == made.move_board
-        or @position() == made.count_board
-        or made.decisive.has(@position()))
-      and heard.boards.has(@position()))
-
-  // A proposal that isn't accepted is disputed, so nobody wins or loses by it. But one that was
-  // finished late, and only passed on for its 82 stones, may still lose on time.
-  claim if before.outcome is none and before.proposal is not none and @moves == before.moves {
-    @outcome is some(:disputed(_)) or @has_lost_by_late_82(before.proposal)
+  // An agreed result. Both programs announce it, and nothing that they show casts doubt on it.
+  claim if was_open and @outcome is some(:agreed(said)) {
+    before.proposal is some(made)
+      and made.stop == :ended(said)
+      and heard.stop == :ended(said)
+      and final_boards_add_up(made, shown, heard)
+      and final_counts_agree(made, shown, heard)
+      and @leaves_no_move_out(before, shown, heard)
   }
 
-  // A game is stopped exactly if both programs show 82 stones, and don't both end it there.
-  claim if before.outcome is none { (@outcome is some(:reached_82(_, _))) == is_stopped }
-
-  // With the option, no game goes on from a move that leaves 82 stones, and their owner can't lose
-  // it or have it set aside unless both programs end it there.
+  // A win at 82. It comes exactly if both programs show it, and don't both end the game there.
+  // Only if they do can its owner lose or have it set aside, and the game never goes on.
+  claim if was_open { (@outcome is some(:reached_82(_, _))) == is_stopped }
   claim if @stop_at_82 and @moves != before.moves and has_82(@position()) {
     @outcome is some(:reached_82(_, _)) or (is_over and @outcome is not none)
   }
 
-  // The move of a game that goes on is accepted when the opponent's first new board is the same.
-  claim if before.outcome is none and before.proposal is some(made) and made.stop is :prompt {
-    (@moves.size > before.moves.size)
-      == (heard.boards_after(before.position()).first() == made.move_board
-        and made.move_board.stones() == 162)
-  }
-
-  claim if before.outcome is none and @outcome is some(:agreed(said)) {
-    heard.stop == :ended(said) and before.proposal is some(made) and made.stop == :ended(said)
-  }
-
-  // No result is agreed if both programs show a last move or a final count without its 162 stones.
-  claim if before.outcome is none
-      and @outcome is some(:agreed(_))
-      and before.proposal is some(made) {
-    every drawn in [made.move_board, made.count_board] {
-      if drawn == shown.first() or drawn == shown.last() { drawn.stones() == 162 }
-    }
-  }
-
-  // No result is agreed unless the last board that each program drew has its 162 stones.
-  claim if before.outcome is none and @proposal is some(made) {
-    made.last_board == heard.last_board()
-  }
-
-  claim if before.outcome is none and @outcome is some(:agreed(_)) {
-    before.proposal?.last_board.stones() == 162 and heard.last_board()?.stones() == 162
-  }
-
-  // If each program drew something after the last move, no result is agreed unless they ended on
-  // the same board.
-  claim if before.outcome is none and @outcome is some(:agreed(_)) {
-    (ours, theirs) = (before.proposal?.last_board, heard.last_board())
-    ours == theirs or ours == shown.first() or theirs == shown.first()
-  }
-
-  // The record of an agreed game doesn't leave out a move that was named and drawn at its end.
-  claim if before.outcome is none and @outcome is some(:agreed(_)) and shown.size > 1 {
-    is_recorded = heard.pit == @moves.last()?.pit or heard.pit == before.moves.last()?.pit
-    heard.pit is none or (heard.repeats_moves and is_recorded)
-  }
-
-  claim if before.outcome is none and @outcome is some(:forfeited(loser, _)) {
+  // A forfeit. Only a program that was late, hung, crashed or resigned loses by one.
+  claim if was_open and @outcome is some(:forfeited(loser, _)) {
     (loser == speaker and (heard.is_late or heard.stop is :silent | :crashed | :resigned))
       or @has_lost_by_late_82(before.proposal)
-  }
-
-  // Any move that both programs show is accepted, unless their final counts differ, or they give
-  // the same result and either's last board is miscounted. Otherwise both of their accounts are
-  // kept, with the right reason. The first two cases only come up with `stop_at_82`.
-  claim if before.outcome is none and before.proposal is some(made) {
-    if is_stopped {
-      @moves.size > before.moves.size and @position() == shown.first()
-    } else if not is_finished_in_time(made)
-        and (is_over or (shown.first() == made.move_board and made.move_board.stones() == 162)) {
-      said = Account { position: made.count_board, stop: made.stop }
-      @moves == before.moves
-        and if made.stop is :prompt | :ended(_) {
-          @has_lost_by_late_82(made)
-        } else {
-          has_accounts(@outcome, @mover(), said, Account {})
-        }
-    } else if common_position(made, shown, is_over) is some(common) and common.stones() == 162 {
-      are_counted = made.last_board.stones() == 162 and heard.last_board()?.stones() == 162
-      counts_differ = made.last_board != heard.last_board()
-        and made.last_board != shown.first()
-        and heard.last_board() != shown.first()
-      if is_over and (counts_differ or (heard.stop == made.stop and not are_counted)) {
-        reason: Reason = if counts_differ { :different_positions } else { :wrong_total }
-        said = Account { position: made.last_board, stop: made.stop }
-        answer = Account { position: heard.last_board(), stop: heard.stop }
-        @moves == before.moves
-          and is_disputed_for(@outcome, reason, made.pit)
-          and has_accounts(@outcome, speaker, answer, said)
-      } else {
-        @moves == before.moves + [Move { pit: made.pit, position: common }]
-      }
-    } else {
-      @moves == before.moves
-        and disputes_move(@outcome, before.mover(), made, shown, heard.stop, is_over)
-        and @outcome is some(:disputed(found))
-        and found.reason == true_reason(found, made, shown, heard)
-    }
-  }
-
-  // After an accepted move, an ending that both announce stands. With no ending, play goes on.
-  claim if before.proposal is some(made) and @moves != before.moves and not is_stopped {
-    if is_over and made.stop is :ended(said) and heard.stop == made.stop {
-      @outcome == :agreed(said)
-    } else if made.stop is :ended(_) or times_seen(@moves) >= 5 {
-      answer = Account { position: @position(), stop: heard.stop }
-      has_accounts(@outcome, speaker, answer, Account { position: @position(), stop: made.stop })
-    } else {
-      @has_judged_move(shown[1..], heard)
-    }
-  }
-
-  // If White draws a board before the first move, it has to show the starting position.
-  claim if before.outcome is none and before.proposal is none {
-    if before.moves.is_empty() and heard.boards.size > 1 and not heard.boards.has(position.start) {
-      said = Account { position: heard.boards[0], stop: heard.stop }
-      has_accounts(@outcome, :white, said, Account {})
-    } else {
-      @has_judged_move(shown, heard)
-    }
   }
 
   if @outcome is not none { return }
@@ -354,6 +239,11 @@ fn Game.repetitions(self) -> Int {
 
 // `boards` are those that came after the last accepted position.
 fn Game.judge_own_move(edit self, boards: [Position], heard: Turn) {
+  proved require @outcome is none and @proposal is none
+  proved require @moves.size > 0 or boards == heard.boards_after(position.start)
+  claim @has_judged_move(boards, heard)
+  claim if @proposal is some(made) { @has_right_decisive(made, heard) }
+
   if proposal.made_in(heard, boards, @position(), @stop_at_82) is some(made) {
     if (made.is_finished() and not made.is_late) or not made.decisive.is_empty() {
       @proposal = made
