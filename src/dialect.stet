@@ -7,14 +7,15 @@ import ./turn { Stop }
 
 type Phrase = Pattern<()>
 
+// What a line asks of the referee. A question holds the keys that answer it.
+pub type Meaning = stop(Stop) | question(Text) | prompt
+
 pub type Dialect {
   pub readonly board: Template,
   notation: Notation,
-  prompts: List<Phrase>,
-  questions: List<(Phrase, Text)>,
   type_move: Text,
   plays: List<Phrase>,
-  stops: List<(Phrase, Stop)>,
+  meanings: List<(Phrase, Meaning)>,  // the stops, then the questions, and then the prompts
   drawn: List<Phrase>?,
 }
 
@@ -23,16 +24,18 @@ pub data Mistake { field: Text, problem: Text }
 
 pub fn Dialect.new(source: Profile, computer: Side, setup: Setup) -> Dialect {
   notation = notation_of(source, computer)
+  board = board_of(source, notation)
+  prompts = phrases("prompt", source.prompt, :prompt)
+  questions = (setup.answers + source.answers).map(
+    answer => (phrase("question", answer.question), Meaning.question(answer.keys))
+  )
+
   Dialect {
-    board: board_of(source, notation),
-    prompts: phrases("prompt", source.prompt),
-    questions: (setup.answers + source.answers).map(
-      answer => (phrase("question", answer.question), answer.keys)
-    ),
+    board,
     type_move: source.type_move,
     plays: source.plays.map(line => announcement(line, notation)),
-    stops: stops_of(source, computer),
-    drawn: source.drawn.map(lines => phrases("drawn", lines)),
+    meanings: stops_of(source, computer) + questions + prompts,
+    drawn: source.drawn.map(lines => lines.map(line => phrase("drawn", line))),
     notation,
   }
 }
@@ -102,7 +105,9 @@ fn phrase(field: Str, line: Str) -> Phrase {
   pattern.parse<()>(line, _ => none) catch hole { fail Mistake { field, problem: unknown(hole) } }
 }
 
-fn phrases(field: Str, lines: [Text]) -> List<Phrase> { lines.map(line => phrase(field, line)) }
+fn phrases(field: Str, lines: [Text], meaning: Meaning) -> List<(Phrase, Meaning)> {
+  lines.map(line => (phrase(field, line), meaning))
+}
 
 fn announcement(line: Str, notation: Notation) -> Phrase {
   pit = Hole { key: (), words: notation.label_words(notation.computer), may_cut: true }
@@ -117,7 +122,7 @@ fn announcement(line: Str, notation: Notation) -> Phrase {
   parsed
 }
 
-fn stops_of(source: Profile, computer: Side) -> List<(Phrase, Stop)> {
+fn stops_of(source: Profile, computer: Side) -> List<(Phrase, Meaning)> {
   stops("refuses", source.refuses, :refused)
     + stops("resigns", source.resigns, :resigned)
     + stops("endings", source.endings.computer, :ended(turn.win_for(computer)))
@@ -127,8 +132,8 @@ fn stops_of(source: Profile, computer: Side) -> List<(Phrase, Stop)> {
     + stops("endings", source.endings.draw, :ended(:draw))
 }
 
-fn stops(field: Str, lines: [Text], stop: Stop) -> List<(Phrase, Stop)> {
-  lines.map(line => (phrase(field, line), stop))
+fn stops(field: Str, lines: [Text], stop: Stop) -> List<(Phrase, Meaning)> {
+  phrases(field, lines, :stop(stop))
 }
 
 // What a person would type to play one of this side's pits.
@@ -136,29 +141,27 @@ pub fn Dialect.keys_for(self, side: Side, pit: PitNumber) -> Text {
   @type_move.replace(`{pit}`, @notation.labels(side)[pit - 1])
 }
 
-pub fn Dialect.is_prompt(self, line: [Text]) -> Bool { @prompts.any(each => each.matches(line)) }
-
-pub fn Dialect.answer_to(self, line: [Text]) -> Text? {
-  @questions.first_where(((question, _)) => @is_meant(question, line))?.1
-}
-
 pub fn Dialect.pit_announced(self, line: [Text]) -> PitNumber? {
-  first = try @plays.first_where(each => each.matches(line))
-  best = @plays.first_where(each => each.matches_uncut(line)) else first
-  if best.read(line) is some([pit]) { pit.value } else { none }
+  pattern.best_reading(fit => {
+    for play in @plays {
+      if play.read_as(line, fit) is some([pit]) { return PitNumber(pit.value) }
+    }
+
+    none
+  })
 }
 
+// A line has just one meaning, however many phrases match it.
+pub fn Dialect.meaning_of(self, line: [Text]) -> Meaning? {
+  pattern.best_reading(
+    fit => @meanings.first_where(((said, _)) => said.read_as(line, fit) is not none)?.1
+  )
+}
+
+// This is asked of every line, so questions and prompts are only tried if a stop matches.
 pub fn Dialect.stop_announced(self, line: [Text]) -> Stop? {
-  @stops.first_where(((said, _)) => @is_meant(said, line))?.1
-}
-
-// A line is just one stop, question or prompt, and a phrase that has to cut a word comes last.
-fn Dialect.is_meant(self, said: Phrase, line: [Text]) -> Bool {
-  if not said.matches(line) { return false }
-  said.matches_uncut(line)
-    or not (@prompts.any(other => other.matches_uncut(line))
-      or @questions.any(((other, _)) => other.matches_uncut(line))
-      or @stops.any(((other, _)) => other.matches_uncut(line)))
+  may_stop = @meanings.any(((said, meaning)) => meaning is :stop(_) and said.matches(line))
+  if may_stop and @meaning_of(line) is some(:stop(stop)) { stop } else { none }
 }
 
 // Whether the program changes its board where it stands, and doesn't print a new one.

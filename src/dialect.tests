@@ -34,8 +34,8 @@ test "an ending that names a color means the same from either side" {
 
 test "a side's own answer comes before a general one" {
   setup = Setup { answers: [profile.Answer { question: "Name?", keys: "White\r" }] }
-  expect Dialect(sample(), :white, setup).answer_to(tokenize("Name? ")) == "White\r"
-  expect playing(:black).answer_to(tokenize("Name? ")) == "Referee\r"
+  expect Dialect(sample(), :white, setup).meaning_of(tokenize("Name? ")) == :question("White\r")
+  expect playing(:black).meaning_of(tokenize("Name? ")) == :question("Referee\r")
 }
 
 test "a pattern that cuts a word doesn't take a line from one that doesn't" {
@@ -55,9 +55,9 @@ test "a pattern that cuts a word doesn't take a line from one that doesn't" {
   expect speaker.pit_announced(tokenize("I play fb")) == 6
   expect speaker.stop_announced(tokenize("Yours is empty")) == :refused
   expect speaker.stop_announced(tokenize(each("Your move?", "Your name?"))) is none
-  expect speaker.answer_to(tokenize("Your name?")) == "name"
-  expect speaker.answer_to(tokenize("Your move?")) is none
-  expect speaker.answer_to(tokenize("Yes?")) == "any"
+  expect speaker.meaning_of(tokenize("Your name?")) == :question("name")
+  expect speaker.meaning_of(tokenize("Your move?")) == :prompt
+  expect speaker.meaning_of(tokenize("Yes?")) == :question("any")
 }
 
 // What's wrong with the sample profile after one edit.

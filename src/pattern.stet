@@ -103,23 +103,27 @@ fn is_name(text: Str) -> Bool {
 
 pub fn Pattern.keys(self) -> List<K> { @parts.filter_map(part => part.key()) }
 
-// Returns what each hole matched, in order, or none unless the whole line matches. A token is only
-// cut if the line can't be read otherwise.
-pub fn Pattern.read(self, line: [Text]) -> List<Capture<K>>? {
-  if @read_uncut(line) is some(captures) { return captures }
-  if @joints.is_empty() { return none }
-  var dead_ends = DeadEnds()
-  read_rest(@parts, 0, @joints, Rest { tokens: line }, edit dead_ends)
-}
+// A reading either keeps all of a line's tokens whole, or may cut one where a `{*}` touches it.
+pub type Fit = whole | cut
 
-pub fn Pattern.read_uncut(self, line: [Text]) -> List<Capture<K>>? {
-  var dead_ends = DeadEnds()
-  read_rest(@parts, 0, [], Rest { tokens: line }, edit dead_ends)
+// A reading that cuts no word comes first. Where several patterns compete for a line, `read` tries
+// them all, so that one's whole reading comes before another's cut one.
+pub fn best_reading<T>(read: fn(Fit) -> T?) -> T? { read(:whole) else read(:cut) }
+
+// Returns what each hole matched, in order, or none unless the whole line matches.
+pub fn Pattern.read(self, line: [Text]) -> List<Capture<K>>? {
+  best_reading(fit => @read_as(line, fit))
 }
 
 pub fn Pattern.matches(self, line: [Text]) -> Bool { @read(line) is not none }
 
-pub fn Pattern.matches_uncut(self, line: [Text]) -> Bool { @read_uncut(line) is not none }
+// One of `best_reading`'s tries. A pattern that can't cut a token has nothing new for the second.
+pub fn Pattern.read_as(self, line: [Text], fit: Fit) -> List<Capture<K>>? {
+  if fit is :cut and @joints.is_empty() { return none }
+  joints: [Int] = if fit is :cut { @joints } else { [] }
+  var dead_ends = DeadEnds()
+  read_rest(@parts, 0, joints, Rest { tokens: line }, edit dead_ends)
+}
 
 // What's left of a line: these tokens, without the first `cut` bytes.
 data Rest { tokens: [Text], cut: Size = 0 }

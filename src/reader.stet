@@ -58,8 +58,9 @@ pub fn Reader.pause(edit self) -> Text? {
   if line.is_empty() { line = try @progress.recent_lines.last() }
   @read_announcement(line)
   if @shown.stop is not none { return none }
-  if @dialect.answer_to(line) is some(keys) { return @answer(keys) }
-  if @dialect.is_prompt(line) { @stop_at(:prompt) }
+  meaning = try @dialect.meaning_of(line)
+  if meaning is :question(keys) { return @answer(keys) }
+  if meaning is :prompt { @stop_at(:prompt) }
   none
 }
 
