@@ -3,6 +3,8 @@
 // Both are compared as tokens, so the spaces that a program pads its numbers with don't matter.
 import unicode
 
+part pattern_blanks
+
 pub type Tokens = List<Text>
 
 type CharKind = space | digit | letter | symbol
@@ -103,6 +105,10 @@ fn is_name(text: Str) -> Bool {
 
 pub fn Pattern.keys(self) -> List<K> { @parts.filter_map(part => part.key()) }
 
+fn Part.key(self) -> K? {
+  if self is :hole(hole) { hole.key } else { none }
+}
+
 // A reading either keeps all of a line's tokens whole, or may cut one where a `{*}` touches it.
 pub type Fit = whole | cut
 
@@ -198,66 +204,4 @@ fn Hole.values_at(self, line: Rest) -> List<(Int, Rest)> {
   }
 
   found.sorted_by(((_, rest)) => (rest.tokens.size, -rest.cut))
-}
-
-// Finds a hole that may be blank, where the tokens around it don't show whether it is.
-pub fn Pattern.unclear_blank(self) -> K? {
-  // A line with nothing on it is never read.
-  if @parts.all(part => part.may_be_blank()) { return @keys().first() }
-  for start, part in @parts {
-    if part.may_be_blank() and blank_that_shifts(@parts[start..]) is some(key) { return key }
-  }
-
-  none
-}
-
-// If the first part is taken for blank, its token has to go to the next, and that one's to the
-// next, until a part that was blank takes one. Returns a hole at either end of such a shift.
-fn blank_that_shifts<K: Copy + Owned>(parts: [Part<K>]) -> K? {
-  var givers: List<Int> = [0]
-  for index in 1..parts.size {
-    part = parts[index]
-    takes_one = givers.any(giver => parts[giver].may_begin_like(part))
-    if not part.may_be_blank() {
-      givers.clear()
-    } else if takes_one and (parts[0].key() else part.key()) is some(key) {
-      return key
-    }
-
-    if takes_one { givers.push(index) }
-  }
-
-  none
-}
-
-fn Part.key(self) -> K? {
-  if self is :hole(hole) { hole.key } else { none }
-}
-
-fn Part.may_be_blank(self) -> Bool {
-  match self {
-    :literal(_) => false
-    :anything => true
-    :hole(hole) => hole.words.any(word => word.tokens.is_empty())
-  }
-}
-
-fn Part.may_begin_like(self, other: Part<K>) -> Bool {
-  match (self, other) {
-    (:anything, _) | (_, :anything) => true
-    (:literal(one), :literal(token)) => one == token
-    (:literal(token), :hole(hole)) | (:hole(hole), :literal(token)) => hole.may_begin_with(token)
-    (:hole(one), :hole(hole)) => {
-      (one.takes_count and hole.takes_count) or (one.words + hole.words).any(word => {
-        word.tokens.first() is some(token)
-          and one.may_begin_with(token)
-          and hole.may_begin_with(token)
-      })
-    }
-  }
-}
-
-fn Hole.may_begin_with(self, token: Text) -> Bool {
-  (@takes_count and token.parse_digits(10) is not none)
-    or @words.any(word => word.tokens.first() == token)
 }

@@ -2,6 +2,7 @@ fn test_hole(name: Str) -> Hole<Text>? {
   words = [Word("a", 1), Word("a-b", 2), Word("b", 3)]
   match name {
     "n" => Hole { key: "n", words: [], takes_count: true }
+    "a" | "b" => Hole { key: name, words: [Word(" ", 0)], takes_count: true }
     "word" => Hole { key: "word", words }
     "label" => Hole {
       key: "label",
@@ -46,6 +47,20 @@ test "braces that hold no name are text" {
 
 test "many wildcards don't take long" {
   expect values(`{*} a `.repeat(20) + "b", "a ".repeat(100)) is none
+}
+
+test "a blank is unclear if its neighbors can take its token and pass theirs on" {
+  (source, unclear): (Str, Text?) = each(
+    (`[{a} {b}]`, "a"),
+    (`{a} | {b}`, none),
+    (`{a} {n} {*}`, "a"),
+    (`{a} {n} | {*}`, none),
+    (`{*} {n} {b}`, "b"),
+    (`{*} {n} {*}`, none),
+    (`{b}`, "b"),
+  )
+
+  expect parse(source, test_hole).unclear_blank() == unclear
 }
 
 table Piece | source: Str | choices: List<Text> {
