@@ -6,4 +6,4 @@ limits src/main.stet
   may edit $--out, $1
   may run anything
   only src/player may use exec.any_program
-  only src/main may use system.any_path  // to read the profiles that a saved tournament names
+  only src/inputs may use system.any_path  // to read the profiles that a saved tournament names

@@ -3,14 +3,11 @@
 import cli
 import exec
 import io
-import json
 import sockets
 import system
-import unicode
-import ./dialect
-import ./ledger { Choice, Program, Terms }
-import ./player { CannotStart, Entrant, Interrupted }
-import ./profile { Profile }
+import ./inputs { BadInput }
+import ./ledger { Choice, Terms }
+import ./player { CannotStart, Interrupted }
 import ./record
 import ./referee { Limits }
 import ./results { Refusal, Results }
@@ -75,71 +72,6 @@ Play is cli.Cli { out as "--out FOLDER", games as "--games N" }
 Resume is cli.Cli { games as "--games N" }
 Replay is cli.Cli { program as "--program NAME", games as "--games N" }
 
-data BadInput { message: Text }
-
-// Messages call the profile `name`, and its program runs in `folder`.
-fn read_entrant(name: Str, path: Path, folder: Path) -> Entrant {
-  source = json.decode_strict<Profile>(read_input(name, path)) catch json.Error(e) {
-    fail BadInput { message: "{name}: {e}" }
-  }
-
-  dialect.check(source) catch mistake {
-    fail BadInput { message: "{name}: \"{mistake.field}\": {mistake.problem}" }
-  }
-
-  entrant = Entrant { profile: source, folder }
-  entrant.check_exists()
-  entrant
-}
-
-fn load_entrant(file: cli.File) -> Entrant {
-  read_entrant(file.text(), file.path(), "{file.setting().parent_folder()}")
-}
-
-fn reload_entrant(program: Program) -> Entrant {
-  file_name = program.profile.cut_last('/').1 else program.profile
-  path = system.any_path("{program.folder}/{file_name}")
-  entrant = read_entrant(program.profile, path, system.any_path(program.folder))
-  name = entrant.profile.name
-  if name != program.name {
-    fail BadInput { message: "{program.profile}: {program.name} has been renamed to {name}" }
-  }
-
-  entrant
-}
-
-fn read_input(name: Str, path: Path) -> Text {
-  io.read_text(path) catch e {
-    named = io.Error { ..e, path: e.path.replace(path.display(), name) }
-    fail BadInput { message: named.unquoted() }
-  }
-}
-
-fn load_openings(file: cli.File) -> List<Opening> {
-  schedule.parse_openings(read_input(file.text(), file.path())) catch schedule.Mistake(mistake) {
-    problem = match mistake {
-      :bad_move(line, word) => "line {line}: \"{word}\" isn't a pit from 1 to 9"
-      :no_openings => "it has no openings"
-    }
-
-    fail BadInput { message: "{file.text()}: {problem}" }
-  }
-}
-
-fn check_entrants(entrants: [Entrant], openings: [Opening]) {
-  var names = Set<Text>()
-  for entrant in entrants {
-    name = entrant.profile.name
-    if not names.add(unicode.name_key(name)) {
-      fail BadInput { message: "two programs are named {name}" }
-    }
-
-    if entrant.profile.openings is none and openings.any(opening => not opening.is_empty()) {
-      fail BadInput { message: "the profile of {name} doesn't say how to enter an opening" }
-    }
-  }
-}
-
 fn refuse(folder: cli.File, reason: Refusal) -> BadInput {
   problem: Text = match reason {
     :not_empty => "isn't empty"
@@ -156,36 +88,18 @@ fn run_session(session: Session, take saved: Results) {
   io.write_stdout("\n{saved.ledger.table()}")
 }
 
-fn program_of(file: cli.File, entrant: Entrant) -> Program {
-  folder = io.real_path(entrant.folder) catch e { fail BadInput { message: e.unquoted() } }
-  Program { name: entrant.profile.name, profile: file.text(), folder }
-}
-
-fn play(profiles: [cli.File], options: Play, limits: Limits) {
-  entrants = profiles.map(file => load_entrant(file))
-  openings: List<Opening> = if options.openings is some(file) { load_openings(file) } else { [[]] }
-  check_entrants(entrants, openings)
-  programs = List.filled_by(profiles.size, index => program_of(profiles[index], entrants[index]))
-  terms = Terms {
-    programs,
-    openings,
-    time: limits.time,
-    patience: limits.patience,
-    stop_at_82: options.stop_at_82,
+fn play(profiles: [cli.File], chosen: Play, time: Duration, patience: Duration) {
+  entrants = profiles.map(file => inputs.entrant_from_argument(file))
+  var openings: List<Opening> = [[]]
+  if chosen.openings is some(file) { openings = inputs.load_openings(file) }
+  inputs.check_entrants(entrants, openings)
+  programs = List.filled_by(profiles.size, at => inputs.program_of(profiles[at], entrants[at]))
+  terms = Terms { programs, openings, time, patience, stop_at_82: chosen.stop_at_82 }
+  saved = results.create(chosen.out.path(), terms) catch Refusal(reason) {
+    fail refuse(chosen.out, reason)
   }
 
-  saved = results.create(options.out.path(), terms) catch Refusal(reason) {
-    fail refuse(options.out, reason)
-  }
-
-  session = Session {
-    entrants,
-    patience: limits.patience,
-    choice: :unplayed,
-    max_games: options.games,
-  }
-
-  run_session(session, saved)
+  run_session(Session { entrants, patience, choice: :unplayed, max_games: chosen.games }, saved)
 }
 
 fn go_on(
@@ -201,8 +115,8 @@ fn go_on(
   saved = open_results(folder)
   terms = saved.ledger.terms
   choice = choose(terms)
-  entrants = terms.programs.map(program => reload_entrant(program))
-  check_entrants(entrants, terms.openings)
+  entrants = terms.programs.map(program => inputs.entrant_from_ledger(program))
+  inputs.check_entrants(entrants, terms.openings)
   patience = options.patience else terms.patience
   run_session(Session { entrants, patience, choice, max_games }, saved)
 }
@@ -227,8 +141,9 @@ fn open_results(folder: cli.File) -> Results {
 // These moves are legal, and try the labels of both sides.
 const trial_opening: Opening = [1, 1, 2]
 
-fn check(file: cli.File, limits: Limits) -> u8 {
-  entrant = load_entrant(file)
+fn check(file: cli.File, time: Duration, patience: Duration) -> u8 {
+  limits = Limits { time, patience, stop_at_82: false }
+  entrant = inputs.entrant_from_argument(file)
   var openings: List<Opening> = [[]]
   if entrant.profile.openings is not none { openings.push(trial_opening) }
   var exit_code: u8 = 0
@@ -249,14 +164,10 @@ fn check(file: cli.File, limits: Limits) -> u8 {
 }
 
 fn run(options: Options) -> u8 {
-  limits = Limits {
-    time: options.time else default_time,
-    patience: options.patience else default_patience,
-  }
-
+  (time, patience) = (options.time else default_time, options.patience else default_patience)
   match options.command {
     :play(profiles, chosen) => {
-      play(profiles, chosen, limits)
+      play(profiles, chosen, time, patience)
       0
     }
     :resume(folder, chosen) => {
@@ -272,7 +183,7 @@ fn run(options: Options) -> u8 {
       )
       0
     }
-    :check(file) => check(file, limits)
+    :check(file) => check(file, time, patience)
   }
 }
 

@@ -11,7 +11,7 @@ import ./watch
 pub data Limits {
   time: Duration,      // on each program's clock
   patience: Duration,  // for a program that isn't on the clock, or whose time has run out
-  stop_at_82: Bool = false,
+  stop_at_82: Bool,
 }
 
 // How things stood for one program at the end.

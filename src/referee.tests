@@ -7,7 +7,7 @@ import ./stand_in { Plan, PlannedMove }
 
 with Exec, Scripts = FakeExec.new(), Net = FakeStreams.new()
 
-const limits = Limits { time: 10s, patience: 5s }
+const limits = Limits { time: 10s, patience: 5s, stop_at_82: false }
 
 fn entrant(name: Str, steps: [ScriptStep]) -> Entrant { quitting(name, steps + [:read_to_end]) }
 
