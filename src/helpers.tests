@@ -1,4 +1,3 @@
-import exec { ScriptStep }
 import json
 import ./position { Position, Side, start }
 import ./profile { Profile }
@@ -57,8 +56,4 @@ pub fn drawing(shown: Position, computer: Side) -> Text {
   (own, human) = (shown.row(computer), shown.row(computer.other()))
   "Me  {own.pits.map(pit => "{pit.stones}").reversed().join(" ")} ({own.store})\r\n"
     + "You {human.pits.map(pit => "{pit.stones}").join(" ")} ({human.store})\r\n"
-}
-
-pub fn shows(number: u32, computer: Side) -> ScriptStep {
-  :stdout(drawing(board(number), computer))
 }

@@ -3,9 +3,9 @@ import exec { Exec, Script, ScriptStep }
 import server/scenarios {
   CommandResult, main_host, read_file, remove_file, run_command, start_command, wait, write_file,
 }
-import ./helpers { board, sample_json, shows }
+import ./helpers { board, sample_json }
 import ./position { PitNumber, Side }
-import ./stand_in { Plan, PlannedMove }
+import ./stand_in { Plan, PlannedMove, asks, says, shows, writes }
 
 with scenarios
 
@@ -16,13 +16,8 @@ fn write_profile(name: Str, source: Str) {
 // Installs a program that plays a game of one move, and then says `as_white` or `as_black`.
 fn install(name: Str, as_white: Str = "I win", as_black: Str = "You win") {
   write_profile(name, sample_json)
-  white: List<ScriptStep> = [:stdout("I play a\r\n"), shows(1, :white), :stdout(as_white)]
-  black: List<ScriptStep> = [
-    :stdout("Move? "),
-    :read_until("\r"),
-    shows(1, :black),
-    :stdout(as_black),
-  ]
+  white = says("I play a") + shows(1, :white) + writes(as_white)
+  black = asks() + shows(1, :black) + writes(as_black)
   Exec.register(name, Script { steps: white }, ["--first"])
   Exec.register(name, Script { steps: black })
 }
@@ -473,7 +468,7 @@ fn prepare_finish(finish: Finish, opening: [PitNumber]) {
     black.steps.truncate(reply)
     black.steps += match finish {
       :resigns => [:stdout("I resign\r\n")]
-      :resigns_in_dispute => [shows(9, :black), :stdout("I resign\r\n")]
+      :resigns_in_dispute => shows(9, :black) + says("I resign")
       :hangs => [:read_to_end]
       :crashes | :agrees => []
     }

@@ -1,6 +1,7 @@
 import ./helpers { board, drawing, sample }
 import ./profile { Profile, Setup }
 import ./turn { Turn }
+import ./vt100 { at, on_row }
 
 fn reader_for(source: Profile) -> Reader {
   Reader(Dialect(source, :black, Setup {}), Screen(80, 24))
@@ -126,15 +127,13 @@ test "a program that names two pits in one turn is known from then on to repeat 
   expect reader.turn_of("I play c\r\n").repeats_moves
 }
 
-fn at(row: Int, column: Int, text: Str) -> Text { "\u{1b}[{row};{column}H{text}" }
-
 test "a board that's changed in place is read only when it's whole" {
   var reader = reader_for(Profile { ..sample(), drawn: ["Thinking"] })
   expect reader.turn_of("{drawn(0)}I play b\r\nMove? ").boards == [board(0)]
 
   // The program's move is the same as its last, so that line isn't written again.
   human_move = at(2, 5, "8") + at(2, 24, "1") + at(4, 1, "Thinking")
-  own_move = at(2, 5, "7") + at(2, 24, "2") + at(4, 1, "Move? \u{1b}[K")
+  own_move = at(2, 5, "7") + at(2, 24, "2") + on_row(4, "Move? ")
   expect reader.turn_of(human_move + own_move)
     == Turn { boards: [board(1), board(2)], pit: 2, repeats_moves: true }
 }

@@ -1,17 +1,20 @@
-import exec { Exec, FakeExec, FakeStreams, Script, ScriptStep, Scripts }
+import exec { Exec, FakeExec, FakeStreams, Script, Scripts }
 import sim
 import ./game { Move }
-import ./helpers { board, drawing, sample, short_board, shows, stores }
+import ./helpers { board, drawing, sample, short_board, stores }
 import ./outcome { Account, Dispute }
-import ./stand_in { Plan, PlannedMove }
+import ./stand_in {
+  Plan, PlannedMove, Steps, asks, draws, hangs, prompts, reads, redraws, says, shows, waits, writes,
+}
+import ./vt100 { at, clear_screen, erase_rest, on_row, reset_terminal }
 
 with Exec, Scripts = FakeExec.new(), Net = FakeStreams.new()
 
 const limits = Limits { time: 10s, patience: 5s, stop_at_82: false }
 
-fn entrant(name: Str, steps: [ScriptStep]) -> Entrant { quitting(name, steps + [:read_to_end]) }
+fn entrant(name: Str, steps: Steps) -> Entrant { quitting(name, steps + hangs) }
 
-fn quitting(name: Str, steps: [ScriptStep]) -> Entrant {
+fn quitting(name: Str, steps: Steps) -> Entrant {
   sim.set_max_delay(0ms)  // These tests compare times exactly.
   Exec.register(name, Script { steps })
   Entrant { profile: Profile { ..sample(), name, command: [name] }, folder: "." }
@@ -19,35 +22,34 @@ fn quitting(name: Str, steps: [ScriptStep]) -> Entrant {
 
 // White plays its pits 1 and 3, and Black plays its pit 2 between them.
 fn white(thinks: Duration) -> Entrant {
-  entrant("white", [
-    shows(0, :white),
-    :sleep(thinks),
-    :stdout("I play a\r\n"),
-    shows(1, :white),
-    :stdout("Move? "),
-    :read_until("\r"),
-    shows(2, :white),
-    :sleep(thinks),
-    :stdout("I play c\r\n"),
-    shows(3, :white),
-    :stdout("I win\r\n"),
-  ])
+  entrant(
+    "white",
+    shows(0, :white)
+      + waits(thinks)
+      + says("I play a")
+      + shows(1, :white)
+      + asks()
+      + shows(2, :white)
+      + waits(thinks)
+      + says("I play c")
+      + shows(3, :white)
+      + says("I win"),
+  )
 }
 
 fn black(last_board: u32) -> Entrant {
-  entrant("black", [
-    :sleep(3s),
-    :stdout("Move? "),
-    :read_until("\r"),
-    shows(1, :black),
-    :sleep(1s),
-    :stdout("I play b\r\n"),
-    shows(2, :black),
-    :stdout("Move? "),
-    :read_until("\r"),
-    shows(last_board, :black),
-    :stdout("You win\r\n"),
-  ])
+  entrant(
+    "black",
+    waits(3s)
+      + asks()
+      + shows(1, :black)
+      + waits(1s)
+      + says("I play b")
+      + shows(2, :black)
+      + asks()
+      + shows(last_board, :black)
+      + says("You win"),
+  )
 }
 
 test "moves are relayed in each program's own labels" {
@@ -74,7 +76,7 @@ test "a disagreement stops the game, and the screens are kept" {
 }
 
 test "a program that never asks for a move isn't given one" {
-  played = play(white(thinks: 1s), entrant("black", [:stdout("Level? ")]), [], limits)
+  played = play(white(thinks: 1s), entrant("black", writes("Level? ")), [], limits)
   expect played.outcome == :disputed(Dispute {
     reason: :not_ready,
     pit: none,
@@ -86,16 +88,8 @@ test "a program that never asks for a move isn't given one" {
 }
 
 // A program that's told "both", is given White's pit 1, and then follows `steps`.
-fn after_opening(name: Str, first_board: u32, steps: [ScriptStep]) -> Entrant {
-  opening: List<ScriptStep> = [
-    :stdout("Move? "),
-    :read_until("both\r"),
-    :stdout("\r\nMove? "),
-    :read_until("9\r"),
-    :sleep(4s),
-    shows(first_board, :black),
-    :stdout("Move? "),
-  ]
+fn after_opening(name: Str, first_board: u32, steps: Steps) -> Entrant {
+  opening = asks("both") + says("") + asks("9") + waits(4s) + shows(first_board, :black) + prompts
 
   with_openings(entrant(name, opening + steps))
 }
@@ -106,24 +100,19 @@ fn with_openings(take program: Entrant) -> Entrant {
 }
 
 fn second_mover() -> Entrant {
-  after_opening("black", 1, [
-    :read_until("go\r"),
-    :sleep(1s),
-    :stdout("I play b\r\n"),
-    shows(2, :black),
-    :stdout("Draw\r\n"),
-  ])
+  after_opening(
+    "black",
+    1,
+    reads("go\r") + waits(1s) + says("I play b") + shows(2, :black) + says("Draw"),
+  )
 }
 
 test "an opening is typed to both programs off the clock, and then they take their sides" {
-  waiter = after_opening("white", 1, [
-    :read_until("wait\r"),
-    shows(1, :white),
-    :stdout("Move? "),
-    :read_until("8\r"),
-    shows(2, :white),
-    :stdout("Draw\r\n"),
-  ])
+  waiter = after_opening(
+    "white",
+    1,
+    reads("wait\r") + shows(1, :white) + asks("8") + shows(2, :white) + says("Draw"),
+  )
 
   played = play(waiter, second_mover(), [1], limits)
   expect played.outcome == :agreed(:draw)
@@ -140,19 +129,19 @@ test "nothing more is typed after a disagreement in the opening" {
 type Stage = started | in_two_player_mode | after_move | given_side
 
 // A program that's taken through an opening of White's pit 1, and does `mishap` at one stage.
-fn failing_at(name: Str, stage: Stage?, mishap: [ScriptStep]) -> Entrant {
-  stages: List<(Text, ScriptStep)> = [
+fn failing_at(name: Str, stage: Stage?, mishap: Steps) -> Entrant {
+  stages: List<(Text, Steps)> = [
     ("", shows(0, :black)),
     ("both\r", shows(0, :black)),
     ("9\r", shows(1, :black)),
     ("wait\r", shows(1, :white)),
   ]
 
-  var steps = List<ScriptStep>()
+  var steps = Steps()
   for index, (keys, drawn) in stages {
-    if not keys.is_empty() { steps.push(:read_until(keys)) }
+    if not keys.is_empty() { steps += reads(keys) }
     if stage == Stage.all[index] { break }
-    steps += [drawn, :stdout("Move? ")]
+    steps += drawn + prompts
   }
 
   with_openings(quitting(name, steps + mishap))
@@ -163,11 +152,11 @@ test "a program that changes its board or quits while an opening is entered is f
   if side is :black and stage is :given_side { return }  // That begins Black's own move.
 
   drawn = shows(5, if stage is :given_side { :white } else { :black })
-  mishap: List<ScriptStep> = if quits { [] } else { [drawn, :stdout("Move? "), :read_to_end] }
+  mishap: Steps = if quits { [] } else { drawn + prompts + hangs }
   entrants = Side.all.map(seated => if seated == side {
     failing_at(seated.name, stage, mishap)
   } else {
-    failing_at(seated.name, none, [:read_to_end])
+    failing_at(seated.name, none, hangs)
   })
 
   played = play(entrants[0], entrants[1], [1], limits)
@@ -184,7 +173,7 @@ test "a program that changes its board or quits while an opening is entered is f
 }
 
 test "a waiting program isn't allowed to start a new game when it's given its side" {
-  waiter = failing_at("white", :given_side, [shows(0, :white), :stdout("Move? "), :read_to_end])
+  waiter = failing_at("white", :given_side, shows(0, :white) + prompts + hangs)
   expect play(waiter, second_mover(), [1], limits).outcome == :disputed(Dispute {
     reason: :not_ready,
     pit: none,
@@ -194,7 +183,7 @@ test "a waiting program isn't allowed to start a new game when it's given its si
 }
 
 test "nothing is typed to a program that needs no keys to wait" {
-  var waiter = after_opening("white", 1, [:read_until("\r"), shows(2, :white), :stdout("Draw\r\n")])
+  var waiter = after_opening("white", 1, reads("\r") + shows(2, :white) + says("Draw"))
   waiter.profile.openings = Openings { begin: "both\r", play: "go\r" }
   expect play(waiter, second_mover(), [1], limits).outcome == :agreed(:draw)
   expect Exec.stdin_of(0) == "both\r9\r8\r"
@@ -214,14 +203,14 @@ fn Finale.boards(self) -> List<position.Position> {
   boards
 }
 
-fn Finale.steps(self, side: Side) -> List<ScriptStep> {
+fn Finale.steps(self, side: Side) -> Steps {
   var output = @boards().map(shown => drawing(shown, side))
   output.insert(min(@before_result, output.size), "Draw\r\n")
   if @plays_again {
     output += [drawing(board(0), side), drawing(short_board(9), side)]
   }
 
-  output.flat_map(text => [ScriptStep.stdout(text), :sleep(50ms)])
+  output.flat_map(text => writes(text) + waits(50ms))
 }
 
 test "a result stands just if the last board adds up, however a program ends its game" (
@@ -231,8 +220,8 @@ test "a result stands just if the last board adds up, however a program ends its
   plain = Finale { is_short: [], before_result: 1, plays_again: false }
   (ours, theirs) = if side is :white { (finale, plain) } else { (plain, finale) }
   played = play(
-    entrant("white", [shows(0, :white), :stdout("I play a\r\n")] + ours.steps(:white)),
-    entrant("black", [ScriptStep.stdout("Move? "), :read_until("\r")] + theirs.steps(:black)),
+    entrant("white", shows(0, :white) + says("I play a") + ours.steps(:white)),
+    entrant("black", asks() + theirs.steps(:black)),
     [],
     limits,
   )
@@ -342,29 +331,21 @@ test "either side may run out of time, whichever moves first after the opening" 
 
 const to_82 = Limits { ..limits, stop_at_82: true }
 
-fn shows_82(computer: Side) -> ScriptStep { :stdout(drawing(stores(82, 40), computer)) }
+fn shows_82(computer: Side) -> Steps { draws(stores(82, 40), computer) }
 
 // White reaches 82 stones with its first move, after two seconds.
-fn reaching_82(then: [ScriptStep]) -> Entrant {
-  entrant("white", [shows(0, :white), :sleep(2s), :stdout("I play a\r\n"), shows_82(:white)] + then)
+fn reaching_82(then: Steps) -> Entrant {
+  entrant("white", shows(0, :white) + waits(2s) + says("I play a") + shows_82(:white) + then)
 }
 
 // Black takes a second to show that move.
-fn seeing_82(then: [ScriptStep]) -> Entrant {
-  entrant(
-    "black",
-    [ScriptStep.stdout("Move? "), :read_until("\r"), :sleep(1s), shows_82(:black)] + then,
-  )
+fn seeing_82(then: Steps) -> Entrant {
+  entrant("black", asks() + waits(1s) + shows_82(:black) + then)
 }
 
 test "nobody is charged for the time after a game has stopped at 82 stones" {
-  mover = reaching_82([:sleep(3s), :stdout(each("Move? ", "I win\r\n", "I resign\r\n"))])
-  opponent = seeing_82([
-    :sleep(each(4s, 12s, 1h)),
-    :stdout("I play b\r\n"),
-    shows(2, :black),
-    :stdout("Move? "),
-  ])
+  mover = reaching_82(waits(3s) + each(prompts, says("I win"), says("I resign")))
+  opponent = seeing_82(waits(each(4s, 12s, 1h)) + says("I play b") + shows(2, :black) + prompts)
   played = play(mover, opponent, [], to_82)
   expect (played.outcome, played.moves.size) == (:reached_82(:white, 82), 1)
   expect (played.white.used, played.black.used) == (2s, 1s)
@@ -373,46 +354,37 @@ test "nobody is charged for the time after a game has stopped at 82 stones" {
 
 test "the opponent's reply isn't waited for if the mover hasn't ended the game" {
   began = Clock.monotonic()
-  played = play(reaching_82([:stdout("Move? ")]), seeing_82([]), [], to_82)
+  played = play(reaching_82(prompts), seeing_82([]), [], to_82)
   expect played.outcome == :reached_82(:white, 82)
   expect Clock.monotonic() - began < 4s
 }
 
 test "programs that are slow to announce their results at 82 are heard out, on their clocks" {
-  mover = reaching_82([:sleep(7s), :stdout("I win\r\n")])
-  opponent = seeing_82([:sleep(each(7s, 12s)), :stdout(each("You win\r\n", "Draw\r\n"))])
+  mover = reaching_82(waits(7s) + says("I win"))
+  opponent = seeing_82(waits(each(7s, 12s)) + says(each("You win", "Draw")))
   expect play(mover, opponent, [], to_82) == play(mover, opponent, [], limits)
 }
 
 test "an opponent that shows 82 stones in another position is heard out" {
-  mover = reaching_82([:stdout(drawing(stores(84, 40), :white)), :stdout("Move? ")])
-  opponent = seeing_82([:sleep(1s), :stdout("I play b\r\nMove? ")])
+  mover = reaching_82(draws(stores(84, 40), :white) + prompts)
+  opponent = seeing_82(waits(1s) + says("I play b") + prompts)
   expect play(mover, opponent, [], to_82) == play(mover, opponent, [], limits)
 }
 
 test "a game with an opening stops at 82 stones too" {
-  waiter = after_opening("white", 1, [
-    :read_until("wait\r"),
-    :stdout("\r\nMove? "),
-    :read_until("8\r"),
-    shows_82(:white),
-  ])
-  mover = after_opening("black", 1, [
-    :read_until("go\r"),
-    :stdout("I play b\r\n"),
-    shows_82(:black),
-    :stdout("Move? "),
-  ])
+  waiter = after_opening("white", 1, reads("wait\r") + says("") + asks("8") + shows_82(:white))
+  mover = after_opening("black", 1, reads("go\r") + says("I play b") + shows_82(:black) + prompts)
   played = play(waiter, mover, [1], to_82)
   expect (played.outcome, played.moves.size) == (:reached_82(:white, 82), 2)
 }
 
 test "a mover that shows 82 stones in time wins, though it then hangs or finishes late" {
-  chatter: List<ScriptStep> = [:stdout("Thinking\r\n"), :sleep(1s)]
-  then: List<ScriptStep> = each([], List.filled(20, chatter).flat_map(steps => steps), [
-    :sleep(3s),
-    :stdout(each("Move? ", "I win\r\n", "I resign\r\n")),
-  ])
+  chatter = says("Thinking") + waits(1s)
+  then: Steps = each(
+    [],
+    List.filled(20, chatter).flat_map(steps => steps),
+    waits(3s) + each(prompts, says("I win"), says("I resign")),
+  )
 
   played = play(reaching_82(then), seeing_82([]), [], Limits { ..to_82, time: 2s })
   expect played.outcome == :reached_82(:white, 82)
@@ -421,40 +393,40 @@ test "a mover that shows 82 stones in time wins, though it then hangs or finishe
 
 test "82 stones are seen in time on a board that's drawn in place, or whose line never ends" {
   output = "I play a\r\n{drawing(stores(82, 40), :white)}"
-  var mover = entrant("white", [:sleep(2s), :stdout(each(output, Text(output.trim_end())))])
+  var mover = entrant("white", waits(2s) + writes(each(output, Text(output.trim_end()))))
   if each(true, false) { mover.profile.drawn = ["Thinking"] }
   played = play(mover, seeing_82([]), [], to_82)
   expect (played.outcome, played.white.used) == (:reached_82(:white, 82), 2s)
 }
 
 test "a move to 82 stones that's named or drawn late is judged as usual" {
-  (named, drawn) = (ScriptStep.stdout("I play a\r\n"), shows_82(:white))
-  (early, late): (List<ScriptStep>, List<ScriptStep>) = each(
-    ([], [named, drawn]),
-    ([named], [drawn]),
-    ([drawn], [named]),
-    ([:stdout("I play b\r\n"), drawn], [named]),
-    ([named, :stdout(drawing(stores(81, 40), :white))], [drawn]),
+  (named, drawn) = (says("I play a"), shows_82(:white))
+  (early, late): (Steps, Steps) = each(
+    ([], named + drawn),
+    (named, drawn),
+    (drawn, named),
+    (says("I play b") + drawn, named),
+    (named + draws(stores(81, 40), :white), drawn),
   )
 
-  finish = ScriptStep.stdout(each("Move? ", "I win\r\n", "Thinking"))
-  mover = entrant("white", [shows(0, :white)] + early + [:sleep(10001ms)] + late + [finish])
+  finish = each(prompts, says("I win"), writes("Thinking"))
+  mover = entrant("white", shows(0, :white) + early + waits(10001ms) + late + finish)
   played = play(mover, seeing_82([]), [], to_82)
   expect played.moves.is_empty() and played == play(mover, seeing_82([]), [], limits)
 }
 
 test "if both programs end the game at 82, a mover that announces late loses as usual" {
-  mover = reaching_82([:sleep(9s), :stdout("I win\r\n")])
-  played = play(mover, seeing_82([:stdout("You win\r\n")]), [], each(to_82, limits))
+  mover = reaching_82(waits(9s) + says("I win"))
+  played = play(mover, seeing_82(says("You win")), [], each(to_82, limits))
   expect (played.outcome, played.moves.size) == (:forfeited(:white, :time), 0)
 }
 
-table Wipe  | output: Str {
+table Wipe  | output: Text {
   nothing   | ""
-  clear     | "\u{1b}[2J"
-  scroll    | "\u{1b}[24;1H\r\nError\r\n"
-  overwrite | "\u{1b}[2;1HError"
-  reset     | "\u{1b}c"
+  clear     | clear_screen
+  scroll    | at(24, 1, "\r\nError\r\n")
+  overwrite | at(2, 1, "Error")
+  reset     | reset_terminal
 }
 
 table Farewell | line: Str {
@@ -474,30 +446,26 @@ data Showing {
   farewell: Farewell = :quits,
 }
 
-fn Showing.steps(self, side: Side) -> List<ScriptStep> {
+fn Showing.steps(self, side: Side) -> Steps {
   var boards = @sowing + [@move]
   if @count is some(count) { boards.push(count) }
-  var steps = boards.flat_map(shown => [redraws(shown, side), :sleep(100ms)])
-  steps.push(:stdout("{@wipe.output}\u{1b}[5;1H{@farewell.line}"))
-  if @farewell is not :quits { steps.push(:read_to_end) }
+  var steps = boards.flat_map(shown => redraws(shown, side) + waits(100ms))
+  steps += writes(@wipe.output + at(5, 1, @farewell.line))
+  if @farewell is not :quits { steps += hangs }
   steps
-}
-
-fn redraws(shown: position.Position, side: Side) -> ScriptStep {
-  :stdout("\u{1b}[H{drawing(shown, side).replace("\r", "\u{1b}[K\r")}")
 }
 
 // A program that draws in place, up to White's second move. That's from the same pit as its first,
 // so the line that names it isn't written again.
-fn in_place(side: Side, then: [ScriptStep]) -> Entrant {
-  says = ScriptStep.stdout("\u{1b}[4;1HI play a")
-  asks: List<ScriptStep> = [:stdout("\u{1b}[5;1HMove? "), :read_until("\r"), :stdout("\r\u{1b}[K")]
-  cue = ScriptStep.stdout("Thinking\r\u{1b}[K")
+fn in_place(side: Side, then: Steps) -> Entrant {
+  names = writes(at(4, 1, "I play a"))
+  asks_below = writes(at(5, 1, "")) + asks() + writes("\r{erase_rest}")
+  cue = writes("Thinking\r{erase_rest}")
   (first, second) = (redraws(board(1), side), redraws(board(2), side))
   steps = if side is :white {
-    [first, says] + asks + [second, cue]
+    first + names + asks_below + second + cue
   } else {
-    asks + [first, cue, second, says] + asks
+    asks_below + first + cue + second + names + asks_below
   }
 
   var program = quitting(side.name, steps + then)
@@ -507,13 +475,12 @@ fn in_place(side: Side, then: [ScriptStep]) -> Entrant {
 }
 
 // The same game from a program that prints one board after another.
-fn scrolling(side: Side, then: [ScriptStep]) -> Entrant {
-  asks: List<ScriptStep> = [:stdout("Move? "), :read_until("\r"), :stdout("\r\n")]
-  moves = [shows(1, side), :stdout("I play a\r\n")]
+fn scrolling(side: Side, then: Steps) -> Entrant {
+  (names, asks_on_line) = (says("I play a"), asks() + says(""))
   steps = if side is :white {
-    moves + asks + [shows(2, side), :stdout("I play a\r\n")]
+    shows(1, side) + names + asks_on_line + shows(2, side) + names
   } else {
-    asks + moves + [shows(2, side)] + asks
+    asks_on_line + shows(1, side) + names + shows(2, side) + asks_on_line
   }
 
   var program = quitting(side.name, steps + then)
@@ -522,8 +489,8 @@ fn scrolling(side: Side, then: [ScriptStep]) -> Entrant {
 }
 
 fn scrolling_to(side: Side, boards: [position.Position], farewell: Farewell) -> Entrant {
-  output = ScriptStep.stdout(boards.map(shown => drawing(shown, side)).join("") + farewell.line)
-  scrolling(side, if farewell is :quits { [output] } else { [output, :read_to_end] })
+  output = writes(boards.map(shown => drawing(shown, side)).join("") + farewell.line)
+  scrolling(side, if farewell is :quits { output } else { output + hangs })
 }
 
 // A board on the way to 84 stones, which may leave out those that are still in the hand.
@@ -578,7 +545,7 @@ test "a win at 82 is kept if it's drawn after the result, and then wiped" {
   side = each(Side.all)
   showing = Showing { count: each(none, some(stores(122, 40))) }
   entrants = Side.all.map(seated => if seated == side {
-    in_place(side, [ScriptStep.stdout("\u{1b}[5;1HWhite wins\r\n")] + showing.steps(side))
+    in_place(side, writes(at(5, 1, "White wins\r\n")) + showing.steps(side))
   } else {
     scrolling_to(seated, [showing.move], :announces)
   })
@@ -587,24 +554,23 @@ test "a win at 82 is kept if it's drawn after the result, and then wiped" {
 }
 
 test "a wiped win is made by the move that was named last, whatever is left on the screen" {
-  (names, pause) = (ScriptStep.stdout("\u{1b}[7;1HI play b\r"), ScriptStep.sleep(100ms))
-  shown = redraws(stores(84, 40), :white)
-  wipe = ScriptStep.stdout("\u{1b}[7;1H\u{1b}[K\u{1b}[H\u{1b}[K")
-  mover = in_place(:white, each([names, shown, pause, wipe], [shown, pause, names, wipe]))
+  (names, shown) = (writes(at(7, 1, "I play b\r")), redraws(stores(84, 40), :white))
+  (first, second) = each((names + shown, Steps()), (shown, names))
+  mover = in_place(:white, first + waits(100ms) + second + writes(on_row(7, "") + on_row(1, "")))
   played = play(mover, scrolling_to(:black, [stores(84, 40)], :quits), [], to_82)
   expect (played.outcome, played.moves.last()?.pit) == (:reached_82(:white, 84), 2)
 }
 
 test "a move to 82 that's drawn late and wiped is judged as without the option" {
   showing = Showing { wipe: each(Wipe.all), farewell: each(Farewell.all) }
-  mover = in_place(:white, [ScriptStep.sleep(11s)] + showing.steps(:white))
+  mover = in_place(:white, waits(11s) + showing.steps(:white))
   opponent = scrolling_to(:black, [showing.move], :quits)
   played = play(mover, opponent, [], to_82)
   expect played.moves.size == 2 and played == play(mover, opponent, [], limits)
 }
 
 test "a wiped board doesn't win unless it's the opponent's first new one" {
-  other: List<ScriptStep> = [redraws(stores(83, 40), :black), :stdout("Thinking\r\n")]
+  other = redraws(stores(83, 40), :black) + says("Thinking")
   steps = each(other + Showing {}.steps(:black), Showing { move: stores(83, 40) }.steps(:black))
   played = play(in_place(:white, Showing {}.steps(:white)), in_place(:black, steps), [], to_82)
   expect played.moves.size == 2 and played.outcome is :disputed(_)
@@ -612,8 +578,8 @@ test "a wiped board doesn't win unless it's the opponent's first new one" {
 
 test "nobody is charged for the time after a wiped win" {
   showing = Showing { farewell: :hangs }
-  mover = in_place(:white, [ScriptStep.sleep(2s)] + showing.steps(:white))
-  played = play(mover, in_place(:black, [ScriptStep.sleep(1s)] + showing.steps(:black)), [], to_82)
+  mover = in_place(:white, waits(2s) + showing.steps(:white))
+  played = play(mover, in_place(:black, waits(1s) + showing.steps(:black)), [], to_82)
   expect played.outcome == :reached_82(:white, 84)
   expect (played.white.used, played.black.used) == (2s, 1s)
 }
@@ -639,15 +605,12 @@ data Counting { count: Count, result_at: ResultPlace, is_in_place: Bool, sequel:
 fn Counting.entrant(self, side: Side) -> Entrant {
   var boards: List<position.Position> = [stores(84, 40), @count.board()]
   if @sequel is :new_game { boards += [board(0), board(5)] }
-  var steps = boards.map(shown => if @is_in_place {
-    redraws(shown, side)
-  } else {
-    :stdout(drawing(shown, side))
-  })
+  var steps =
+    boards.map(shown => if @is_in_place { redraws(shown, side) } else { draws(shown, side) })
 
-  steps.insert(@result_at, :stdout("\u{1b}[20;1HWhite wins\r\n"))
-  if @sequel is :clears { steps.push(:stdout(Wipe.clear.output)) }
-  paced = steps.flat_map(step => [step, :sleep(50ms)])
+  steps.insert(@result_at, writes(at(20, 1, "White wins\r\n")))
+  if @sequel is :clears { steps.push(writes(clear_screen)) }
+  paced = steps.flat_map(step => step + waits(50ms))
   if @is_in_place { in_place(side, paced) } else { scrolling(side, paced) }
 }
 
@@ -680,6 +643,5 @@ test "a move that's drawn stone by stone isn't taken for a move and a final coun
   (move, count) = (stores(84, 40), Count.high.board())
   mover = scrolling_to(:white, [stores(80, 40), move], :announces)
   output = "White wins\r\n{drawing(move, :black)}{drawing(count, :black)}"
-  expect play(mover, scrolling(:black, [:stdout(output)]), [], limits).outcome
-    == :agreed(:white_wins)
+  expect play(mover, scrolling(:black, writes(output)), [], limits).outcome == :agreed(:white_wins)
 }

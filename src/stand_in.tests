@@ -1,7 +1,36 @@
-// Scripts for the sample program, which take it through a game that's planned in advance.
+// Scripts for the programs that the tests run. A script is put together with +, as in
+// `asks() + shows(1, :black) + says("You win")`.
 import exec { Script, ScriptStep }
 import ./helpers { board, drawing, stores }
 import ./position { PitNumber, Position, Side }
+import ./vt100 { on_row }
+
+pub type Steps = List<ScriptStep>
+
+pub fn writes(text: Str) -> Steps { [:stdout(text)] }
+
+pub fn says(line: Str) -> Steps { writes("{line}\r\n") }
+
+pub fn waits(time: Duration) -> Steps { [:sleep(time)] }
+
+// It goes on only if it gets these keys.
+pub fn reads(keys: Str) -> Steps { [:read_until(keys)] }
+
+pub const prompts: Steps = [:stdout("Move? ")]
+pub const hangs: Steps = [:read_to_end]
+
+// Prompts, and reads up to these keys and Enter. The cursor stays on the prompt's line.
+pub fn asks(keys: Str = "") -> Steps { prompts + reads("{keys}\r") }
+
+// Prints a position as the sample program does when it plays `computer`.
+pub fn draws(shown: Position, computer: Side) -> Steps { writes(drawing(shown, computer)) }
+
+pub fn shows(number: u32, computer: Side) -> Steps { draws(board(number), computer) }
+
+// Draws it in place, at the top of the screen.
+pub fn redraws(shown: Position, computer: Side) -> Steps {
+  writes(on_row(1, drawing(shown, computer)))
+}
 
 pub data PlannedMove { pit: PitNumber, thinks: Duration = 0s }
 
@@ -20,7 +49,7 @@ pub const setup_time = 1s
 // The program goes on only if it gets the right keys, which for taking a side are "go NAME"
 // and "wait NAME". It draws the wrong board for the move whose index is `wrong_at`.
 pub fn Plan.script(self, name: Str, side: Side, wrong_at: Int? = none) -> Script {
-  var steps: List<ScriptStep> = [:sleep(setup_time)]
+  var steps = waits(setup_time)
   for index, move in @moves {
     mover: Side = if index % 2 == 0 { :white } else { :black }
     is_opening = index < @opening_size
@@ -29,25 +58,21 @@ pub fn Plan.script(self, name: Str, side: Side, wrong_at: Int? = none) -> Script
     label = labels[move.pit - 1..move.pit]
     if index > 0 and index == @opening_size {
       steps += if mover == side {
-        asks("go {name}")
+        asks("go {name}") + says("")
       } else {
-        asks("wait {name}") + [:sleep(setup_time)]
+        asks("wait {name}") + says("") + waits(setup_time)
       }
     }
 
     if is_opening or mover != side {
-      steps += asks(label)
+      steps += asks(label) + says("")
     } else {
-      steps += [:sleep(move.thinks), :stdout("I play {label}\r\n")]
+      steps += waits(move.thinks) + says("I play {label}")
     }
 
     shown = if index == wrong_at { board(9) } else { @position_after(index) }
-    steps.push(:stdout(drawing(shown, computer)))
+    steps += draws(shown, computer)
   }
 
-  Script { steps: steps + [:stdout("Draw\r\n"), :read_to_end] }
-}
-
-fn asks(keys: Str) -> List<ScriptStep> {
-  [:stdout("Move? "), :read_until("{keys}\r"), :stdout("\r\n")]
+  Script { steps: steps + says("Draw") + hangs }
 }
