@@ -3,10 +3,12 @@ import sim
 import ./game { Move }
 import ./helpers { board, drawing, sample, short_board, stores }
 import ./outcome { Account, Dispute }
+import ./position { Position }
 import ./stand_in {
-  Plan, PlannedMove, Steps, asks, draws, hangs, prompts, reads, redraws, says, shows, waits, writes,
+  Ending, Farewell, Plan, PlannedMove, Steps, Wipe, asks, draws, hangs, prompts, reads, redraws,
+  says, shows, waits, writes,
 }
-import ./vt100 { at, clear_screen, erase_rest, on_row, reset_terminal }
+import ./vt100 { at, erase_rest, on_row }
 
 with Exec, Scripts = FakeExec.new(), Net = FakeStreams.new()
 
@@ -189,36 +191,28 @@ test "nothing is typed to a program that needs no keys to wait" {
   expect Exec.stdin_of(0) == "both\r9\r8\r"
 }
 
-// After the last move, a program draws a board for each of `is_short`. It gives its result after
-// some of its boards or none, and at the end it may begin a new game, in which it loses a stone.
-data Finale { is_short: Shortages, before_result: Index, plays_again: Bool }
 type Shortages = List<Bool> where it.size <= 6
 
-fn Finale.boards(self) -> List<position.Position> {
-  var boards: List<position.Position> = [board(1)]
-  for index, is_short in @is_short {
-    boards.push(if is_short { short_board(u32(index + 2)) } else { board(u32(index + 2)) })
-  }
-
-  boards
-}
-
-fn Finale.steps(self, side: Side) -> Steps {
-  var output = @boards().map(shown => drawing(shown, side))
-  output.insert(min(@before_result, output.size), "Draw\r\n")
-  if @plays_again {
-    output += [drawing(board(0), side), drawing(short_board(9), side)]
-  }
-
-  output.flat_map(text => writes(text) + waits(50ms))
-}
-
+// After the game's only move, one program draws a board for each of `is_short`. It gives its result
+// after some of its boards or none, and it may then begin a new game, in which it loses a stone.
 test "a result stands just if the last board adds up, however a program ends its game" (
-  finale: Finale,
+  is_short: Shortages,
+  before_result: Index,
+  plays_again: Bool,
   side: Side,
 ) {
-  plain = Finale { is_short: [], before_result: 1, plays_again: false }
-  (ours, theirs) = if side is :white { (finale, plain) } else { (plain, finale) }
+  plain = Ending { boards: [board(1)], result: (1, "Draw"), pause: 50ms, farewell: :hangs }
+  var varied = plain
+  for index, lacks_stone in is_short {
+    varied.boards.push(
+      if lacks_stone { short_board(u32(index + 2)) } else { board(u32(index + 2)) }
+    )
+  }
+
+  last = varied.boards.last()
+  varied.result = (min(before_result, varied.boards.size), "Draw")
+  if plays_again { varied.boards += [board(0), short_board(9)] }
+  (ours, theirs) = if side is :white { (varied, plain) } else { (plain, varied) }
   played = play(
     entrant("white", shows(0, :white) + says("I play a") + ours.steps(:white)),
     entrant("black", asks() + theirs.steps(:black)),
@@ -226,14 +220,14 @@ test "a result stands just if the last board adds up, however a program ends its
     limits,
   )
 
+  accounts = Side.all.map(seated => Account {
+    position: if seated == side { last } else { board(1) },
+    stop: :ended(:draw),
+  })
+
   expect played.outcome
-    == if finale.is_short.last() == true {
-      :disputed(Dispute {
-        reason: :wrong_total,
-        pit: 1,
-        white: Account { position: ours.boards().last(), stop: :ended(:draw) },
-        black: Account { position: theirs.boards().last(), stop: :ended(:draw) },
-      })
+    == if is_short.last() == true {
+      :disputed(Dispute { reason: :wrong_total, pit: 1, white: accounts[0], black: accounts[1] })
     } else {
       :agreed(:draw)
     }
@@ -421,118 +415,74 @@ test "if both programs end the game at 82, a mover that announces late loses as 
   expect (played.outcome, played.moves.size) == (:forfeited(:white, :time), 0)
 }
 
-table Wipe  | output: Text {
-  nothing   | ""
-  clear     | clear_screen
-  scroll    | at(24, 1, "\r\nError\r\n")
-  overwrite | at(2, 1, "Error")
-  reset     | reset_terminal
-}
-
-table Farewell | line: Str {
-  announces    | "White wins\r\n"
-  prompts      | "Move? "
-  resigns      | "I resign\r\n"
-  hangs        | ""
-  quits        | ""
-}
-
-// How a program that draws in place shows a move. Each board stands for a tenth of a second.
-data Showing {
-  sowing: List<position.Position> = [],
-  move: position.Position = stores(84, 40),
-  count: position.Position? = none,
-  wipe: Wipe = :clear,
-  farewell: Farewell = :quits,
-}
-
-fn Showing.steps(self, side: Side) -> Steps {
-  var boards = @sowing + [@move]
-  if @count is some(count) { boards.push(count) }
-  var steps = boards.flat_map(shown => redraws(shown, side) + waits(100ms))
-  steps += writes(@wipe.output + at(5, 1, @farewell.line))
-  if @farewell is not :quits { steps += hangs }
-  steps
-}
-
-// A program that draws in place, up to White's second move. That's from the same pit as its first,
-// so the line that names it isn't written again.
-fn in_place(side: Side, then: Steps) -> Entrant {
+// A program's steps up to White's second move, if it draws in place. That move is from the same pit
+// as White's first, so the line that names it isn't written again.
+fn lead_in_place(side: Side) -> Steps {
   names = writes(at(4, 1, "I play a"))
   asks_below = writes(at(5, 1, "")) + asks() + writes("\r{erase_rest}")
   cue = writes("Thinking\r{erase_rest}")
   (first, second) = (redraws(board(1), side), redraws(board(2), side))
-  steps = if side is :white {
+  if side is :white {
     first + names + asks_below + second + cue
   } else {
     asks_below + first + cue + second + names + asks_below
   }
-
-  var program = quitting(side.name, steps + then)
-  program.profile.drawn = ["Thinking"]
-  program.profile.endings.white = ["White wins"]
-  program
 }
 
 // The same game from a program that prints one board after another.
-fn scrolling(side: Side, then: Steps) -> Entrant {
+fn lead_scrolling(side: Side) -> Steps {
   (names, asks_on_line) = (says("I play a"), asks() + says(""))
-  steps = if side is :white {
+  if side is :white {
     shows(1, side) + names + asks_on_line + shows(2, side) + names
   } else {
     asks_on_line + shows(1, side) + names + shows(2, side) + asks_on_line
   }
+}
 
-  var program = quitting(side.name, steps + then)
+// A program that plays that game, takes the steps `first`, and then ends it with that move.
+fn ending_game(side: Side, ending: Ending, first: Steps = []) -> Entrant {
+  lead = if ending.is_in_place { lead_in_place(side) } else { lead_scrolling(side) }
+  var program = quitting(side.name, lead + first + ending.steps(side))
   program.profile.endings.white = ["White wins"]
+  if ending.is_in_place { program.profile.drawn = ["Thinking"] }
   program
 }
 
-fn scrolling_to(side: Side, boards: [position.Position], farewell: Farewell) -> Entrant {
-  output = writes(boards.map(shown => drawing(shown, side)).join("") + farewell.line)
-  scrolling(side, if farewell is :quits { output } else { output + hangs })
-}
+const white_has_84 = stores(84, 40)
+const printed_win = Ending { boards: [white_has_84] }
+const wiped_win = Ending { boards: [white_has_84], is_in_place: true, pause: 100ms, wipe: :clear }
 
 // A board on the way to 84 stones, which may leave out those that are still in the hand.
 data HalfSown { store: HalfSownStore, hides_hand: Bool }
 type HalfSownStore = u32 where 81 <= it <= 83
 type Sowing = List<HalfSown> where it.size <= 4
 
-data Habits { is_in_place: Bool, sowing: Sowing, counts: Bool, wipe: Wipe, farewell: Farewell }
+// The ways in which a generated test varies an ending that shows a win at 82.
+data WinChoices { is_in_place: Bool, sowing: Sowing, counts: Bool, wipe: Wipe, farewell: Farewell }
 
-fn Habits.entrant(self, side: Side) -> Entrant {
+fn WinChoices.ending(self, side: Side) -> Ending {
   // A mover that asks for the next move is judged by its last board.
   counts = @counts and not (side is :white and @farewell is :prompts)
-  (move, count) = (stores(84, 40), stores(122, 40))
-  if not @is_in_place {
-    return scrolling_to(side, if counts { [move, count] } else { [move] }, @farewell)
-  }
-
+  boards: List<Position> = if counts { [white_has_84, stores(122, 40)] } else { [white_has_84] }
+  if not @is_in_place { return Ending { boards, farewell: @farewell } }
   sowing = @sowing.map(step => {
     var shown = stores(step.store, if side is :white { 40 } else { 39 })
     if step.hides_hand { shown.white.pits[0].stones = 0 }
     shown
   })
 
-  showing = Showing {
-    sowing,
-    move,
-    count: if counts { count } else { none },
-    wipe: @wipe,
-    farewell: @farewell,
-  }
-
-  in_place(side, showing.steps(side))
+  Ending { ..wiped_win, boards: sowing + boards, wipe: @wipe, farewell: @farewell }
 }
 
 test "a win at 82 that stood on both screens is kept, whatever came before it and after it" (
-  mover: Habits,
-  opponent: Habits,
+  mover: WinChoices,
+  opponent: WinChoices,
 ) {
-  played = play(mover.entrant(:white), opponent.entrant(:black), [], to_82)
+  white = ending_game(:white, mover.ending(:white))
+  played = play(white, ending_game(:black, opponent.ending(:black)), [], to_82)
   expect played.moves.map(move => move.pit) == [1, 1, 1]
   last = played.moves[2].position
-  expect last == stores(84, 40) or (mover.counts and opponent.counts and last == stores(122, 40))
+  expect last == white_has_84 or (mover.counts and opponent.counts and last == stores(122, 40))
   expect played.outcome
     == if mover.farewell is :announces and opponent.farewell is :announces {
       :agreed(:white_wins)
@@ -543,43 +493,45 @@ test "a win at 82 that stood on both screens is kept, whatever came before it an
 
 test "a win at 82 is kept if it's drawn after the result, and then wiped" {
   side = each(Side.all)
-  showing = Showing { count: each(none, some(stores(122, 40))) }
+  wiped = Ending { ..wiped_win, boards: each([white_has_84], [white_has_84, stores(122, 40)]) }
   entrants = Side.all.map(seated => if seated == side {
-    in_place(side, writes(at(5, 1, "White wins\r\n")) + showing.steps(side))
+    ending_game(side, wiped, first: says(at(5, 1, "White wins")))
   } else {
-    scrolling_to(seated, [showing.move], :announces)
+    ending_game(seated, Ending { ..printed_win, farewell: :announces })
   })
 
   expect play(entrants[0], entrants[1], [], to_82).outcome == :agreed(:white_wins)
 }
 
 test "a wiped win is made by the move that was named last, whatever is left on the screen" {
-  (names, shown) = (writes(at(7, 1, "I play b\r")), redraws(stores(84, 40), :white))
-  (first, second) = each((names + shown, Steps()), (shown, names))
-  mover = in_place(:white, first + waits(100ms) + second + writes(on_row(7, "") + on_row(1, "")))
-  played = play(mover, scrolling_to(:black, [stores(84, 40)], :quits), [], to_82)
+  (names, shown) = (writes(at(7, 1, "I play b\r")), redraws(white_has_84, :white))
+  wipes = writes(on_row(7, "") + on_row(1, ""))
+  steps = each(names + shown + waits(100ms), shown + waits(100ms) + names) + wipes
+  mover = ending_game(:white, Ending { boards: [], is_in_place: true }, first: steps)
+  played = play(mover, ending_game(:black, printed_win), [], to_82)
   expect (played.outcome, played.moves.last()?.pit) == (:reached_82(:white, 84), 2)
 }
 
 test "a move to 82 that's drawn late and wiped is judged as without the option" {
-  showing = Showing { wipe: each(Wipe.all), farewell: each(Farewell.all) }
-  mover = in_place(:white, waits(11s) + showing.steps(:white))
-  opponent = scrolling_to(:black, [showing.move], :quits)
+  ending = Ending { ..wiped_win, wipe: each(Wipe.all), farewell: each(Farewell.all) }
+  mover = ending_game(:white, ending, first: waits(11s))
+  opponent = ending_game(:black, printed_win)
   played = play(mover, opponent, [], to_82)
   expect played.moves.size == 2 and played == play(mover, opponent, [], limits)
 }
 
 test "a wiped board doesn't win unless it's the opponent's first new one" {
-  other = redraws(stores(83, 40), :black) + says("Thinking")
-  steps = each(other + Showing {}.steps(:black), Showing { move: stores(83, 40) }.steps(:black))
-  played = play(in_place(:white, Showing {}.steps(:white)), in_place(:black, steps), [], to_82)
+  other = stores(83, 40)
+  (first, shown) = each((redraws(other, :black) + says("Thinking"), white_has_84), (Steps(), other))
+  opponent = ending_game(:black, Ending { ..wiped_win, boards: [shown] }, first)
+  played = play(ending_game(:white, wiped_win), opponent, [], to_82)
   expect played.moves.size == 2 and played.outcome is :disputed(_)
 }
 
 test "nobody is charged for the time after a wiped win" {
-  showing = Showing { farewell: :hangs }
-  mover = in_place(:white, waits(2s) + showing.steps(:white))
-  played = play(mover, in_place(:black, waits(1s) + showing.steps(:black)), [], to_82)
+  ending = Ending { ..wiped_win, farewell: :hangs }
+  mover = ending_game(:white, ending, first: waits(2s))
+  played = play(mover, ending_game(:black, ending, first: waits(1s)), [], to_82)
   expect played.outcome == :reached_82(:white, 84)
   expect (played.white.used, played.black.used) == (2s, 1s)
 }
@@ -590,7 +542,7 @@ table Count | stones: u32 {
   too_many  | 132
 }
 
-fn Count.board(self) -> position.Position {
+fn Count.board(self) -> Position {
   var shown = stores(@stones, 162 - @stones)
   if self is :too_many { shown.black.store += 1 }
   shown
@@ -599,28 +551,34 @@ fn Count.board(self) -> position.Position {
 type Sequel = nothing | clears | new_game
 type ResultPlace = Int where 0 <= it <= 2
 
-// A program draws the last move and a final count, and gives its result before, between or after.
-data Counting { count: Count, result_at: ResultPlace, is_in_place: Bool, sequel: Sequel }
+// The ways in which a generated test varies an ending that has the last move and a final count. The
+// result comes before, between or after them.
+data CountChoices { count: Count, result_at: ResultPlace, is_in_place: Bool, sequel: Sequel }
 
-fn Counting.entrant(self, side: Side) -> Entrant {
-  var boards: List<position.Position> = [stores(84, 40), @count.board()]
-  if @sequel is :new_game { boards += [board(0), board(5)] }
-  var steps =
-    boards.map(shown => if @is_in_place { redraws(shown, side) } else { draws(shown, side) })
+fn CountChoices.ending(self) -> Ending {
+  var ending = Ending {
+    boards: [white_has_84, @count.board()],
+    is_in_place: @is_in_place,
+    result: (@result_at, at(20, 1, "White wins")),
+    pause: 50ms,
+  }
 
-  steps.insert(@result_at, writes(at(20, 1, "White wins\r\n")))
-  if @sequel is :clears { steps.push(writes(clear_screen)) }
-  paced = steps.flat_map(step => step + waits(50ms))
-  if @is_in_place { in_place(side, paced) } else { scrolling(side, paced) }
+  match @sequel {
+    :nothing => {}
+    :clears => ending = Ending { ..ending, wipe: :clear, lingers: 50ms }
+    :new_game => ending.boards += [board(0), board(5)]
+  }
+
+  ending
 }
 
 test "a result scores just if the final counts agree, however each program shows its own" (
-  mover: Counting,
-  opponent: Counting,
+  mover: CountChoices,
+  opponent: CountChoices,
   stop_at_82: Bool,
 ) {
-  played =
-    play(mover.entrant(:white), opponent.entrant(:black), [], Limits { ..limits, stop_at_82 })
+  (white, black) = (ending_game(:white, mover.ending()), ending_game(:black, opponent.ending()))
+  played = play(white, black, [], Limits { ..limits, stop_at_82 })
   counts_agree = mover.count == opponent.count and mover.count is not :too_many
   expect counts_agree or played.outcome is :disputed(_)
 
@@ -640,8 +598,8 @@ test "a result scores just if the final counts agree, however each program shows
 }
 
 test "a move that's drawn stone by stone isn't taken for a move and a final count" {
-  (move, count) = (stores(84, 40), Count.high.board())
-  mover = scrolling_to(:white, [stores(80, 40), move], :announces)
-  output = "White wins\r\n{drawing(move, :black)}{drawing(count, :black)}"
-  expect play(mover, scrolling(:black, writes(output)), [], limits).outcome == :agreed(:white_wins)
+  mover = Ending { boards: [stores(80, 40), white_has_84], farewell: :announces }
+  opponent = Ending { boards: [white_has_84, Count.high.board()], result: (0, "White wins") }
+  expect play(ending_game(:white, mover), ending_game(:black, opponent), [], limits).outcome
+    == :agreed(:white_wins)
 }

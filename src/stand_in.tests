@@ -3,7 +3,7 @@
 import exec { Script, ScriptStep }
 import ./helpers { board, drawing, stores }
 import ./position { PitNumber, Position, Side }
-import ./vt100 { on_row }
+import ./vt100 { at, clear_screen, on_row, reset_terminal }
 
 pub type Steps = List<ScriptStep>
 
@@ -11,7 +11,9 @@ pub fn writes(text: Str) -> Steps { [:stdout(text)] }
 
 pub fn says(line: Str) -> Steps { writes("{line}\r\n") }
 
-pub fn waits(time: Duration) -> Steps { [:sleep(time)] }
+pub fn waits(time: Duration) -> Steps {
+  if time > 0s { [:sleep(time)] } else { [] }
+}
 
 // It goes on only if it gets these keys.
 pub fn reads(keys: Str) -> Steps { [:read_until(keys)] }
@@ -32,9 +34,51 @@ pub fn redraws(shown: Position, computer: Side) -> Steps {
   writes(on_row(1, drawing(shown, computer)))
 }
 
+pub table Wipe | output: Text {
+  nothing      | ""
+  clear        | clear_screen
+  scroll       | at(24, 1, "\r\nError\r\n")
+  overwrite    | at(2, 1, "Error")
+  reset        | reset_terminal
+}
+
+pub table Farewell | line: Str {
+  announces        | "White wins\r\n"
+  prompts          | "Move? "
+  resigns          | "I resign\r\n"
+  hangs            | ""
+  quits            | ""
+}
+
+// How a program ends a game, in the order that it does these things.
+pub data Ending {
+  boards: List<Position>,
+  is_in_place: Bool = false,
+  result: (Int, Text)? = none,  // a line that it prints once it has drawn this many boards
+  pause: Duration = 0s,         // after each board, and after that line
+  wipe: Wipe = :nothing,
+  farewell: Farewell = :quits,
+  lingers: Duration = 0s,  // before it quits. With any other farewell, it never does
+}
+
+pub fn Ending.steps(self, computer: Side) -> Steps {
+  var outputs = @boards.map(shown => if @is_in_place {
+    redraws(shown, computer)
+  } else {
+    draws(shown, computer)
+  })
+
+  if @result is some((place, line)) { outputs.insert(place, says(line)) }
+  farewell = if @is_in_place { at(5, 1, @farewell.line) } else { Text(@farewell.line) }
+  outputs.flat_map(output => output + waits(@pause))
+    + writes(@wipe.output + farewell)
+    + if @farewell is :quits { waits(@lingers) } else { hangs }
+}
+
 pub data PlannedMove { pit: PitNumber, thinks: Duration = 0s }
 
-// The last move ends in a draw. The first `opening_size` are typed.
+// A game that's planned in advance. The last move ends in a draw. The first `opening_size` are
+// typed.
 pub data Plan { moves: List<PlannedMove>, opening_size: Int, reaches_82_at: Int? = none }
 
 // Move n leads to `board(n)`, until White has 82 stones.
