@@ -17,19 +17,7 @@ chmod +x school/programs/program
 # A program runs in the folder of the link to its profile.
 for name in a b c; do
   ln -s "../profiles/$name.json" school/programs/
-  cat > "school/profiles/$name.json" <<END
-{
-  "name": "$name",
-  "command": ["./program"],
-  "as_white": { "arguments": ["white"] },
-  "as_black": { "arguments": ["black"] },
-  "board": ["{w1} {w2} {w3} {w4} {w5} {w6} {w7} {w8} {w9} {ws} {b1} {b2} {b3} {b4} {b5} {b6} {b7} {b8} {b9} {bs}"],
-  "prompt": ["Move?"],
-  "plays": ["I play {pit}"],
-  "resigns": ["I resign"],
-  "endings": {}
-}
-END
+  profile "$name" '["./program"]' > "school/profiles/$name.json"
 done
 
 cd school

@@ -14,20 +14,7 @@ if [ "$2" = white ]; then eval "$1"; else printf 'Move? '; fi
 exec sleep 60
 END
 
-write_profile() {
-  cat > "$1.json" <<END
-{
-  "name": "$1",
-  "command": ["sh", "program.sh", "$2"],
-  "as_white": { "arguments": ["white"] },
-  "as_black": { "arguments": ["black"] },
-  "board": ["{w1} {w2} {w3} {w4} {w5} {w6} {w7} {w8} {w9} {ws} {b1} {b2} {b3} {b4} {b5} {b6} {b7} {b8} {b9} {bs}"],
-  "prompt": ["Move?"],
-  "plays": ["I play {pit}"],
-  "endings": {}
-}
-END
-}
+write_profile() { profile "$1" "[\"sh\", \"program.sh\", \"$2\"]" > "$1.json"; }
 
 all_are_gone() {
   for pid in $(cat pids); do
