@@ -60,12 +60,14 @@ test "a pattern that cuts a word doesn't take a line from one that doesn't" {
   expect speaker.meaning_of(tokenize("Yes?")) == :question("any")
 }
 
-// What's wrong with the sample profile after one edit.
-fn complaint(from: Str, to: Str) -> Text {
-  source = json.decode_strict<Profile>(sample_json.replace(from, to)) catch e { return "{e}" }
+fn complaint_about(text: Str) -> Text {
+  source = json.decode_strict<Profile>(text) catch e { return "{e}" }
   check(source) catch mistake { return "{mistake.field} {mistake.problem}" }
   "nothing"
 }
+
+// What's wrong with the sample profile after one edit.
+fn complaint(from: Str, to: Str) -> Text { complaint_about(sample_json.replace(from, to)) }
 
 test "a profile's mistakes are explained" {
   expect complaint("Sample", "Other") == "nothing"
@@ -79,10 +81,11 @@ test "a profile's mistakes are explained" {
   expect complaint(`I play {pit}`, "I play") == `plays needs {pit} once`
   expect complaint("Move?", `Move {pit}?`) == `prompt can't have {pit}`
   expect complaint("Name?", " ") == "question can't be blank"
-  expect complaint(`"prompt"`, `"pause_ms": 0, "prompt"`) == "pause_ms has to be above 0"
+  expect complaint_about(json.encode(Profile { ..sample(), pause_ms: 0s }))
+    == "pause_ms has to be above 0"
 
-  openings = `"openings": { "play": "go", "answers": [{ "question": " ", "keys": "" }] }, "prompt"`
-  expect complaint(`"prompt"`, openings) == "question can't be blank"
+  openings = profile.Openings { play: "go", answers: [profile.Answer { question: " ", keys: "" }] }
+  expect complaint_about(json.encode(Profile { ..sample(), openings })) == "question can't be blank"
 }
 
 // Four places on a board, which are drawn together on a line of their own.

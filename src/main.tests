@@ -1,32 +1,28 @@
 // These tests run the real main on a simulated machine.
-import exec { Exec, Script, ScriptStep }
+import exec { Exec, Script }
+import json
 import server/scenarios {
   CommandResult, main_host, read_file, remove_file, run_command, start_command, wait, write_file,
 }
+import ./end_to_end/programs {
+  Program, after_1, after_7, after_9, ending_with, install, next_as_black, one_line_profile,
+  play_three, prepare_game, printing, profile_with_openings, quick, sample_profile, slow,
+  three_programs, white_has_82, write_profile,
+}
 import ./helpers { board, sample_json }
-import ./position { PitNumber, Side }
-import ./stand_in { Plan, PlannedMove, asks, says, shows, writes }
+import ./position { PitNumber }
+import ./profile { Pits, Profile }
+import ./stand_in { Plan, PlannedMove, Steps, asks, hangs, reads, says, shows, waits, writes }
+import ./template { Labels }
+import ./vt100 { at, clear_screen, on_row }
 
 with scenarios
-
-fn write_profile(name: Str, source: Str) {
-  write_file("{name}.json", source.replace("Sample", name).replace("sample", name))
-}
-
-// Installs a program that plays a game of one move, and then says `as_white` or `as_black`.
-fn install(name: Str, as_white: Str = "I win", as_black: Str = "You win") {
-  write_profile(name, sample_json)
-  white = says("I play a") + shows(1, :white) + writes(as_white)
-  black = asks() + shows(1, :black) + writes(as_black)
-  Exec.register(name, Script { steps: white }, ["--first"])
-  Exec.register(name, Script { steps: black })
-}
 
 fn with_tool(scene: fn()) { scenarios.run(main, autostart: false, scene) }
 
 test "check plays a program against itself" {
   with_tool(() => {
-    install("aru")
+    install([quick("aru")])
     result = run_command("check aru.json")
     expect (result.exit_code, result.stderr) == (0, "")
     expect result.stdout.contains("\nResult: 1-0\n")
@@ -35,7 +31,7 @@ test "check plays a program against itself" {
 
 test "check fails if the game doesn't finish" {
   with_tool(() => {
-    install("aru", as_black: "I win")
+    install([quick("aru", as_black: "I win")])
     result = run_command("check aru.json")
     expect result.exit_code == 1
     expect result.stdout.contains("set aside: the programs disagree about the end of the game")
@@ -64,9 +60,7 @@ test "a bad profile is refused" {
 
 test "a tournament saves its records and standings, and sets disputed games aside" {
   with_tool(() => {
-    install("aru")
-    install("bek")
-    install("dana", as_black: "Draw")
+    install([quick("aru"), quick("bek"), quick("dana", as_black: "Draw")])
     expect run_command("play aru.json bek.json dana.json --out results") == CommandResult {
       stdout: """
         Game 1 of 6: aru - bek: 1-0
@@ -94,63 +88,24 @@ test "a tournament saves its records and standings, and sets disputed games asid
   })
 }
 
-// A program that draws its board on one line, with White's row first.
-const one_line_json = `
-  {
-    "name": "Sample",
-    "command": ["sample"],
-    "as_white": { "arguments": ["--first"] },
-    "board": [
-      "{w1} {w2} {w3} {w4} {w5} {w6} {w7} {w8} {w9} ({ws}) / {b1} {b2} {b3} {b4} {b5} {b6} {b7} {b8} {b9} ({bs})"
-    ],
-    "prompt": ["Move?"],
-    "plays": ["I play {pit}"],
-    "endings": { "white": ["White wins"], "black": ["Black wins"], "draw": ["Drawn"] }
-  }
-  `
-
-// Draws the starting position and prints these lines. After each "Move?" it waits for a move.
-fn printing(lines: [Text]) -> Script {
-  var steps: List<ScriptStep> = [:stdout("{position.start.summary()}\r\n")]
-  for line in lines {
-    steps.push(:stdout("{line}\r\n"))
-    if line == "Move?" { steps.push(:read_until("\r")) }
-  }
-
-  Script { steps }
-}
-
-fn install_printing(name: Str, as_white: [Text], as_black: [Text]) {
-  write_profile(name, one_line_json)
-  Exec.register(name, printing(as_white), ["--first"])
-  Exec.register(name, printing(as_black))
-}
-
-// Installs a program that prints these lines after White's first move, whichever side it plays.
-fn install_ending(name: Str, lines: [Text]) {
-  install_printing(name, ["I play 8"] + lines, ["Move?"] + lines)
-}
-
 // Plays A against B. Both games have to be won by White, or else set aside for this reason.
 fn expect_both_games(reason: Str?) {
-  (summary, totals) = if reason is some(given) {
-    ("set aside: {given}", Text("0.0    0      0     0          2"))
+  (summary, rows) = if reason is some(given) {
+    (Text("set aside: {given}"), both_set_aside)
   } else {
-    (Text("1-0"), Text("1.0    1      0     1          0"))
+    (Text("1-0"), one_win_each)
   }
 
-  expect run_command("play A.json B.json --out results") == CommandResult {
-    stdout: """
-      Game 1 of 2: A - B: {summary}
-      Game 2 of 2: B - A: {summary}
-
-      Place  Program  Points  Won  Drawn  Lost  Set aside
-          1  A           {totals}
-          1  B           {totals}
-
-      """,
-  }
+  lines = ["Game 1 of 2: A - B: {summary}", "Game 2 of 2: B - A: {summary}"]
+  expect_printed(play_two, lines, rows)
 }
+
+const play_two = "play A.json B.json --out results"
+
+const both_set_aside: List<Text> = [
+  "    1  A           0.0    0      0     0          2",
+  "    1  B           0.0    0      0     0          2",
+]
 
 fn expect_in_disputed_record(number: Int, phrases: [Text]) {
   saved = read_file("results/disputed/game-00{number}.txt") else ""
@@ -167,8 +122,10 @@ test "a wrong final count that only one program draws sets the game aside" {
   with_tool(() => {
     (count, stones) = each((count_with_full_pits, 169), (short_count, 161))
     (wrong, right) = each(("A", "B"), ("B", "A"))
-    install_ending(wrong, [last_move, count, "White wins"])
-    install_ending(right, [last_move, "White wins"])
+    install([
+      ending_with(wrong, [last_move, count, "White wins"]),
+      ending_with(right, [last_move, "White wins"]),
+    ])
     expect_both_games("the position doesn't have 162 stones")
     for number, (as_a, as_b) in [("White", "Black"), ("Black", "White")] {
       expect_in_disputed_record(number + 1, [
@@ -182,8 +139,10 @@ test "a wrong final count that only one program draws sets the game aside" {
 
 test "a wrong final count is found if it comes after the result and another board" {
   with_tool(() => {
-    install_ending("A", ["White wins", last_move, count_with_full_pits])
-    install_ending("B", [last_move, "White wins"])
+    install([
+      ending_with("A", ["White wins", last_move, count_with_full_pits]),
+      ending_with("B", [last_move, "White wins"]),
+    ])
     expect_both_games("the position doesn't have 162 stones")
     expect_in_disputed_record(1, ["A (White) showed this, with 169 stones"])
     expect_in_disputed_record(2, ["A (Black) showed this, with 169 stones"])
@@ -192,16 +151,20 @@ test "a wrong final count is found if it comes after the result and another boar
 
 test "a board that's drawn between the result and a right final count isn't counted" {
   with_tool(() => {
-    install_ending("A", [last_move, "White wins", count_with_full_pits, right_count])
-    install_ending("B", [last_move, "White wins"])
+    install([
+      ending_with("A", [last_move, "White wins", count_with_full_pits, right_count]),
+      ending_with("B", [last_move, "White wins"]),
+    ])
     expect_both_games(none)
   })
 }
 
 test "a right final count that only one program draws lets the result stand" {
   with_tool(() => {
-    install_ending("A", [last_move, right_count, "White wins"])
-    install_ending("B", [last_move, "White wins"])
+    install([
+      ending_with("A", [last_move, right_count, "White wins"]),
+      ending_with("B", [last_move, "White wins"]),
+    ])
     expect_both_games(none)
   })
 }
@@ -209,16 +172,20 @@ test "a right final count that only one program draws lets the result stand" {
 test "a board that one program draws as it sows the last move isn't counted" {
   with_tool(() => {
     ending = [last_move, "White wins"]
-    install_printing("A", ["I play 8", half_sown] + ending, ["Move?"] + ending)
-    install_ending("B", ending)
+    install([
+      printing("A", ["I play 8", half_sown] + ending, ["Move?"] + ending),
+      ending_with("B", ending),
+    ])
     expect_both_games(none)
   })
 }
 
 test "final counts that differ are reported as that, even if one has too many stones" {
   with_tool(() => {
-    install_ending("A", [last_move, count_with_full_pits, "White wins"])
-    install_ending("B", [last_move, right_count, "White wins"])
+    install([
+      ending_with("A", [last_move, count_with_full_pits, "White wins"]),
+      ending_with("B", [last_move, right_count, "White wins"]),
+    ])
     expect_both_games("the programs show different positions")
   })
 }
@@ -228,13 +195,14 @@ const unfair_count: Text = "0 0 0 0 0 0 0 0 0 (122) / 0 0 0 0 0 0 0 0 0 (40)"
 
 test "final counts that differ are found, though the result comes before the last move" {
   with_tool(() => {
-    install_printing(
-      "A",
-      ["I play 5", "White wins", white_has_82, fair_count],
-      ["Move?", white_has_82, fair_count, "White wins"],
-    )
-
-    install_ending("B", ["White wins", white_has_82, unfair_count])
+    install([
+      printing(
+        "A",
+        ["I play 5", "White wins", white_has_82, fair_count],
+        ["Move?", white_has_82, fair_count, "White wins"],
+      ),
+      ending_with("B", ["White wins", white_has_82, unfair_count]),
+    ])
     expect_both_games("the programs show different positions")
     for number in 1..=2 {
       expect_in_disputed_record(number, [
@@ -249,22 +217,23 @@ test "final counts that differ are found, though the result comes before the las
 test "a final count after the result stands if it's the only one, or the same as the other" {
   with_tool(() => {
     ending: List<Text> = ["White wins", white_has_82, fair_count]
-    install_printing("A", ["I play 5"] + ending, ["Move?", white_has_82, "White wins"])
-    install_printing("B", ["I play 5"] + ending, ["Move?"] + ending + [position.start.summary()])
+    install([
+      printing("A", ["I play 5"] + ending, ["Move?", white_has_82, "White wins"]),
+      printing("B", ["I play 5"] + ending, ["Move?"] + ending + [position.start.summary()]),
+    ])
     expect_both_games(none)
   })
 }
 
-fn with_blank_pits(source: Str) -> Text { source.replace(`"prompt"`, `"empty": [" "], "prompt"`) }
-
 test "blank pits with only spaces between them are refused before any game" {
   with_tool(() => {
     for (name, row) in [("A", "  3 3 3 4 4 1 1 1"), ("B", "3 3 3   4 4 1 1 1")] {
-      install_ending(name, ["{row} (82) / 2 2 1 3 2 2 2 3 3 (40)", "White wins"])
-      write_profile(name, with_blank_pits(one_line_json))
+      var blank = ending_with(name, ["{row} (82) / 2 2 1 3 2 2 2 3 3 (40)", "White wins"])
+      blank.profile.empty = [" "]
+      install([blank])
     }
 
-    expect run_command(each("play A.json B.json --out results", "check A.json")) == refusal(
+    expect run_command(each(play_two, "check A.json")) == refusal(
       `A.json: "empty": can't be blank, since no word or sign shows its place in the board's line 1`
     )
     expect Exec.calls.is_empty()
@@ -273,21 +242,25 @@ test "blank pits with only spaces between them are refused before any game" {
 
 test "blank pits between brackets are read where they're drawn" {
   with_tool(() => {
-    bracketed = one_line_json.replace(`{w`, `[{w`).replace(`{b`, `[{b`)
-    write_profile("A", with_blank_pits(bracketed.replace(`} `, `}] `).replace(`})`, `}])`)))
-    ending = ScriptStep.stdout(
-      "[ ][3][3][3][4][4][1][1][1]([82]) / [2][2][1][3][2][2][2][3][3]([40])\r\nWhite wins"
-    )
+    white = `[{w1}] [{w2}] [{w3}] [{w4}] [{w5}] [{w6}] [{w7}] [{w8}] [{w9}] ([{ws}])`
+    rows: List<Text> = ["{white} / {white.replace("w", "b")}"]
+    ending = says("[ ][3][3][3][4][4][1][1][1]([82]) / [2][2][1][3][2][2][2][3][3]([40])")
+      + writes("White wins")
+    bracketed = Program {
+      profile: Profile { ..one_line_profile("A"), board: rows, empty: [" "] },
+      as_white: Script { steps: says("I play 5") + ending },
+      as_black: Script { steps: says("Move?") + reads("\r") + ending },
+    }
 
-    Exec.register("A", Script { steps: [:stdout("I play 5\r\n"), ending] }, ["--first"])
-    Exec.register("A", Script { steps: [:stdout("Move?\r\n"), :read_until("\r"), ending] })
     rest = "4 4 1 1 1 (82) / 2 2 1 3 2 2 2 3 3 (40)"
-    install_printing(
+    plain = printing(
       "B",
       ["I play 5", "3 3 3 0 {rest}", "White wins"],
       ["Move?", "0 3 3 3 {rest}", "White wins"],
     )
-    expect games_played("play A.json B.json --out results") == [
+
+    install([bracketed, plain])
+    expect games_played(play_two) == [
       "Game 1 of 2: A - B: 1-0",
       "Game 2 of 2: B - A: set aside: the programs show different positions",
     ]
@@ -296,21 +269,18 @@ test "blank pits between brackets are read where they're drawn" {
 
 test "a move may be named by two digits, or by a label that begins with another" {
   with_tool(() => {
-    roman = `["I", "II", "III", "IV", "V", "VI", "VII", "VIII", "IX"]`
-    source = one_line_json.replace(`{pit}`, `{pit}{*}`)
-    write_profile("A", source.replace(" wins", ` w{*}`))
-    write_profile(
-      "B",
-      source.replace(
-        `"prompt"`,
-        `"pits": { "white": ` + roman + `, "black": ` + roman + ` }, "prompt"`,
-      ),
-    )
-    for (name, move) in [("A", "81"), ("B", "VII.")] {
-      Exec.register(name, printing(["I play {move}", white_has_82, "White wins"]), ["--first"])
-      Exec.register(name, printing(["Move?", white_has_82, "White wins"]))
-    }
+    ending: List<Text> = [white_has_82, "White wins"]
+    var digits = printing("A", ["I play 81"] + ending, ["Move?"] + ending)
+    digits.profile.plays = [`I play {pit}{*}`]
+    digits.profile.endings.white = [`White w{*}`]
+    digits.profile.endings.black = [`Black w{*}`]
 
+    labels: Labels = ["I", "II", "III", "IV", "V", "VI", "VII", "VIII", "IX"]
+    var roman = printing("B", ["I play VII."] + ending, ["Move?"] + ending)
+    roman.profile.plays = [`I play {pit}{*}`]
+    roman.profile.pits = Pits { white: labels, black: labels }
+
+    install([digits, roman])
     expect_both_games(none)
     expect (Exec.stdin_of(0), Exec.stdin_of(2)) == ("VIII\r", "7\r")
   })
@@ -318,32 +288,26 @@ test "a move may be named by two digits, or by a label that begins with another"
 
 test "boards whose two rows have no labels may follow one another" {
   with_tool(() => {
-    write_profile("A", one_line_json.replace(" / ", `", "`))
     [start, move, count] = [position.start.summary(), white_has_82, fair_count].map(
-      shown => ScriptStep.stdout("{shown.replace(" / ", "\r\n")}\r\n")
+      shown => says(shown.replace(" / ", "\r\n"))
     ) else panic("there are three boards")
 
-    result = ScriptStep.stdout("White wins\r\n")
-    Exec.register("A", Script { steps: [start, move, :stdout("I play 5\r\n"), count, result] }, [
-      "--first",
-    ])
-    Exec.register("A", Script {
-      steps: [start, :stdout("Move?\r\n"), :read_until("\r"), move, count, result],
-    })
+    ends = count + says("White wins")
+    var two_rows = Program {
+      profile: one_line_profile("A"),
+      as_white: Script { steps: start + move + says("I play 5") + ends },
+      as_black: Script { steps: start + says("Move?") + reads("\r") + move + ends },
+    }
 
-    install_ending("B", [white_has_82, fair_count, "White wins"])
+    two_rows.profile.board = two_rows.profile.board[0].split_text(" / ").map(row => Text(row))
+    install([two_rows, ending_with("B", [white_has_82, fair_count, "White wins"])])
     expect_both_games(none)
   })
 }
 
-// The positions after White's pit 7, Black's pit 9 and White's pit 1.
-const after_7: Text = "9 9 9 9 9 9 1 10 10 (10) / 10 10 10 10 10 0 9 9 9 (0)"
-const after_9: Text = "10 10 10 10 10 10 2 11 10 (10) / 10 10 10 10 10 0 9 9 1 (0)"
-const after_1: Text = "1 11 11 11 11 11 3 12 11 (10) / 11 10 10 10 10 0 9 9 1 (0)"
-
-// Installs a program that plays those moves, and draws these boards for the one that's typed to it.
-fn install_replying(name: Str, as_white: [Text], as_black: [Text]) {
-  install_printing(
+// It plays pits 7, 9 and 1, and draws these boards for the move that's typed to it.
+fn replying(name: Str, as_white: [Text], as_black: [Text]) -> Program {
+  printing(
     name,
     ["I play 7", after_7, "Move?"] + as_white + ["I play 1", after_1, "Move?"],
     ["Move?"] + as_black + ["I play 9", after_9, "Move?"],
@@ -352,8 +316,10 @@ fn install_replying(name: Str, as_white: [Text], as_black: [Text]) {
 
 test "a program that draws only the position after its reply is reported as that" {
   with_tool(() => {
-    install_replying("A", as_white: [], as_black: [])
-    install_replying("B", as_white: [after_9], as_black: [after_7])
+    install([
+      replying("A", as_white: [], as_black: []),
+      replying("B", as_white: [after_9], as_black: [after_7]),
+    ])
     expect_both_games("a program drew only one board for two moves")
     for number, place in ["move 2, Black's pit 9", "move 1, White's pit 7"] {
       expect_in_disputed_record(number + 1, [
@@ -367,30 +333,16 @@ test "a program that draws only the position after its reply is reported as that
 
 test "a program that draws the typed move wrongly, and then its reply, shows a different position" {
   with_tool(() => {
-    install_replying(
-      "A",
-      as_white: ["11 9 10 10 10 10 2 11 10 (10) / 10 10 10 10 10 0 9 9 1 (0)"],
-      as_black: ["10 8 9 9 9 9 1 10 10 (10) / 10 10 10 10 10 0 9 9 9 (0)"],
-    )
-
-    install_replying("B", as_white: [after_9], as_black: [after_7])
+    install([
+      replying(
+        "A",
+        as_white: ["11 9 10 10 10 10 2 11 10 (10) / 10 10 10 10 10 0 9 9 1 (0)"],
+        as_black: ["10 8 9 9 9 9 1 10 10 (10) / 10 10 10 10 10 0 9 9 9 (0)"],
+      ),
+      replying("B", as_white: [after_9], as_black: [after_7]),
+    ])
     expect_both_games("the programs show different positions")
   })
-}
-
-fn json_with_openings() -> Text {
-  keys = `"openings": { "play": "go sample\r", "wait": "wait sample\r" }, "prompt"`
-  sample_json.replace(`"prompt"`, keys)
-}
-
-// Sets two programs up for their next game, which is drawn one move after its opening.
-fn prepare_game(white: Str, black: Str, opening: [PitNumber]) {
-  plan = Plan { moves: (opening + [5]).map(pit => PlannedMove { pit }), opening_size: opening.size }
-  for (name, side) in [(white, Side.white), (black, Side.black)] {
-    write_profile(name, json_with_openings())
-    arguments: List<Text> = if side is :white and opening.is_empty() { ["--first"] } else { [] }
-    Exec.register_once(name, plan.script(name, side), arguments)
-  }
 }
 
 test "each opening is played from both sides, and its records and standings say so" {
@@ -467,9 +419,9 @@ fn prepare_finish(finish: Finish, opening: [PitNumber]) {
     reply = black.steps.find(:stdout("I play e\r\n")) else panic("Black's reply is pit 5")
     black.steps.truncate(reply)
     black.steps += match finish {
-      :resigns => [:stdout("I resign\r\n")]
+      :resigns => says("I resign")
       :resigns_in_dispute => shows(9, :black) + says("I resign")
-      :hangs => [:read_to_end]
+      :hangs => hangs
       :crashes | :agrees => []
     }
 
@@ -485,7 +437,7 @@ test "check goes on to its opening after a result or a resignation, and passes o
   with_tool(() => {
     (first, second) = (each(Finish.all), each(Finish.agrees, Finish.resigns))
     has_openings = each(true, false)
-    write_profile("aru", if has_openings { json_with_openings() } else { sample_json })
+    write_profile(if has_openings { profile_with_openings("aru") } else { sample_profile("aru") })
     prepare_finish(first, [])
     prepare_finish(second, trial_opening)
     result = run_command("check aru.json")
@@ -498,18 +450,9 @@ test "check goes on to its opening after a result or a resignation, and passes o
   })
 }
 
-// Like `install`, but as White it thinks for ten seconds, and it takes a second to be stopped.
-fn install_slow(name: Str) {
-  write_profile(name, sample_json)
-  plan = Plan { moves: [PlannedMove { pit: 1, thinks: 10s }], opening_size: 0 }
-  Exec.register(name, Script { ..plan.script(name, :white), ignores_signals: true }, ["--first"])
-  Exec.register(name, Script { ..plan.script(name, :black), ignores_signals: true })
-}
-
 test "a loss on time is scored and recorded like any other, but fails a check" {
   with_tool(() => {
-    install_slow("aru")
-    install("bek", as_white: "Draw")
+    install([slow("aru"), quick("bek", as_white: "Draw")])
     expect run_command("play aru.json bek.json --out results --time 5s --patience 1m").stdout == """
       Game 1 of 2: aru - bek: 0-1 (aru ran out of time)
       Game 2 of 2: bek - aru: 1/2-1/2
@@ -527,8 +470,7 @@ test "a loss on time is scored and recorded like any other, but fails a check" {
 
 test "a signal abandons the game in progress, and keeps every game that has ended" {
   with_tool(() => {
-    install_slow("aru")
-    install_slow("bek")
+    install([slow("aru"), slow("bek")])
 
     // The first game ends after 13 seconds, and its programs are stopped in the next two.
     (delay, games) = each((5s, 0), (14s, 1), (20s, 1))
@@ -546,12 +488,11 @@ test "a signal abandons the game in progress, and keeps every game that has ende
 
 test "a tournament that can't be played is refused before it begins" {
   with_tool(() => {
-    install("aru")
-    install("bek")
+    install([quick("aru"), quick("bek")])
     play = "play aru.json bek.json --out results"
     expect run_command("play aru.json --out results").exit_code == 2
     expect run_command("{play} aru.json") == refusal("two programs are named aru")
-    install("ARU")
+    install([quick("ARU")])
     expect run_command("{play} ARU.json") == refusal("two programs are named ARU")
     write_file("list", "7 10")
     expect run_command("{play} --openings list")
@@ -565,8 +506,7 @@ test "a tournament that can't be played is refused before it begins" {
 
 test "earlier results are left alone" {
   with_tool(() => {
-    install("aru")
-    install("bek")
+    install([quick("aru"), quick("bek")])
     earlier = each("results/standings.txt", "results/game-001.txt")
     write_file(earlier, "earlier")
     expect run_command("play aru.json bek.json --out results") == refusal("results isn't empty")
@@ -576,8 +516,7 @@ test "earlier results are left alone" {
 
 test "of two runs that start at once, only one gets the folder" {
   with_tool(() => {
-    install("aru")
-    install("bek")
+    install([quick("aru"), quick("bek")])
     one = start_command("play aru.json bek.json --out results")
     other = start_command("play bek.json aru.json --out results")
     codes = [one.wait_for_exit(1m), other.wait_for_exit(1m)]
@@ -588,8 +527,7 @@ test "of two runs that start at once, only one gets the folder" {
 
 test "whatever fails, the standings only count games whose records were saved" {
   with_tool(() => {
-    install("aru")
-    install("bek")
+    install([quick("aru"), quick("bek")])
     result = simulate(() => run_command("play aru.json bek.json --out results"))
     saved = read_file("results/standings.txt") else ""
     if result.exit_code == 0 { expect saved.starts_with("Final standings") }
@@ -603,8 +541,7 @@ test "whatever fails, the standings only count games whose records were saved" {
 
 test "a tournament stops after as many games as were asked for" {
   with_tool(() => {
-    install("aru")
-    install("bek")
+    install([quick("aru"), quick("bek")])
     (limit, games, title) = each((1, 1, "Unfinished"), (2, 2, "Final"), (3, 2, "Final"))
     result = run_command("play aru.json bek.json --out results --games {limit}")
     expect (result.exit_code, result.stdout.count("Game ")) == (0, games)
@@ -615,8 +552,7 @@ test "a tournament stops after as many games as were asked for" {
 
 test "the number of games is a whole number from 1" {
   with_tool(() => {
-    install("aru")
-    install("bek")
+    install([quick("aru"), quick("bek")])
     result =
       run_command("play aru.json bek.json --out results --games {each("0", "-1", "1.5", "x")}")
     expect result.exit_code == 2 and result.stderr.contains("--games")
@@ -636,18 +572,9 @@ fn files_in(folder: Str) -> Map<Text, Text> {
   })
 }
 
-const play_three = "play aru.json bek.json dana.json"
-
-// Games 3 and 5 of their six are set aside.
-fn install_three() {
-  install("aru")
-  install("bek")
-  install("dana", as_black: "Draw")
-}
-
 fn mend_dana() {
-  install("mended")
-  write_file("dana.json", sample_json.replace("Sample", "dana").replace("sample", "mended"))
+  install([quick("mended")])
+  write_profile(Profile { ..sample_profile("dana"), command: ["mended"] })
 }
 
 // Runs a command that has to succeed, and returns what it prints above the table.
@@ -659,7 +586,7 @@ fn games_played(command: Str) -> List<Text> {
 
 test "a tournament that's played in pieces ends like one that's played at once" {
   with_tool(() => {
-    install_three()
+    install(three_programs())
     at_once = games_played("{play_three} --out whole")
     (first, second) = each((1, 1), (2, 3), (3, 2))
     expect games_played("{play_three} --out results --games {first}") == at_once[..first]
@@ -671,7 +598,7 @@ test "a tournament that's played in pieces ends like one that's played at once" 
 
 test "with nothing to play, the table is printed and the standings are made right" {
   with_tool(() => {
-    install_three()
+    install(three_programs())
     table = run_command("{play_three} --out results").stdout.cut_text("\n\n").1 else ""
     finished = files_in("results")
     if each(true, false) {
@@ -699,7 +626,7 @@ test "a resumed tournament keeps its openings, whatever has become of their file
 
 test "a resumed tournament keeps its clocks, and new patience is for one run" {
   with_tool(() => {
-    for name in ["aru", "bek", "dana"] { install_slow(name) }
+    install([slow("aru"), slow("bek"), slow("dana")])
     not_ready = "set aside: a program wasn't ready to play from the agreed position"
     expect games_played("{play_three} --out results --games 1 --time 5s --patience 500ms")
       == ["Game 1 of 6: aru - bek: {not_ready}"]
@@ -736,13 +663,13 @@ test "a tournament can't go on with another time, another name or a bad profile"
     command = each("resume results", "replay results")
     expect_refused("{command} --time 5m", "--time can't be changed once a tournament has begun")
     for name in ["Bek", "aru"] {
-      write_file("bek.json", json_with_openings().replace("Sample", name).replace("sample", "aru"))
+      write_file("bek.json", json.encode(Profile { ..profile_with_openings("aru"), name }))
       expect_refused(command, "bek.json: bek has been renamed to {name}")
     }
 
-    install("bek")
+    install([quick("bek")])
     expect_refused(command, "the profile of bek doesn't say how to enter an opening")
-    write_profile("bek", sample_json.replace(`{pit}`, ""))
+    write_profile(Profile { ..sample_profile("bek"), plays: ["I play"] })
     expect_refused(command, `bek.json: "plays": needs {pit} once`)
     remove_file("bek.json")
     expect_refused(command, "bek.json: no such file or folder")
@@ -751,8 +678,7 @@ test "a tournament can't go on with another time, another name or a bad profile"
 
 test "a folder is refused while another run is using it" {
   with_tool(() => {
-    install_slow("aru")
-    install_slow("bek")
+    install([slow("aru"), slow("bek")])
     play = "play aru.json bek.json --out results"
     for holder in ["{play} --games 1 --patience 500ms", "replay results", "resume results"] {
       running = start_command(holder)
@@ -792,8 +718,7 @@ fn listed_rows(folder: Str) -> List<Text> {
 
 test "whatever stops a run, resume plays just the games that have no record" {
   with_tool(() => {
-    install("aru")
-    install("dana", as_black: "Draw")
+    install([quick("aru"), quick("dana", as_black: "Draw")])
     play = "play aru.json dana.json --out results"
     is_resumed = each(false, true)
     if is_resumed { _ = games_played("{play} --games 1") }
@@ -814,7 +739,7 @@ test "whatever stops a run, resume plays just the games that have no record" {
 
 test "runs that start at once play each game once" {
   with_tool(() => {
-    install_three()
+    install(three_programs())
     _ = games_played("{play_three} --out results --games 4")
     simulate(only: [], () => {
       for running in List.filled_by(3, _ => start_command("resume results")) {
@@ -830,7 +755,7 @@ test "runs that start at once play each game once" {
 
 test "a tournament whose files don't fit together is refused until they're put back" {
   with_tool(() => {
-    install_three()
+    install(three_programs())
     _ = games_played("{play_three} --out results --games 4")
     (command, damaged) = (each("resume results", "replay results"), "results is damaged")
     for name in ["tournament.json", "game-001.txt", "disputed/game-003.txt", "game-004.txt"] {
@@ -858,7 +783,7 @@ test "a tournament whose files don't fit together is refused until they're put b
 
 test "replay plays the games that are set aside, and only their latest attempts count" {
   with_tool(() => {
-    install_three()
+    install(three_programs())
     _ = games_played("{play_three} --out results --games 4")
     expect games_played("replay results --program bek") == ["No games to play."]
     expect games_played("replay results --program dana") == [
@@ -916,8 +841,7 @@ test "a game is replayed with its own opening and colors" {
 
 test "a forfeit isn't replayed" {
   with_tool(() => {
-    install_slow("aru")
-    install_slow("bek")
+    install([slow("aru"), slow("bek")])
     _ = games_played("play aru.json bek.json --out results --games 1 --time 5s --patience 500ms")
     expect games_played("replay results --patience 1m")
       == ["Game 1 of 2, attempt 2: aru - bek: 0-1 (aru ran out of time)"]
@@ -927,7 +851,7 @@ test "a forfeit isn't replayed" {
 
 test "the program to replay has to be named exactly" {
   with_tool(() => {
-    install_three()
+    install(three_programs())
     _ = games_played("{play_three} --out results")
     name = each("Dana", "dan", "dana.json")
     expect_refused(
@@ -939,8 +863,7 @@ test "the program to replay has to be named exactly" {
 
 test "whatever stops a replay, its attempt counts exactly if it has a record" {
   with_tool(() => {
-    install("aru")
-    install("dana", as_black: "Draw")
+    install([quick("aru"), quick("dana", as_black: "Draw")])
     _ = games_played("play aru.json dana.json --out results")
     if each(true, false) { mend_dana() }
     earlier = records_in("results")
@@ -968,7 +891,7 @@ type Lesson = resume(FewGames) | replay(FewGames, Entered?) | mend | spoil
 
 test "any series of runs agrees with a plain model" (first: FewGames, lessons: [Lesson; 6]) {
   with_tool(() => {
-    install_three()
+    install(three_programs())
     pairs = ["aru - bek", "bek - aru", "aru - dana", "dana - aru", "bek - dana", "dana - bek"]
     var attempts = [0; 6], has_scored = [false; 6], is_mended = false
     for step, lesson in [Lesson.resume(first)] + lessons.map(each => each) {
@@ -979,7 +902,7 @@ test "any series of runs agrees with a plain model" (first: FewGames, lessons: [
         :replay(count, some(one)) => ("replay --program {one.name}", count, true, one.name)
         :mend | :spoil => {
           is_mended = lesson is :mend
-          if is_mended { mend_dana() } else { write_profile("dana", sample_json) }
+          if is_mended { mend_dana() } else { write_profile(sample_profile("dana")) }
           continue
         }
       }
@@ -1011,9 +934,6 @@ test "any series of runs agrees with a plain model" (first: FewGames, lessons: [
   })
 }
 
-// As Black, the program ends its next game with these lines.
-fn next_as_black(name: Str, lines: [Text]) { Exec.register_once(name, printing(["Move?"] + lines)) }
-
 fn expect_printed(command: Str, lines: [Text], rows: [Text]) {
   heading = "Place  Program  Points  Won  Drawn  Lost  Set aside"
   expect run_command(command)
@@ -1025,10 +945,13 @@ test "each run prints its own games and the whole tournament's table" {
     won: List<Text> = [right_count, "White wins"]
     miscounted: List<Text> = ["0 0 0 0 0 0 0 0 0 (90) / 0 0 0 0 0 0 0 0 0 (72)", "White wins"]
     drawn: List<Text> = ["0 0 0 0 0 0 0 0 0 (81) / 0 0 0 0 0 0 0 0 0 (81)", "Drawn"]
-    install_printing("A", ["I play 8"] + won, ["Move?"] + drawn)
-    install_printing("B", ["I play 7"] + drawn, ["Move?"] + miscounted)
-    install_printing("C", ["I resign"], ["Move?"] + miscounted)
-    write_profile("C", one_line_json.replace(`"prompt"`, `"resigns": ["I resign"], "prompt"`))
+    var resigner = printing("C", ["I resign"], ["Move?"] + miscounted)
+    resigner.profile.resigns = ["I resign"]
+    install([
+      printing("A", ["I play 8"] + won, ["Move?"] + drawn),
+      printing("B", ["I play 7"] + drawn, ["Move?"] + miscounted),
+      resigner,
+    ])
     aside = "set aside: the programs show different positions"
     after_four: List<Text> = [
       "    1  A           1.5    1      1     0          2",
@@ -1087,32 +1010,26 @@ test "each run prints its own games and the whole tournament's table" {
   })
 }
 
-const play_to_82 = "play A.json B.json --out results --stop-at-82"
+const play_to_82 = "{play_two} --stop-at-82"
 
 const one_win_each: List<Text> = [
   "    1  A           1.0    1      0     1          0",
   "    1  B           1.0    1      0     1          0",
 ]
 
-const white_has_82: Text = "3 3 3 3 1 4 1 1 1 (82) / 2 2 1 3 2 2 2 3 3 (40)"
-
-// Installs A and B, which print these lines once White, with 81 stones, has named move 3.
-fn install_third_move(as_white: [Text], as_black: [Text]) {
+// A and B, which print these lines once White, with 81 stones, has named move 3.
+fn at_third_move(as_white: [Text], as_black: [Text]) -> List<Program> {
   first: Text = "3 3 3 3 3 3 1 1 1 (81) / 2 2 2 2 2 2 2 3 3 (40)"
   second: Text = "3 3 3 3 3 3 1 1 1 (81) / 2 2 1 3 2 2 2 3 3 (40)"
-  for name in ["A", "B"] {
-    install_printing(
-      name,
-      ["I play 7", first, "Move?", second, "I play 5"] + as_white,
-      ["Move?", first, "I play 3", second, "Move?"] + as_black,
-    )
-  }
+  white = ["I play 7", first, "Move?", second, "I play 5"] + as_white
+  black = ["Move?", first, "I play 3", second, "Move?"] + as_black
+  [printing("A", white, black), printing("B", white, black)]
 }
 
 test "programs that play on are stopped at 82 stones, and the record ends there" {
   with_tool(() => {
     ending: List<Text> = ["0 0 0 0 0 0 0 0 0 (90) / 0 0 0 0 0 0 0 0 0 (72)", "White wins"]
-    install_third_move([white_has_82, "Move?"] + ending, [white_has_82, "I play 2"] + ending)
+    install(at_third_move([white_has_82, "Move?"] + ending, [white_has_82, "I play 2"] + ending))
     expect_printed(
       play_to_82,
       ["Game 1 of 2: A - B: 1-0 (A has 82 stones)", "Game 2 of 2: B - A: 1-0 (B has 82 stones)"],
@@ -1146,7 +1063,7 @@ test "a result that both programs announce at 82 stones or sooner is written as 
       (["0 0 0 0 0 0 0 0 0 (81) / 0 0 0 0 0 0 0 0 0 (81)", "Drawn"], "1/2-1/2", "0      2     0"),
     )
 
-    install_third_move(ending, ending)
+    install(at_third_move(ending, ending))
     lines = ["Game 1 of 2: A - B: {score}", "Game 2 of 2: B - A: {score}"]
     rows = ["A", "B"].map(name => "    1  {name}           1.0    {tally}          0")
     expect_printed(play_to_82, lines, rows)
@@ -1154,24 +1071,26 @@ test "a result that both programs announce at 82 stones or sooner is written as 
 }
 
 // Black has 84 stones after move 2. A stops there, and B plays on.
-fn install_both_kinds() {
+fn both_kinds() -> List<Program> {
   first: Text = "3 3 3 3 3 3 1 1 1 (41) / 2 2 2 2 2 2 2 3 3 (80)"
   second: Text = "4 0 3 3 3 3 1 1 1 (41) / 2 2 2 2 2 2 2 3 1 (84)"
   third: Text = "1 1 4 4 3 3 1 1 1 (41) / 2 2 2 2 2 2 2 3 1 (84)"
   ending: List<Text> = ["0 0 0 0 0 0 0 0 0 (62) / 0 0 0 0 0 0 0 0 0 (100)", "Black wins"]
   white: List<Text> = ["I play 7", first, "Move?", second]
   black: List<Text> = ["Move?", first, "I play 9", second]
-  install_printing("A", white + ["Black wins"], black + ["Black wins"])
-  install_printing(
+  stops = printing("A", white + ["Black wins"], black + ["Black wins"])
+  plays_on = printing(
     "B",
     white + ["I play 1", third, "Move?"] + ending,
     black + ["Move?", third, "I play 8"] + ending,
   )
+
+  [stops, plays_on]
 }
 
 test "a program that stops at 82 and one that plays on disagree, unless the option is given" {
   with_tool(() => {
-    install_both_kinds()
+    install(both_kinds())
     expect_both_games("the programs disagree about the end of the game")
     expect games_played("replay results").all(line => line.contains("set aside"))
   })
@@ -1179,7 +1098,7 @@ test "a program that stops at 82 and one that plays on disagree, unless the opti
 
 test "a tournament keeps --stop-at-82 when it's resumed" {
   with_tool(() => {
-    install_both_kinds()
+    install(both_kinds())
     expect_printed(
       "{play_to_82} --games 1",
       ["Game 1 of 2: A - B: 0-1 (B has 84 stones)"],
@@ -1195,7 +1114,7 @@ test "a tournament keeps --stop-at-82 when it's resumed" {
 
 test "a tournament keeps --stop-at-82 when it's replayed" {
   with_tool(() => {
-    install_both_kinds()
+    install(both_kinds())
     next_as_black("B", [white_has_82])
     expect games_played("{play_to_82} --games 1")
       == ["Game 1 of 2: A - B: set aside: the programs show different positions"]
@@ -1206,7 +1125,7 @@ test "a tournament keeps --stop-at-82 when it's replayed" {
 
 test "only play takes --stop-at-82" {
   with_tool(() => {
-    install_both_kinds()
+    install(both_kinds())
     _ = games_played("{play_to_82} --games 1")
     (files, starts) = (files_in("results"), Exec.calls.size)
     command = each("resume results", "replay results", "check A.json")
@@ -1221,16 +1140,16 @@ test "a side that's given its 82nd stone wins, though it then resigns or crashes
     first: Text = "3 3 3 3 3 3 1 1 1 (43) / 2 2 2 2 2 2 2 3 3 (78)"
     second: Text = "3 X 3 3 3 3 1 1 1 (43) / 2 2 2 2 2 2 2 3 3 (81)"
     third: Text = "1 X 4 3 3 3 1 1 1 (43) / 2 2 2 2 2 2 2 3 3 (82)"
-    fields = `"tuzdyk": ["X"], "resigns": ["I resign"], "prompt"`
-    for name in ["A", "B"] {
-      write_profile(name, one_line_json.replace(`"prompt"`, fields))
-      white = printing(["I play 7", first, "Move?", second, "I play 1", third, "Move?"])
-      Exec.register(name, white, ["--first"])
+    white: List<Text> = ["I play 7", first, "Move?", second, "I play 1", third, "Move?"]
+    black: List<Text> = ["Move?", first, "I play 9", second, "Move?", third]
+    var programs = [printing("A", white, black + ["I resign"]), printing("B", white, black)]
+    programs[1].as_black.code = 1
+    for edit program in programs {
+      program.profile.tuzdyk = ["X"]
+      program.profile.resigns = ["I resign"]
     }
 
-    black: List<Text> = ["Move?", first, "I play 9", second, "Move?", third]
-    Exec.register("A", printing(black + ["I resign"]))
-    Exec.register("B", Script { ..printing(black), code: 1 })
+    install(programs)
     expect_printed(
       play_to_82,
       ["Game 1 of 2: A - B: 0-1 (B has 82 stones)", "Game 2 of 2: B - A: 0-1 (A has 82 stones)"],
@@ -1239,23 +1158,22 @@ test "a side that's given its 82nd stone wins, though it then resigns or crashes
   })
 }
 
-// Writes over a row of the screen.
-fn on_row(row: Int, text: Str) -> ScriptStep { :stdout("\u{1b}[{row};1H{text}\u{1b}[K") }
-
 test "a move to 82 that's drawn in place wins, though its board then leaves the screen" {
   with_tool(() => {
-    error = ScriptStep.stdout("\u{1b}[24;1H\r\nError in line 40\r\nDivision by zero\r\n")
-    clear = ScriptStep.stdout("\u{1b}[H\u{1b}[2J")
-    (then, code): (List<ScriptStep>, Int) =
-      each(([error], 1), ([clear, :read_to_end], 0), ([clear], 0))
-    start = on_row(1, position.start.summary())
-    white = [start, on_row(5, "Thinking"), :sleep(100ms), on_row(3, "I play 5")]
-    black = [start, on_row(5, "Move? "), :read_until("\r")]
-    ending = [on_row(5, ""), on_row(1, white_has_82), :sleep(500ms)] + then
-    write_profile("A", one_line_json.replace(`"prompt"`, `"drawn": ["Thinking"], "prompt"`))
-    Exec.register("A", Script { steps: white + ending, code }, ["--first"])
-    Exec.register("A", Script { steps: black + ending, code })
-    install_ending("B", [white_has_82, "White wins"])
+    error = says(at(24, 1, "\r\nError in line 40\r\nDivision by zero"))
+    clear = writes(at(1, 1, clear_screen))
+    (then, code): (Steps, Int) = each((error, 1), (clear + hangs, 0), (clear, 0))
+    start = writes(on_row(1, position.start.summary()))
+    white = start + writes(on_row(5, "Thinking")) + waits(100ms) + writes(on_row(3, "I play 5"))
+    black = start + writes(on_row(5, "")) + asks()
+    ending = writes(on_row(5, "") + on_row(1, white_has_82)) + waits(500ms) + then
+    in_place = Program {
+      profile: Profile { ..one_line_profile("A"), drawn: ["Thinking"] },
+      as_white: Script { steps: white + ending, code },
+      as_black: Script { steps: black + ending, code },
+    }
+
+    install([in_place, ending_with("B", [white_has_82, "White wins"])])
     expect_printed(
       "{play_to_82}{each("", " --time 2s --patience 1s")}",
       ["Game 1 of 2: A - B: 1-0 (A has 82 stones)", "Game 2 of 2: B - A: 1-0 (B has 82 stones)"],
