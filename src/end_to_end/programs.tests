@@ -48,6 +48,12 @@ pub fn three_programs() -> List<Program> {
   [quick("aru"), quick("bek"), quick("dana", as_black: "Draw")]
 }
 
+// Dana's profile now names a command that agrees with the others.
+pub fn mend_dana() {
+  install([quick("mended")])
+  write_profile(Profile { ..sample_profile("dana"), command: ["mended"] })
+}
+
 pub const play_three = "play aru.json bek.json dana.json"
 
 pub fn profile_with_openings(name: Str) -> Profile {
@@ -83,6 +89,7 @@ const one_line_json = `
   `
 
 pub const white_has_82: Text = "3 3 3 3 1 4 1 1 1 (82) / 2 2 1 3 2 2 2 3 3 (40)"
+pub const fair_count: Text = "0 0 0 0 0 0 0 0 0 (102) / 0 0 0 0 0 0 0 0 0 (60)"
 
 // The positions after White's pit 7, Black's pit 9 and White's pit 1.
 pub const after_7: Text = "9 9 9 9 9 9 1 10 10 (10) / 10 10 10 10 10 0 9 9 9 (0)"
