@@ -28,7 +28,7 @@ pub const one_win_each: List<Text> = [
   "    1  B           1.0    1      0     1          0",
 ]
 
-const both_set_aside: List<Text> = [
+pub const both_set_aside: List<Text> = [
   "    1  A           0.0    0      0     0          2",
   "    1  B           0.0    0      0     0          2",
 ]

@@ -3,9 +3,15 @@ import exec { Exec }
 import server/scenarios { CommandResult, read_file, run_command, start_command, wait, write_file }
 import ../helpers { board }
 import ../main { with_tool }
+import ../position { Side }
+import ../profile { Openings, Pits, Profile }
 import ../schedule { Opening }
-import ./commands { refusal }
-import ./programs { install, prepare_game, quick, slow }
+import ../stand_in { waits }
+import ./commands { expect_printed, expect_refused, one_win_each, play_two, refusal }
+import ./programs {
+  after_7, after_9, install, one_line_profile, prepare_game, printing, quick, script_of, slow,
+  white_has_82, write_profile,
+}
 
 with scenarios
 
@@ -81,6 +87,66 @@ test "each opening is played from both sides, and its records and standings say 
     ]
 
     expect read_file("results/game-006.txt")?.ends_with(board(2).diagram()) == true
+  })
+}
+
+// One line of a board, with Black's row first and backward.
+fn turned(shown: Str) -> Text {
+  (white, some(black)) = shown.cut_text(" / ") else panic("a board has two rows")
+  cells = black.words().list()
+  "{cells[..9].reversed().join(" ")} {cells[9]} / {white}"
+}
+
+// Sets a program up for two games that open with 7 9, and that White then wins by its pit `label`.
+fn prepare_opening(source: Profile, boards: [Text], label: Str, sides: [Side]) {
+  write_profile(Profile { ..source, openings: Openings { play: "go\r", wait: "wait\r" } })
+  for side in sides {
+    move: Text = if side is :white { "I play {label}" } else { "Move?" }
+    lines = ["Move?", boards[0], "Move?", boards[1], "Move?", move, boards[2], "White wins"]
+    Exec.register_once(source.name, script_of(lines))
+  }
+}
+
+test "an opening is typed in each program's labels, and its folder can't be reused or edited" {
+  with_tool(() => {
+    var lettered = one_line_profile("B")
+    lettered.board = lettered.board.map(line => turned(line))
+    lettered.pits = Pits {
+      white: ["a", "b", "c", "d", "e", "f", "g", "h", "i"],
+      black: ["10", "11", "12", "13", "14", "15", "16", "17", "18"],
+    }
+
+    boards = [after_7, after_9, white_has_82]
+    prepare_opening(one_line_profile("A"), boards, "5", [:white, :black])
+    prepare_opening(lettered, boards.map(shown => turned(shown)), "e", [:black, :white])
+    write_file("list", "# The usual start\n7 9\n")
+    lines: List<Text> = ["Game 1 of 2: A - B: 1-0", "Game 2 of 2: B - A: 1-0"]
+    expect_printed("{play_two} --openings list", lines, one_win_each)
+    expect List.filled_by(4, index => Exec.stdin_of(index))
+      == ["7\r9\rgo\r", "g\r18\rwait\re\r", "g\r18\rgo\r", "7\r9\rwait\r5\r"]
+
+    expect_refused(play_two, "results isn't empty")
+    write_file("results/game-002.txt", "Game 2\n")
+    expect_refused(
+      "resume results",
+      "results is damaged: game-002.txt has been cut short or changed",
+    )
+  })
+}
+
+test "a program that crashes or hangs after it has shown its opponent's move loses" {
+  with_tool(() => {
+    var programs =
+      ["A", "B"].map(name => printing(name, ["I play 7", after_7, "Move?"], ["Move?", after_7]))
+
+    programs[0].as_black.steps += waits(8s)
+    programs[1].as_black.code = 1
+    install(programs)
+    expect_printed(
+      "{play_two} --time 2s --patience 2s",
+      ["Game 1 of 2: A - B: 1-0 (B crashed)", "Game 2 of 2: B - A: 1-0 (A ran out of time)"],
+      one_win_each,
+    )
   })
 }
 

@@ -5,9 +5,9 @@ import ../helpers { sample_json }
 import ../main { with_tool }
 import ../position
 import ../profile { Pits, Profile }
-import ../stand_in { reads, says, writes }
+import ../stand_in { asks, reads, says, writes }
 import ../template { Labels }
-import ./commands { expect_both_games, games_played, play_two, refusal }
+import ./commands { expect_both_games, expect_printed, games_played, play_two, refusal }
 import ./programs {
   Program, ending_with, fair_count, install, one_line_profile, printing, white_has_82,
 }
@@ -107,5 +107,36 @@ test "boards whose two rows have no labels may follow one another" {
     two_rows.profile.board = two_rows.profile.board[0].split_text(" / ").map(row => Text(row))
     install([two_rows, ending_with("B", [white_has_82, fair_count, "White wins"])])
     expect_both_games(none)
+  })
+}
+
+test "a tuzdyk that's named beside the board is compared with one that's marked in its pit" {
+  with_tool(() => {
+    marked: Text = "3 3 3 3 1 4 1 1 1 (83) / 2 2 X 3 2 2 2 3 3 (40)"
+    var marks = printing("A", ["I play 5", marked, "White wins"], ["Move?", marked, "White wins"])
+    marks.profile.tuzdyk = ["X"]
+
+    // As White, this one leaves the tuzdyk out.
+    (start, unmarked) = (says("{position.start.summary()} tuzdyks -, -"), marked.replace("X", "0"))
+    wins = says("White wins")
+    var names = Program {
+      profile: Profile { ..one_line_profile("B"), no_tuzdyk: ["-"] },
+      as_white: Script { steps: start + says("I play 5") + says("{unmarked} tuzdyks -, -") + wins },
+      as_black: Script { steps: start + asks() + says("{unmarked} tuzdyks 3, -") + wins },
+    }
+
+    names.profile.board[0] += ` tuzdyks {wt}, {bt}`
+    install([marks, names])
+    expect_printed(
+      play_two,
+      [
+        "Game 1 of 2: A - B: 1-0",
+        "Game 2 of 2: B - A: set aside: the programs show different positions",
+      ],
+      [
+        "    1  A           1.0    1      0     0          1",
+        "    2  B           0.0    0      0     1          1",
+      ],
+    )
   })
 }
