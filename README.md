@@ -99,8 +99,8 @@ The referee knows a program only by what it prints. Some ways of drawing or endi
 The judging of a game is proved for the boards, moves and endings that the referee has read. Reading them from a screen, turning the board round and timing a turn are only tested, so a board that's missed or misread can still give a wrong result.
 
 - A move is accepted only if both programs showed the same position, with 162 stones.
-- A move that's finished in time, and that both programs show in that way, is accepted unless a final count is wrong. If it isn't accepted, the game is set aside with what each program showed.
-- An announced result scores only if both programs give the same one, and each one's last board has 162 stones. If both draw a final count, the counts have to agree.
+- After the opening, a move that's finished in time is accepted whenever the opponent's first new board agrees with it in that way, unless a final count is wrong. If such a move isn't accepted, the game is set aside with what each program showed.
+- An announced result scores only if both programs give the same one, and each one's last board has 162 stones. If both draw the last move and then a final count, the counts have to agree.
 - A program forfeits only if it's late, hangs, crashes or resigns.
 - A game is only won at 82 with `--stop-at-82`, by the side that has the stones, on a board that both programs showed. With that option, no game goes on from such a move after its opening.
 - A game's moves begin with its opening, or else it's set aside.
