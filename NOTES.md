@@ -15,6 +15,7 @@
 These are the ones that SPEC.md, README.md and the pages that it links to don't give.
 
 ### Moves
+- Tuzdyks are part of a position.
 - A program that draws a board before the first move has to show nine stones in each pit. One that has to wait for a move has to ask for it, and its last board, if it draws any, has to be the agreed position.
 - If a program draws several boards, the last counts for its own move and for an opening's move. For its opponent's move, the first new one counts.
 - A printed row belongs to just one board, the first that it fits. Two boards may share a line that has no holes, such as a border.

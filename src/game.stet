@@ -177,8 +177,7 @@ pub fn Game.hear(edit self, heard: Turn) {
   }
 }
 
-// Judges a move by the turn of the opponent to which it was typed. `boards` are that turn's new
-// ones.
+// Judges a move by its opponent's turn, and that turn's new boards.
 fn Game.judge_proposal(edit self, typed: Proposal, boards: [Position], heard: Turn) {
   proved require @outcome is none and is_allowed(typed, @stop_at_82)
 
@@ -237,7 +236,8 @@ fn Game.repetitions(self) -> Int {
   count
 }
 
-// `boards` are those that came after the last accepted position.
+// Proposes the mover's own move, or ends the game if it made none in time. `boards` are those that
+// came after the last accepted position.
 fn Game.judge_own_move(edit self, boards: [Position], heard: Turn) {
   proved require @outcome is none and @proposal is none
   proved require @moves.size > 0 or boards == heard.boards_after(position.start)
